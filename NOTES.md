@@ -1,0 +1,19 @@
+# Notes
+
+## Open questions
+- **What is "the target"?** It's taken to be the greatest chance, for one block, that its slips break
+  the code's promise. The chance supposes that cells drift independently, as the histogram says.
+- **Which codes are "available"?** Shortened BCH codes on the remainders, with a modulus that's a
+  prime or a power of two and no more than the number of levels, in a field of at most 65,536 elements.
+- **Should a small histogram be doubted?** It isn't. A drift that was never seen gets no protection,
+  and a histogram with no slips at all may get a code with no checks.
+
+## Rules that must always hold
+1. A block with no more than the promised number of slips, each within the promised size and
+   direction, gives me back exactly the bytes that I stored.
+2. Neither writing nor repairing ever gives me a level that my cells can't hold.
+3. The chosen code meets my target, and no available code that meets it holds more bytes.
+4. My drift counts grow by just what was repaired, with every cell counted once.
+5. A repair never goes beyond the promise. If no stored bytes could have slipped into this block
+   within it, I'm told so, and the program doesn't crash.
+6. The same design always lays out cells in the same way, so I can read what I wrote last year.
