@@ -1,0 +1,170 @@
+// Arithmetic in a finite field that contains the remainders of one modulus.
+//
+// The remainders of a prime form a field as they are. Those of a power of two form one if they're
+// added by exclusive or. Either is extended until it has a different element for each cell.
+
+pub const max_field_size = 1 << 16
+
+pub type Modulus = Int where 2 <= it <= 256
+
+// An element is kept as its logarithm to the base of the generator, so that a product is a sum.
+pub data Element { log: u16 }
+
+// No field has this logarithm.
+pub const zero = Element { log: 0xffff }
+pub const one = Element { log: 0 }
+
+pub fn is_available(modulus: Modulus) -> Bool { modulus.is_power_of_two() or is_prime(modulus) }
+
+fn is_prime(modulus: Modulus) -> Bool {
+  for divisor in 2..=modulus.isqrt() {
+    if modulus % divisor == 0 { return false }
+  }
+
+  true
+}
+
+// Returns the number of nonzero elements in the smallest field that has one for each cell, or none
+// if that field is too large.
+pub fn order_for(modulus: Modulus, cells: Int) -> u16? {
+  var size: Int = modulus
+  while size <= max_field_size {
+    decreases max_field_size - size
+
+    if size > cells { return u16(size - 1) }
+    size *= modulus
+  }
+
+  none
+}
+
+pub type Field {
+  pub readonly modulus: Modulus,
+  // The number of nonzero elements.
+  pub readonly order: u16,
+  minus_one: Element,
+  // The sum of one and each nonzero element, by its logarithm. These are Zech's logarithms.
+  successors: List<Element>,
+  // The element that stands for each remainder.
+  elements: List<Element>,
+  // The remainder that each nonzero element stands for, by its logarithm, or 0 if there is none.
+  remainders: List<u8>,
+}
+
+pub fn Field.new(modulus: Modulus, order: u16) -> Field {
+  prime = if modulus.is_power_of_two() { 2 } else { modulus }
+  powers = powers_of_generator(prime, order)
+  var by_digits = List.filled(Int(order) + 1, zero)
+  for log, digits in powers { by_digits[digits] = Element { log: u16(log) } }
+
+  // Bit i of a remainder stands for the i-th power of an element that generates the subfield.
+  stride = Int(order) / (modulus - 1)
+  elements = List.filled_by(modulus, remainder => {
+    if prime != 2 { return by_digits[remainder] }
+    var digits = u16(0)
+    for bit in 0..remainder.bit_width() {
+      if (remainder >> bit) & 1 == 1 { digits ^= powers[bit * stride] }
+    }
+
+    by_digits[digits]
+  })
+
+  var remainders = List.filled(order, u8(0))
+  for remainder in 1..modulus { remainders[elements[remainder].log] = u8(remainder) }
+
+  Field {
+    modulus,
+    order,
+    minus_one: by_digits[prime - 1],
+    successors: powers.map(digits => by_digits[add_multiple(digits, 1, 1, prime)]),
+    elements,
+    remainders,
+  }
+}
+
+// Returns each power of x, modulo the first polynomial for which they're all different. A
+// polynomial is written as a number whose digits, in base `prime`, are its coefficients. Stored
+// blocks depend on which polynomial is found.
+fn powers_of_generator(prime: Modulus, order: u16) -> List<u16> {
+  top_place = (Int(order) + 1) / prime
+  var powers = List<u16>()
+  for feedback in 1..=Int(order) {
+    if feedback % prime == 0 { continue }
+    powers.clear()
+    var power = 1
+    for _ in 0..Int(order) {
+      powers.push(u16(power))
+      power = add_multiple(power % top_place * prime, power / top_place, feedback, prime)
+      if power == 1 { break }
+    }
+
+    if powers.size == order { return powers }
+  }
+
+  panic("every finite field has a generator")
+}
+
+// Returns a + factor * b, digit by digit and with no carries.
+fn add_multiple(a: Int, factor: Int, b: Int, prime: Modulus) -> Int {
+  if prime == 2 { return a ^ (factor * b) }
+  var sum = a, place = 1, rest = b
+  while rest > 0 {
+    decreases rest
+
+    digit = a / place % prime
+    sum += ((digit + factor * (rest % prime)) % prime - digit) * place
+    place *= prime
+    rest /= prime
+  }
+
+  sum
+}
+
+// Returns the generator to any power, even a negative one.
+pub fn Field.power(self, exponent: Int) -> Element {
+  Element { log: u16(exponent.floor_mod(Int(@order))) }
+}
+
+pub inline fn Field.times(self, a: Element, b: Element) -> Element {
+  if a == zero or b == zero { return zero }
+  log = Int(a.log) + Int(b.log)
+  Element { log: u16(if log >= @order { log - @order } else { log }) }
+}
+
+pub inline fn Field.over(self, a: Element, b: Element) -> Element {
+  require b != zero
+
+  if a == zero { return zero }
+  log = Int(a.log) - Int(b.log)
+  Element { log: u16(if log < 0 { log + @order } else { log }) }
+}
+
+pub inline fn Field.plus(self, a: Element, b: Element) -> Element {
+  if a == zero { return b }
+  if b == zero { return a }
+  @times(b, @successors[@over(a, b).log])
+}
+
+pub inline fn Field.negated(self, a: Element) -> Element { @times(a, @minus_one) }
+
+pub inline fn Field.minus(self, a: Element, b: Element) -> Element { @plus(a, @negated(b)) }
+
+// Evaluates a polynomial whose constant term is first.
+pub fn Field.evaluate(self, polynomial: [Element], x: Element) -> Element {
+  var sum = zero, power = one
+  for coefficient in polynomial {
+    sum = @plus(sum, @times(coefficient, power))
+    power = @times(power, x)
+  }
+
+  sum
+}
+
+pub inline fn Field.element(self, remainder: Int) -> Element { @elements[remainder] }
+
+// Returns none for an element that doesn't stand for a remainder.
+pub fn Field.remainder(self, element: Element) -> u8? {
+  if element == zero { return 0 }
+  remainder = @remainders[element.log]
+  if remainder == 0 { none } else { remainder }
+}
