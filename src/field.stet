@@ -40,6 +40,8 @@ pub fn order_for(modulus: Modulus, cells: Int) -> u16? {
 
 pub type Field {
   pub readonly modulus: Modulus,
+  // How many ones add up to zero.
+  pub readonly prime: Modulus,
   // The number of nonzero elements.
   pub readonly order: u16,
   minus_one: Element,
@@ -74,6 +76,7 @@ pub fn Field.new(modulus: Modulus, order: u16) -> Field {
 
   Field {
     modulus,
+    prime,
     order,
     minus_one: by_digits[prime - 1],
     successors: powers.map(digits => by_digits[add_multiple(digits, 1, 1, prime)]),
