@@ -1,0 +1,174 @@
+// A shortened BCH code on the remainders of a block's levels. Its checks are the last cells.
+//
+// It knows nothing of slips. It only says which remainders are wrong, and what they should be.
+
+import ./divider { Divider, Register }
+import ./field { Element, Field, one, zero }
+import ./generator { Roots }
+
+pub type Bch {
+  pub readonly data_cells: Size,
+  pub readonly check_cells: Size,
+  strength: Size,
+  first_root: Int,
+  field: Field,
+  divider: Divider,
+  // The remainder of each level.
+  remainders: [u8; 256],
+}
+
+pub data Correction { cell: Size, remainder: u8 }
+
+// Lists that are used again for each block. Its polynomials have their constant terms first.
+pub type Workspace {
+  pub readonly checks: List<u8> = [],
+  pub readonly corrections: List<Correction> = [],
+  register: Register = Register.new(),
+  syndromes: List<Element> = [],
+  locator: List<Element> = [],
+  earlier_locator: List<Element> = [],
+  spare_locator: List<Element> = [],
+  evaluator: List<Element> = [],
+  derivative: List<Element> = [],
+  wrong_cells: List<Size> = [],
+}
+
+pub fn Workspace.new() -> Workspace { Workspace {} }
+
+pub fn Bch.new(take field: Field, roots: Roots, cells: Size) -> Bch {
+  require roots.count < cells <= field.order
+
+  var remainders = [u8(0); 256]
+  for level in 0..256 { remainders[level] = u8(level % field.modulus) }
+
+  Bch {
+    data_cells: cells - roots.count,
+    check_cells: roots.count,
+    strength: roots.strength,
+    first_root: roots.first,
+    divider: Divider.new(field, roots.polynomial(field)),
+    field,
+    remainders,
+  }
+}
+
+// Sets `work.checks` to the remainders that the check cells should have.
+pub fn Bch.find_checks(self, block: [u8], edit work: Workspace) {
+  work.checks.truncate(@check_cells)
+  work.checks.grow_to(@check_cells, 0)
+  @divider.write_checks(block[..@data_cells], edit work.register, edit work.checks)
+}
+
+// Sets `work.corrections`, in order of their cells. Returns false if no codeword is within the
+// code's strength of the block.
+pub fn Bch.find_corrections(self, block: [u8], edit work: Workspace) -> Bool {
+  work.corrections.clear()
+  @find_checks(block, edit work)
+  check_levels = block[@data_cells..]
+  var difference = u8(0)
+  for i, level in check_levels { difference |= @remainders[level] ^ work.checks[i] }
+  if difference == 0 { return true }
+
+  @find_syndromes(check_levels, work.checks, edit work.syndromes)
+  @find_locator(edit work)
+  error_count = work.locator.size - 1
+  if error_count > @strength { return false }
+
+  @find_wrong_cells(work.locator, edit work.wrong_cells)
+  work.wrong_cells.size == error_count and @find_true_remainders(block, edit work)
+}
+
+// Evaluates the block at each root of the run. The difference between its checks and the right
+// ones has the same values there, and is much shorter.
+fn Bch.find_syndromes(self, check_levels: [u8], checks: [u8], edit syndromes: List<Element>) {
+  field = @field
+  syndromes.clear()
+  syndromes.grow_by(2 * @strength, zero)
+  for i, level in check_levels {
+    var term = field.minus(field.element(@remainders[level]), field.element(checks[i]))
+    if term == zero { continue }
+    step = field.power(check_levels.size - 1 - i)
+    if @first_root == 1 { term = field.times(term, step) }
+    for edit syndrome in syndromes {
+      syndrome = field.plus(syndrome, term)
+      term = field.times(term, step)
+    }
+  }
+}
+
+// Finds the shortest recurrence that gives the syndromes, by the Berlekamp-Massey algorithm. Its
+// polynomial has a root for each wrong cell.
+fn Bch.find_locator(self, edit work: Workspace) {
+  field = @field
+  work.locator.clear()
+  work.locator.push(one)
+  work.earlier_locator.clear()
+  work.earlier_locator.push(one)
+
+  var earlier_miss = one, earlier_at = -1
+  for at in 0..work.syndromes.size {
+    var miss = zero
+    for i, coefficient in work.locator {
+      miss = field.plus(miss, field.times(coefficient, work.syndromes[at - i]))
+    }
+
+    if miss == zero { continue }
+    shift = at - earlier_at
+    factor = field.negated(field.over(miss, earlier_miss))
+    grows = 2 * (work.locator.size - 1) <= at
+    if grows {
+      work.spare_locator.clear()
+      work.spare_locator.extend(work.locator)
+      work.locator.grow_to(shift + work.earlier_locator.size, zero)
+    }
+
+    for i, coefficient in work.earlier_locator {
+      work.locator[shift + i] =
+        field.plus(work.locator[shift + i], field.times(factor, coefficient))
+    }
+
+    if grows {
+      swap(edit work.earlier_locator, edit work.spare_locator)
+      earlier_miss = miss
+      earlier_at = at
+    }
+  }
+}
+
+// Returns the root that a locator has if this cell is wrong.
+fn Bch.root_for(self, cell: Size) -> Element { @field.power(cell + 1 - @data_cells - @check_cells) }
+
+fn Bch.find_wrong_cells(self, locator: [Element], edit wrong_cells: List<Size>) {
+  wrong_cells.clear()
+  for cell in 0..@data_cells + @check_cells {
+    if @field.evaluate(locator, @root_for(cell)) == zero { wrong_cells.push(cell) }
+  }
+}
+
+// Finds the size of each error by Forney's formula. Returns false if one isn't a remainder.
+fn Bch.find_true_remainders(self, block: [u8], edit work: Workspace) -> Bool {
+  field = @field
+  work.evaluator.clear()
+  work.derivative.clear()
+  for power in 1..work.locator.size {
+    var sum = zero
+    for i in 0..power {
+      sum = field.plus(sum, field.times(work.locator[i], work.syndromes[power - 1 - i]))
+    }
+
+    work.evaluator.push(sum)
+    work.derivative.push(field.times(field.element(power % field.prime), work.locator[power]))
+  }
+
+  for cell in work.wrong_cells {
+    root = @root_for(cell)
+    var fix =
+      field.over(field.evaluate(work.evaluator, root), field.evaluate(work.derivative, root))
+    if @first_root == 0 { fix = field.over(fix, root) }
+    fixed = field.plus(field.element(@remainders[block[cell]]), fix)
+    remainder = field.remainder(fixed) else return false
+    work.corrections.push(Correction { cell, remainder })
+  }
+
+  true
+}
