@@ -1,0 +1,40 @@
+// The few numbers that fix a code, and the rule that turns a corrected remainder into a level.
+
+import ./field { Modulus }
+
+pub type Levels = Int where 2 <= it <= 256
+
+// No field has an element for each cell of a longer block.
+pub type Cells = Int where 1 <= it <= 65_535
+
+pub data Shape { levels: Levels, cells: Cells }
+
+// In each block, up to `slips` cells may each fall by up to `down` levels or rise by up to `up`.
+pub data Promise { slips: u16, down: u8, up: u8 }
+
+pub data Design { shape: Shape, modulus: Modulus, promise: Promise }
+
+// Whether the levels that one reading could have slipped from all have different remainders.
+pub fn Design.tells_slips_apart(self) -> Bool {
+  @modulus >= min(Int(@promise.down) + Int(@promise.up) + 1, @shape.levels)
+}
+
+// Returns the level with this remainder that could have slipped to `reading`, if there is one.
+pub fn Design.restore(self, reading: u8, remainder: u8) -> u8? {
+  claim if result is some(level) {
+    level < @shape.levels and -Int(@promise.down) <= Int(reading) - Int(level) <= @promise.up
+  }
+
+  lowest = max(Int(reading) - Int(@promise.up), 0)
+  highest = min(Int(reading) + Int(@promise.down), @shape.levels - 1)
+  level = lowest + (Int(remainder) - lowest).floor_mod(@modulus)
+  if level <= highest { u8(level) } else { none }
+}
+
+// Given the true remainder, any slip of the promised size and direction is undone exactly.
+pub proof fn slip_is_undone(design: Design, written: u8, reading: u8) {
+  require design.tells_slips_apart(), written < design.shape.levels
+  require -Int(design.promise.down) <= Int(reading) - Int(written) <= design.promise.up
+
+  claim design.restore(reading, u8(Int(written) % design.modulus)) == written
+}
