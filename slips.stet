@@ -1,3 +1,146 @@
 // A repair code for memory cells that hold several levels and drift by only a step or two.
+//
+// It protects just the remainder of each level under a small modulus, and works out a slip from the
+// corrected remainder. A cell is a byte here, which holds its level.
 
 pub module
+
+import ./src/bch { Bch, Workspace }
+import ./src/design as designs
+import ./src/drifts as histograms { add_count }
+import ./src/field { Field }
+import ./src/generator { Roots }
+import ./src/layout { Layout }
+import ./src/packing
+
+pub type Modulus = field.Modulus
+
+pub type Cells = designs.Cells
+
+pub type Levels = designs.Levels
+
+pub type Shape = designs.Shape
+pub type Promise = designs.Promise
+pub type Design = designs.Design
+pub type Drift = histograms.Drift
+pub type Drifts = histograms.Drifts
+pub type CountOverflow = histograms.CountOverflow
+
+pub type BadDesign = unavailable_modulus | modulus_too_small | block_too_long | no_room
+
+BadDesign is Shown {
+  fn text(self) -> Text {
+    match self {
+      :unavailable_modulus => "the modulus has to be a prime or a power of two, and fit in a cell"
+      :modulus_too_small => "the modulus is too small to tell the promised slips apart"
+      :block_too_long => "the block has too many cells for this modulus"
+      :no_room => "the checks leave no room for data"
+    }
+  }
+}
+
+// Cells and blocks are counted from 0.
+pub type Unreadable = partial_block | impossible_level(Size) | beyond_repair(Size)
+
+Unreadable is Shown {
+  fn text(self) -> Text {
+    match self {
+      :partial_block => "the cells aren't a whole number of blocks"
+      :impossible_level(cell) => "cell {cell} has a level that it can't hold"
+      :beyond_repair(block) => "block {block} has slipped by more than the code can repair"
+    }
+  }
+}
+
+pub data Mended {
+  bytes: List<u8>,
+  // The levels as they were written. Writing them again stops slips from piling up.
+  cells: List<u8>,
+  drifts: Drifts,
+}
+
+// A design and its tables. Make it once, and use it for every block.
+pub type Code { pub readonly design: Design, layout: Layout, bch: Bch }
+
+pub fn Code.new(design: Design) -> Code fails BadDesign {
+  Design { shape, modulus, promise } = design
+  if modulus > shape.levels or not field.is_available(modulus) { fail :unavailable_modulus }
+  if not design.tells_slips_apart() { fail :modulus_too_small }
+  order = field.order_for(modulus, shape.cells) else fail :block_too_long
+  roots = Roots.new(modulus, order, promise.slips)
+  if roots.count >= shape.cells { fail :no_room }
+  layout = Layout.new(shape, modulus, roots.count)
+  if layout.capacity == 0 { fail :no_room }
+  Code { design, layout, bch: Bch.new(Field.new(modulus, order), roots, shape.cells) }
+}
+
+// Returns how many bytes a block holds.
+pub fn Code.capacity(self) -> Size { @layout.capacity }
+
+// Returns the levels to write, for as many blocks as the bytes need. Zeros fill up the last one.
+pub fn Code.encode(self, bytes: [u8]) -> List<u8> {
+  size = @design.shape.cells
+  var cells = List<u8>(), work = Workspace.new()
+  cells.reserve(bytes.size.ceil_div(@capacity()) * size)
+  for part in bytes.chunks(@capacity()) {
+    start = cells.size
+    cells.grow_by(size, 0)
+    edit block = cells[start..]
+    @layout.pack(part, edit block)
+    @bch.find_checks(block, edit work)
+    @layout.add_checks(work.checks, edit block)
+  }
+
+  cells
+}
+
+// Repairs the readings of any number of whole blocks, and adds each cell's drift to `drifts`.
+//
+// A block that has slipped by more than the promise is refused, unless some other bytes could have
+// slipped into it within the promise. Then it's mended to those.
+pub fn Code.mend(self, readings: [u8], take drifts: Drifts = Map()) -> Mended
+    fails Unreadable | CountOverflow {
+  size = @design.shape.cells
+  if readings.size % size != 0 { fail Unreadable.partial_block }
+
+  var cells = List<u8>(), bytes = List<u8>(), counts = drifts, steady = readings.size
+  var work = Workspace.new(), quotients = List<u8>()
+  cells.reserve(readings.size)
+  bytes.reserve(readings.size / size * @capacity() + packing.spare_bytes)
+  for number in 0..readings.size / size {
+    start = number * size
+    block = readings[start..start + size]
+    if first_too_high(block, @design.shape.levels) is some(cell) {
+      fail Unreadable.impossible_level(start + cell)
+    }
+
+    if not @bch.find_corrections(block, edit work) { fail Unreadable.beyond_repair(number) }
+    cells.extend(block)
+    for correction in work.corrections {
+      reading = block[correction.cell]
+      level =
+        @design.restore(reading, correction.remainder) else fail Unreadable.beyond_repair(number)
+      cells[start + correction.cell] = level
+      add_count(edit counts, Int(reading) - Int(level), 1)
+    }
+
+    steady -= work.corrections.size
+    filled = bytes.size
+    bytes.grow_by(@capacity() + packing.spare_bytes, 0)
+    if not @layout.unpack(cells[start..], edit quotients, edit bytes[filled..]) {
+      fail Unreadable.beyond_repair(number)
+    }
+
+    bytes.truncate(filled + @capacity())
+  }
+
+  add_count(edit counts, 0, steady)
+  Mended { bytes, cells, drifts: counts }
+}
+
+// Taking the maximum first lets the usual case run as vector code.
+simd fn first_too_high(readings: [u8], levels: Int) -> Size? {
+  var highest = u8(0)
+  for reading in readings { highest = max(highest, reading) }
+  if highest < levels { none } else { readings.find_where(reading => reading >= levels) }
+}

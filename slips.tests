@@ -1,0 +1,121 @@
+import random
+
+fn design(levels: Int, cells: Int, modulus: Int, slips: Int, down: Int, up: Int) -> Design {
+  promise = Promise { slips: u16(slips), down: u8(down), up: u8(up) }
+  Design { shape: Shape { levels, cells }, modulus, promise }
+}
+
+fn meter_code() -> Code { Code.new(design(8, 20, 3, slips: 2, down: 1, up: 1)) }
+
+test "slips are mended and counted, and the last block is filled with zeros" {
+  code = meter_code()
+  written = code.encode("paid 2.50")
+  expect code.capacity() == 5 and written.size == 40
+
+  var readings = copy written
+  readings[0] += 1
+  readings[1] -= 1
+  readings[39] += 1
+  mended = code.mend(readings, Map.of_pairs([(0, 100), (1, 5), (-2, 1)]))
+  expect mended.bytes == concat(["paid 2.50", [0]])
+  expect mended.cells == written
+  expect mended.drifts == Map.of_pairs([(0, 137), (1, 7), (-1, 1), (-2, 1)])
+}
+
+test "no bytes take no cells" {
+  expect meter_code().encode([]) == []
+  expect meter_code().mend([]) == Mended { bytes: [], cells: [], drifts: Map() }
+}
+
+test "a failure says where the problem is" {
+  code = meter_code()
+  var readings = code.encode([0; 10])
+  expect code.mend(readings[..39]) fails Unreadable.partial_block
+  readings[23] = 8
+  expect code.mend(readings) fails Unreadable.impossible_level(23)
+
+  // The cell's remainder should be 0, and the promise doesn't reach a level that has it.
+  readings[23] = 2
+  expect Code.new(design(8, 20, 3, slips: 2, down: 0, up: 1))
+    .mend(readings) fails Unreadable.beyond_repair(1)
+}
+
+test "a count that would overflow is reported" {
+  code = meter_code()
+  full: Drifts = Map.of_pairs([(0, u64.max_value() - 19)])
+  expect code.mend(code.encode("a"), full) fails CountOverflow { drift: 0 }
+}
+
+test "a design that can't work is refused" {
+  expect Code.new(design(8, 20, 6, 1, 1, 1)) fails :unavailable_modulus
+  expect Code.new(design(8, 20, 11, 1, 1, 1)) fails :unavailable_modulus
+  expect Code.new(design(8, 20, 2, 1, 1, 1)) fails :modulus_too_small
+  expect Code.new(design(8, 15_625, 5, 1, 1, 1)) fails :block_too_long
+  expect Code.new(design(8, 20, 3, 65_535, 1, 1)) fails :no_room
+  expect Code.new(design(8, 2, 2, 0, 0, 0)) fails :no_room
+}
+
+// Gives `count` different cells a slip that the promise covers, unless a cell has room for none.
+fn with_slips(design: Design, written: [u8], count: Int, edit rng: random.Rng) -> List<u8> {
+  var readings = copy written
+  for cell in rng.sample(List.filled_by(written.size, cell => cell), count) {
+    lowest = max(Int(written[cell]) - Int(design.promise.down), 0)
+    highest = min(Int(written[cell]) + Int(design.promise.up), design.shape.levels - 1)
+    if lowest == highest { continue }
+    level = rng.between(lowest, highest - 1)
+    readings[cell] = u8(if level < written[cell] { level } else { level + 1 })
+  }
+
+  readings
+}
+
+fn expect_promise_kept(design: Design, edit rng: random.Rng) {
+  code = Code.new(design)
+  slips = Int(design.promise.slips)
+  for count in [slips, slips, rng.below(slips + 1), 0] {
+    bytes = rng.bytes(code.capacity())
+    written = code.encode(bytes)
+    expect written.size == design.shape.cells
+    expect written.all(level => level < design.shape.levels)
+
+    readings = with_slips(design, written, count, edit rng)
+    var drifts: Drifts = Map()
+    for i, reading in readings { drifts.get_or_insert(Int(reading) - Int(written[i]), 0) += 1 }
+    expect code.mend(readings) == Mended { bytes, cells: written, drifts }
+  }
+}
+
+test "every modulus keeps its promise, in every size of cell up to 17 levels and some larger" {
+  levels = each(2, 3, 4, 5, 6, 7, 8, 9, 10, 11, 12, 13, 14, 15, 16, 17, 32, 64, 100, 128, 255, 256)
+  var rng = random.new(levels)
+  for modulus in 2..=levels {
+    if not field.is_available(modulus) { continue }
+    down = rng.below(modulus)
+    cells = rng.between(60, if modulus < 32 { 300 } else { max(modulus - 1, 60) })
+    expect_promise_kept(design(levels, cells, modulus, 5, down, modulus - 1 - down), edit rng)
+  }
+}
+
+test "a modulus that's the number of levels mends slips of any size" {
+  levels = each(2, 3, 4, 7, 16)
+  var rng = random.new(levels)
+  expect_promise_kept(design(levels, 90, levels, 4, 255, 255), edit rng)
+}
+
+type SmallLevels = Int where 2 <= it <= 16
+type Step = Int where 0 <= it <= 3
+
+test "any small design is refused or keeps its promise" (
+  levels: SmallLevels,
+  modulus: SmallLevels,
+  cells: u8,
+  slips: u8,
+  down: Step,
+  up: Step,
+  seed: u32,
+) {
+  tried = design(levels, Int(cells) + 1, modulus, Int(slips) % 24, down, up)
+  _ = Code.new(tried) catch _ { return }
+  var rng = random.new(seed)
+  expect_promise_kept(tried, edit rng)
+}
