@@ -1,0 +1,17 @@
+// Cells outlive the program that wrote them, so these levels must never change. They were worked
+// out by a separate program, which shares no code with the package.
+
+import slips { Code, Design, Promise, Shape }
+
+test "a design always writes the same levels" {
+  (levels, modulus, slips, expected) = each(
+    (8, 2, 2, "555260535411700146017121716360"),
+    (16, 3, 2, "d65647562702432313730002102020"),
+    (8, 4, 2, "5552605354117001460132417600000330012111"),
+    (6, 5, 1, "1223522250444250053505342533111000004430"),
+    (10, 8, 2, "1418267478252465870541440000000005562621"),
+  )
+  promise = Promise { slips: u16(slips), down: 0, up: 1 }
+  code = Code.new(Design { shape: Shape { levels, cells: expected.size }, modulus, promise })
+  expect code.encode("meter 4217").map(level => level.hex(1)).join("") == expected
+}
