@@ -6,6 +6,7 @@
 pub module
 
 import ./src/bch { Bch, Workspace }
+import ./src/choice { available_codes, roomiest }
 import ./src/design as designs
 import ./src/drifts as histograms { add_count }
 import ./src/field { Field }
@@ -25,6 +26,30 @@ pub type Design = designs.Design
 pub type Drift = histograms.Drift
 pub type Drifts = histograms.Drifts
 pub type CountOverflow = histograms.CountOverflow
+
+pub type Choice = choice.Choice
+
+pub type NoChoice = bad_target | empty_histogram | target_out_of_reach
+
+NoChoice is Shown {
+  fn text(self) -> Text {
+    match self {
+      :bad_target => "the greatest risk has to be more than 0 and less than 1"
+      :empty_histogram => "the histogram hasn't counted any cells"
+      :target_out_of_reach => "no available code is safe enough and has room for data"
+    }
+  }
+}
+
+// Returns the code that holds the most bytes, of those whose promise a block would break with a
+// chance of at most `max_risk`. Keep its design, since only the same one can read the cells again.
+pub fn choose(shape: Shape, drifts: Drifts, max_risk: F64) -> Choice fails NoChoice {
+  claim if succeeds { result.risk <= max_risk }
+
+  if not (0.0 < max_risk < 1.0) { fail :bad_target }
+  if drifts.all((_, count) => count == 0) { fail :empty_histogram }
+  roomiest(available_codes(shape, drifts), max_risk) else fail :target_out_of_reach
+}
 
 pub type BadDesign = unavailable_modulus | modulus_too_small | block_too_long | no_room
 

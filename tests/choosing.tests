@@ -1,0 +1,122 @@
+import random
+import slips { Code, Design, Drifts, Promise, Shape, choose }
+
+fn promise(slips: u16, down: u8, up: u8) -> Promise { Promise { slips, down, up } }
+
+test "the modulus follows the drifts that really happen" {
+  shape = Shape { levels: 16, cells: 250 }
+  leaking = choose(shape, Map.of_pairs([(0, 9990), (-1, 10)]), 1e-6)
+  expect leaking.design == Design { shape, modulus: 2, promise: promise(5, down: 1, up: 0) }
+  expect leaking.capacity == 120
+
+  wandering = choose(shape, Map.of_pairs([(0, 9990), (-1, 4), (1, 4), (2, 2)]), 1e-6)
+  expect wandering.design.modulus == 4 and wandering.design.promise == promise(5, down: 1, up: 2)
+}
+
+test "a drift that's rarer than the target costs nothing" {
+  shape = Shape { levels: 16, cells: 250 }
+  drifts: Drifts = Map.of_pairs([(0, 999_000_000_000), (1, 1_000_000_000), (-6, 1)])
+  expect choose(shape, drifts, 1e-6).design.modulus == 2
+  expect choose(shape, drifts, 1e-12).design
+    == Design { shape, modulus: 16, promise: promise(9, 6, 1) }
+}
+
+test "memory that never slips is all data" {
+  choice = choose(Shape { levels: 8, cells: 64 }, Map.of_pairs([(0, 1000)]), 1e-9)
+  expect choice.capacity == 24 and choice.risk == 0.0
+}
+
+test "a choice that can't be made says why" {
+  shape = Shape { levels: 8, cells: 64 }
+  drifts: Drifts = Map.of_pairs([(0, 1000), (1, 1)])
+  expect choose(shape, drifts, each(0.0, 1.0, -0.5, F64.nan())) fails :bad_target
+  expect choose(shape, Map(), 0.1) fails :empty_histogram
+  expect choose(shape, Map.of_pairs([(1, 0)]), 0.1) fails :empty_histogram
+  expect choose(shape, Map.of_pairs([(1, 1)]), 0.1) fails :target_out_of_reach
+  expect choose(Shape { levels: 8, cells: 2 }, drifts, 0.1) fails :target_out_of_reach
+}
+
+// Follows a block a cell at a time, keeping the chance of each number of slips so far.
+fn plain_risk(design: Design, drifts: Drifts) -> F64 {
+  total = F64(drifts.values().sum())
+  var chances = List.filled(Int(design.promise.slips) + 1, 0.0), broken = 0.0
+  chances[0] = 1.0
+  for _ in 0..design.shape.cells {
+    var next = List.filled(chances.size, 0.0)
+    for drift, count in drifts {
+      is_promised = -Int(design.promise.down) <= drift <= design.promise.up
+      for so_far, chance in chances {
+        after = so_far + Int(drift != 0)
+        share = chance * F64(count) / total
+        if is_promised and after < next.size { next[after] += share } else { broken += share }
+      }
+    }
+
+    chances = next
+  }
+
+  broken
+}
+
+// Tries every design that `Code.new` accepts, for drifts from -2 to 2.
+fn most_room(shape: Shape, drifts: Drifts, max_risk: F64) -> Int {
+  var most = 0
+  for modulus in 2..=shape.levels {
+    for slips in 0..shape.cells {
+      var design = Design { shape, modulus, promise: promise(u16(slips), down: 0, up: 0) }
+      if (Code.new(design).capacity() catch _ { 0 }) <= most { continue }
+      for reach in 0..9 {
+        design.promise = promise(u16(slips), down: u8(reach / 3), up: u8(reach % 3))
+        if plain_risk(design, drifts) > max_risk { continue }
+        most = max(most, Code.new(design).capacity() catch _ { 0 })
+      }
+    }
+  }
+
+  most
+}
+
+test "no design that meets the target is roomier than the one that's chosen" {
+  set_time_limit(120s)
+  shape = Shape { levels: each(2, 3, 4, 5, 6, 8, 9, 16), cells: each(6, 15, 16, 40) }
+  var rng = random.new(shape.levels * 100 + shape.cells)
+  for _ in 0..6 {
+    var drifts: Drifts = Map.of_pairs([(0, 1_000_003)])
+    for drift in -2..=2 {
+      if drift != 0 and drift.abs() < shape.levels and rng.chance(0.6) {
+        drifts[drift] = u64(rng.below(10.pow(rng.between(1, 5))))
+      }
+    }
+
+    max_risk = 0.1.powi(rng.between(1, 8))
+    most = most_room(shape, drifts, max_risk)
+    if most == 0 {
+      expect choose(shape, drifts, max_risk) fails :target_out_of_reach
+      continue
+    }
+
+    choice = choose(shape, drifts, max_risk)
+    expect choice.capacity == most and Code.new(choice.design).capacity() == most
+    expect (choice.risk - plain_risk(choice.design, drifts)).abs() <= 1e-9 * choice.risk
+    expect choice.risk <= max_risk
+  }
+}
+
+test "the chosen code loses no more blocks than it says" {
+  drifts: Drifts = Map.of_pairs([(0, 980), (-1, 12), (1, 8)])
+  choice = choose(Shape { levels: 16, cells: 80 }, drifts, 0.1)
+  code = Code.new(choice.design)
+  var rng = random.new(7), lost = 0
+  for _ in 0..2000 {
+    bytes = rng.bytes(code.capacity())
+    readings = code.encode(bytes).map(level => {
+      roll = rng.below(1000)
+      drift = if roll < 12 { -1 } else { Int(roll < 20) }
+      u8((Int(level) + drift).clamp(0, 15))  // A cell can't drift past either end.
+    })
+
+    if (code.mend(readings).bytes catch _ { [] }) != bytes { lost += 1 }
+  }
+
+  expect 0 < lost and F64(lost) <= 2000.0 * choice.risk
+}
