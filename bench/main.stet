@@ -1,0 +1,65 @@
+// Times encoding and mending, for a few kinds of memory.
+
+import random
+import slips { Code, Drifts, Shape }
+
+const total_cells = 1 << 22
+
+// Returns the best of several runs, in millions of cells a second.
+fn speed<E>(run: fn() -> Int fails E) -> Text {
+  var best = 1h
+  for _ in 0..9 {
+    start = Clock.monotonic()
+    if run() == 0 { panic("a run did no work") }
+    best = min(best, Clock.monotonic() - start)
+  }
+
+  (F64(total_cells) / best.float_seconds() / 1e6).to_fixed(0).pad_start(8)
+}
+
+fn with_slips(code: Code, written: [u8], per_block: Int, edit rng: random.Rng) -> List<u8> {
+  var readings = copy written
+  size = code.design.shape.cells
+  for start in 0..readings.size by size {
+    for _ in 0..per_block {
+      cell = start + rng.below(size)
+      if written[cell] > 0 { readings[cell] = written[cell] - 1 }
+    }
+  }
+
+  readings
+}
+
+fn time_memory(name: Str, shape: Shape, drifts: Drifts) {
+  code = Code.new(slips.choose(shape, drifts, 1e-9).design)
+  most = Int(code.design.promise.slips)
+  var rng = random.new(1)
+  bytes = rng.bytes(total_cells / shape.cells * code.capacity())
+  written = code.encode(bytes)
+
+  var line = "{name.pad_end(6)}{shape.levels.text().pad_start(7)}{shape.cells.text().pad_start(7)}"
+  line.add("{code.design.modulus.text().pad_start(8)}{most.text().pad_start(6)}")
+  line.add(speed(() => code.encode(bytes).size))
+  for per_block in [0, 1, most] {
+    readings = with_slips(code, written, per_block, edit rng)
+    if code.mend(readings).bytes != bytes { panic("a block wasn't restored") }
+    line.add(speed(() => code.mend(readings).bytes.size))
+  }
+
+  Console.print(line)
+}
+
+fn main() {
+  down: Drifts = Map.of_pairs([(0, 9_996), (-1, 4)])
+  one: Drifts = Map.of_pairs([(0, 9_996), (-1, 3), (1, 1)])
+  two: Drifts = Map.of_pairs([(0, 9_996), (-2, 1), (-1, 1), (1, 1), (2, 1)])
+
+  Console.print("Millions of cells a second, to encode and to mend 0, 1 or the most slips a block")
+  Console.print("drift  levels  cells modulus slips  encode  mend 0  mend 1    most")
+  time_memory("-1", Shape { levels: 8, cells: 128 }, down)
+  time_memory("-1", Shape { levels: 8, cells: 1000 }, down)
+  time_memory("-1..1", Shape { levels: 8, cells: 1000 }, one)
+  time_memory("-1..1", Shape { levels: 6, cells: 700 }, one)
+  time_memory("-2..2", Shape { levels: 16, cells: 600 }, two)
+  time_memory("-1..1", Shape { levels: 16, cells: 65_535 }, one)
+}
