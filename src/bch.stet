@@ -5,6 +5,7 @@
 import ./divider { Divider, Register }
 import ./field { Element, Field, one, zero }
 import ./generator { Roots }
+import ./search { Search, root_for }
 
 pub type Bch {
   pub readonly data_cells: Size,
@@ -13,6 +14,7 @@ pub type Bch {
   first_root: Int,
   field: Field,
   divider: Divider,
+  search: Search,
   // The remainder of each level.
   remainders: [u8; 256],
 }
@@ -47,6 +49,7 @@ pub fn Bch.new(take field: Field, roots: Roots, cells: Size) -> Bch {
     strength: roots.strength,
     first_root: roots.first,
     divider: Divider.new(field, roots.polynomial(field)),
+    search: Search.new(field, cells, roots.strength),
     field,
     remainders,
   }
@@ -74,7 +77,7 @@ pub fn Bch.find_corrections(self, block: [u8], edit work: Workspace) -> Bool {
   error_count = work.locator.size - 1
   if error_count > @strength { return false }
 
-  @find_wrong_cells(work.locator, edit work.wrong_cells)
+  @search.find_wrong_cells(@field, work.locator, edit work.wrong_cells)
   work.wrong_cells.size == error_count and @find_true_remainders(block, edit work)
 }
 
@@ -135,16 +138,6 @@ fn Bch.find_locator(self, edit work: Workspace) {
   }
 }
 
-// Returns the root that a locator has if this cell is wrong.
-fn Bch.root_for(self, cell: Size) -> Element { @field.power(cell + 1 - @data_cells - @check_cells) }
-
-fn Bch.find_wrong_cells(self, locator: [Element], edit wrong_cells: List<Size>) {
-  wrong_cells.clear()
-  for cell in 0..@data_cells + @check_cells {
-    if @field.evaluate(locator, @root_for(cell)) == zero { wrong_cells.push(cell) }
-  }
-}
-
 // Finds the size of each error by Forney's formula. Returns false if one isn't a remainder.
 fn Bch.find_true_remainders(self, block: [u8], edit work: Workspace) -> Bool {
   field = @field
@@ -161,7 +154,7 @@ fn Bch.find_true_remainders(self, block: [u8], edit work: Workspace) -> Bool {
   }
 
   for cell in work.wrong_cells {
-    root = @root_for(cell)
+    root = root_for(field, block.size, cell)
     var fix =
       field.over(field.evaluate(work.evaluator, root), field.evaluate(work.derivative, root))
     if @first_root == 0 { fix = field.over(fix, root) }

@@ -45,6 +45,8 @@ pub type Field {
   // The number of nonzero elements.
   pub readonly order: u16,
   minus_one: Element,
+  // Each nonzero element's coordinates as the digits of a number, by its logarithm.
+  pub readonly coordinates: List<u16>,
   // The sum of one and each nonzero element, by its logarithm. These are Zech's logarithms.
   successors: List<Element>,
   // The element that stands for each remainder.
@@ -80,6 +82,7 @@ pub fn Field.new(modulus: Modulus, order: u16) -> Field {
     order,
     minus_one: by_digits[prime - 1],
     successors: powers.map(digits => by_digits[add_multiple(digits, 1, 1, prime)]),
+    coordinates: powers,
     elements,
     remainders,
   }

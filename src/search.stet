@@ -1,0 +1,144 @@
+// Finds the cells at which a locator polynomial is zero. This is Chien's search, as vector code.
+//
+// From one cell to the next, the term of degree d is multiplied by the generator to the power d. So
+// a table of every d-th power has that term's values side by side, whatever its coefficient, and
+// the polynomial's values are a sum of slices of such tables.
+//
+// The tables hold 16-bit sketches, which are as many of an element's coordinates as fit. A root's
+// sum is always zero, and the few other cells whose sums are zero are ruled out one at a time.
+
+import masks
+import ./field { Element, Field, zero }
+
+// Each degree's table is about as large as the field, so rare higher degrees go without.
+const max_tabled_degree = 64
+
+const row_size = 32
+const chunk_size = 8 * row_size
+
+// The sketches of every d-th power. The powers fall into cycles, and each cycle is followed by
+// enough of its start that a chunk can be read from anywhere in it.
+type TermTable {
+  cycle_count: Int,
+  cycle_size: Int,
+  // The number of steps that moves a logarithm on by `cycle_count`.
+  steps_per_unit: Int,
+  sketches: List<u16>,
+}
+
+// How an element's coordinates sit in a sketch. For an odd prime, each has a spare bit on top.
+data Digits { prime: u16, width: Int, lowest_bits: u16 } where 1 <= width <= 9
+
+pub type Search { cells: Size, digits: Digits, terms: List<TermTable> }
+
+// Returns the root that a locator has if this cell is wrong.
+pub inline fn root_for(field: Field, cells: Size, cell: Size) -> Element {
+  field.power(cell + 1 - cells)
+}
+
+pub fn Search.new(field: Field, cells: Size, max_degree: Size) -> Search {
+  prime: Int = field.prime
+  width = if prime == 2 { 1 } else { prime.bit_width() + 1 }
+  var lowest_bits = 0
+  for digit in 0..16 / width { lowest_bits |= 1 << (digit * width) }
+
+  sketches = field.coordinates.map(coordinates => {
+    var sketch = 0, rest = Int(coordinates)
+    for digit in 0..16 / width {
+      sketch |= (rest % prime) << (digit * width)
+      rest /= prime
+    }
+
+    u16(sketch)
+  })
+
+  Search {
+    cells,
+    digits: Digits { prime: u16(prime), width, lowest_bits: u16(lowest_bits) },
+    terms: List.filled_by(min(max_degree, max_tabled_degree), i => TermTable.new(sketches, i + 1)),
+  }
+}
+
+fn TermTable.new(by_log: [u16], degree: Int) -> TermTable {
+  cycle_count = degree.gcd(by_log.size)
+  cycle_size = by_log.size / cycle_count
+  var sketches = List<u16>(), steps_per_unit = 0
+  for cycle in 0..cycle_count {
+    for step in 0..cycle_size + chunk_size {
+      log = (cycle + step * degree) % by_log.size
+      if log == cycle_count { steps_per_unit = step % cycle_size }
+      sketches.push(by_log[log])
+    }
+  }
+
+  TermTable { cycle_count, cycle_size, steps_per_unit, sketches }
+}
+
+// Returns the sketches of a term for a chunk of cells, given its value at the first of them.
+inline fn TermTable.chunk_from(self, value: Element) -> [u16] {
+  cycle = Int(value.log) % @cycle_count
+  step = Int(value.log) / @cycle_count * @steps_per_unit % @cycle_size
+  at = cycle * (@cycle_size + chunk_size) + step
+  @sketches[at..at + chunk_size]
+}
+
+// Sets `wrong_cells`, in order. The locator's constant term comes first, and has to be one.
+pub fn Search.find_wrong_cells(
+  self,
+  field: Field,
+  locator: [Element],
+  edit wrong_cells: List<Size>,
+) {
+  wrong_cells.clear()
+  if locator.size == 2 and locator[1] != zero {
+    // One slip is the commonest case, and its cell can be read off.
+    cell = @cells - 1 - Int(field.negated(locator[1]).log)
+    if cell >= 0 { wrong_cells.push(cell) }
+    return
+  }
+
+  if locator.size - 1 <= @terms.size {
+    @find_suspects(field, locator, edit wrong_cells)
+  } else {
+    for cell in 0..@cells { wrong_cells.push(cell) }
+  }
+
+  wrong_cells.retain(cell => field.evaluate(locator, root_for(field, @cells, cell)) == zero)
+}
+
+// Adds each cell at which the sketch of the locator's value is zero.
+simd fn Search.find_suspects(self, field: Field, locator: [Element], edit suspects: List<Size>) {
+  Digits { prime, width, lowest_bits } = @digits
+
+  // Adding this sets the spare bit of each digit that has reached the prime.
+  bias = ((u16(1) << (width - 1)) -% prime) *% lowest_bits
+  for first in 0..@cells by chunk_size {
+    root = root_for(field, @cells, first)
+    var sums = [u16(1); chunk_size], power = root
+    for i, coefficient in locator[1..] {
+      value = field.times(coefficient, power)
+      power = field.times(power, root)
+      if value == zero { continue }
+      term = @terms[i].chunk_from(value)
+      if prime == 2 {
+        for k in 0..chunk_size { sums[k] ^= term[k] }
+      } else {
+        for k in 0..chunk_size {
+          sum = sums[k] +% term[k]
+          sums[k] = sum -% (((sum +% bias) >> (width - 1)) & lowest_bits) *% prime
+        }
+      }
+    }
+
+    for row in 0..chunk_size / row_size {
+      var zeros = u64(masks.bitmask_x32(k => sums[row * row_size + k] == 0))
+      while zeros != 0 {
+        decreases zeros
+
+        cell = first + row * row_size + masks.first_set_bit(zeros)
+        if cell < @cells { suspects.push(cell) }
+        zeros = masks.clear_first_set_bit(zeros)
+      }
+    }
+  }
+}
