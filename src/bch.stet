@@ -26,6 +26,8 @@ pub type Workspace {
   pub readonly checks: List<u8> = [],
   pub readonly corrections: List<Correction> = [],
   register: Register = Register.new(),
+  term_logs: List<u32> = [],
+  term_degrees: List<u32> = [],
   syndromes: List<Element> = [],
   locator: List<Element> = [],
   earlier_locator: List<Element> = [],
@@ -72,7 +74,7 @@ pub fn Bch.find_corrections(self, block: [u8], edit work: Workspace) -> Bool {
   for i, level in check_levels { difference |= @remainders[level] ^ work.checks[i] }
   if difference == 0 { return true }
 
-  @find_syndromes(check_levels, work.checks, edit work.syndromes)
+  @find_syndromes(check_levels, edit work)
   @find_locator(edit work)
   error_count = work.locator.size - 1
   if error_count > @strength { return false }
@@ -83,19 +85,35 @@ pub fn Bch.find_corrections(self, block: [u8], edit work: Workspace) -> Bool {
 
 // Evaluates the block at each root of the run. The difference between its checks and the right
 // ones has the same values there, and is much shorter.
-fn Bch.find_syndromes(self, check_levels: [u8], checks: [u8], edit syndromes: List<Element>) {
+simd fn Bch.find_syndromes(self, check_levels: [u8], edit work: Workspace) {
   field = @field
-  syndromes.clear()
-  syndromes.grow_by(2 * @strength, zero)
+  work.term_logs.grow_to(check_levels.size, 0)
+  work.term_degrees.grow_to(check_levels.size, 0)
+  var count: Size = 0
   for i, level in check_levels {
-    var term = field.minus(field.element(@remainders[level]), field.element(checks[i]))
-    if term == zero { continue }
-    step = field.power(check_levels.size - 1 - i)
-    if @first_root == 1 { term = field.times(term, step) }
-    for edit syndrome in syndromes {
-      syndrome = field.plus(syndrome, term)
-      term = field.times(term, step)
+    difference = field.difference(@remainders[level], work.checks[i])
+    work.term_logs[count] = field.element(difference).log
+    work.term_degrees[count] = u32(check_levels.size - 1 - i)
+    count += Int(difference != 0)
+  }
+
+  // Going from one root to the next adds each term's degree to its logarithm.
+  edit logs = work.term_logs[..count]
+  degrees = work.term_degrees[..count]
+  work.syndromes.clear()
+  for root in @first_root..@first_root + 2 * @strength {
+    if root > 0 {
+      for i in 0..count { logs[i] = field.reduced(logs[i] +% degrees[i]) }
     }
+
+    // A conjugate's value follows from an earlier one.
+    work.syndromes.push(
+      if root > 0 and root % field.modulus == 0 {
+        field.conjugate(work.syndromes[root / field.modulus - @first_root])
+      } else {
+        field.sum_of_powers(logs)
+      }
+    )
   }
 }
 

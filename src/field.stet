@@ -3,6 +3,8 @@
 // The remainders of a prime form a field as they are. Those of a power of two form one if they're
 // added by exclusive or. Either is extended until it has a different element for each cell.
 
+import ./lanes { low_bits }
+
 pub const max_field_size = 1 << 16
 
 pub type Modulus = Int where 2 <= it <= 256
@@ -47,6 +49,11 @@ pub type Field {
   minus_one: Element,
   // Each nonzero element's coordinates as the digits of a number, by its logarithm.
   pub readonly coordinates: List<u16>,
+  by_coordinates: List<Element>,
+  // For an odd prime, the coordinates again, spread out so that many can be added before one
+  // carries.
+  spread: List<u64>,
+  dimension: Int,
   // The sum of one and each nonzero element, by its logarithm. These are Zech's logarithms.
   successors: List<Element>,
   // The element that stands for each remainder.
@@ -58,31 +65,45 @@ pub type Field {
 pub fn Field.new(modulus: Modulus, order: u16) -> Field {
   prime = if modulus.is_power_of_two() { 2 } else { modulus }
   powers = powers_of_generator(prime, order)
-  var by_digits = List.filled(Int(order) + 1, zero)
-  for log, digits in powers { by_digits[digits] = Element { log: u16(log) } }
+  var by_coordinates = List.filled(Int(order) + 1, zero)
+  for log, digits in powers { by_coordinates[digits] = Element { log: u16(log) } }
 
   // Bit i of a remainder stands for the i-th power of an element that generates the subfield.
   stride = Int(order) / (modulus - 1)
   elements = List.filled_by(modulus, remainder => {
-    if prime != 2 { return by_digits[remainder] }
+    if prime != 2 { return by_coordinates[remainder] }
     var digits = u16(0)
     for bit in 0..remainder.bit_width() {
       if (remainder >> bit) & 1 == 1 { digits ^= powers[bit * stride] }
     }
 
-    by_digits[digits]
+    by_coordinates[digits]
   })
 
   var remainders = List.filled(order, u8(0))
   for remainder in 1..modulus { remainders[elements[remainder].log] = u8(remainder) }
 
+  var dimension = 1
+  while prime.pow(dimension) <= order {
+    decreases 16 - dimension
+
+    dimension += 1
+  }
+
   Field {
     modulus,
     prime,
     order,
-    minus_one: by_digits[prime - 1],
-    successors: powers.map(digits => by_digits[add_multiple(digits, 1, 1, prime)]),
+    minus_one: by_coordinates[prime - 1],
+    successors: powers.map(digits => by_coordinates[add_multiple(digits, 1, 1, prime)]),
+    spread: if prime == 2 {
+      []
+    } else {
+      powers.map(digits => respaced(digits, prime, dimension, 64 / dimension))
+    },
+    dimension,
     coordinates: powers,
+    by_coordinates,
     elements,
     remainders,
   }
@@ -126,23 +147,35 @@ fn add_multiple(a: Int, factor: Int, b: Int, prime: Modulus) -> Int {
   sum
 }
 
+// Returns the lowest `count` digits of a number, each in `width` bits of its own.
+pub fn respaced(digits: u16, prime: Modulus, count: Int, width: Int) -> u64 {
+  var spaced = u64(0), rest = Int(digits)
+  for place in 0..count {
+    spaced |= u64(rest % prime) << (place * width)
+    rest /= prime
+  }
+
+  spaced
+}
+
 // Returns the generator to any power, even a negative one.
 pub fn Field.power(self, exponent: Int) -> Element {
   Element { log: u16(exponent.floor_mod(Int(@order))) }
 }
 
+// Returns log % order, for a logarithm that's less than twice the order.
+pub inline fn Field.reduced(self, log: u32) -> u32 { min(log, log -% u32(@order)) }
+
 pub inline fn Field.times(self, a: Element, b: Element) -> Element {
   if a == zero or b == zero { return zero }
-  log = Int(a.log) + Int(b.log)
-  Element { log: u16(if log >= @order { log - @order } else { log }) }
+  Element { log: u16(@reduced(u32(a.log) + u32(b.log))) }
 }
 
 pub inline fn Field.over(self, a: Element, b: Element) -> Element {
   require b != zero
 
   if a == zero { return zero }
-  log = Int(a.log) - Int(b.log)
-  Element { log: u16(if log < 0 { log + @order } else { log }) }
+  Element { log: u16(@reduced(u32(a.log) + u32(@order) - u32(b.log))) }
 }
 
 pub inline fn Field.plus(self, a: Element, b: Element) -> Element {
@@ -155,6 +188,35 @@ pub inline fn Field.negated(self, a: Element) -> Element { @times(a, @minus_one)
 
 pub inline fn Field.minus(self, a: Element, b: Element) -> Element { @plus(a, @negated(b)) }
 
+// Raises an element to the power of the modulus.
+pub inline fn Field.conjugate(self, a: Element) -> Element {
+  if a == zero { zero } else { @power(Int(a.log) * @modulus) }
+}
+
+// Adds up the nonzero elements that have these logarithms, several times faster than `plus` would.
+pub inline fn Field.sum_of_powers(self, logs: [u32]) -> Element {
+  if @prime == 2 {
+    var digits = u16(0)
+    for log in logs { digits ^= @coordinates[log] }
+    return @by_coordinates[digits]
+  }
+
+  width = 64 / @dimension
+  mask = low_bits(min(width, 32))
+  var sum = zero
+  for batch in logs.chunks(Int(mask >> @prime.bit_width())) {
+    var totals = u64(0), digits = 0
+    for log in batch { totals += @spread[log] }
+    for place in reverse 0..@dimension {
+      digits = digits * @prime + Int(u32((totals >> (place * width)) & mask) % u32(@prime))
+    }
+
+    sum = @plus(sum, @by_coordinates[digits])
+  }
+
+  sum
+}
+
 // Evaluates a polynomial whose constant term is first.
 pub fn Field.evaluate(self, polynomial: [Element], x: Element) -> Element {
   var sum = zero, power = one
@@ -164,6 +226,15 @@ pub fn Field.evaluate(self, polynomial: [Element], x: Element) -> Element {
   }
 
   sum
+}
+
+// Returns the remainder that stands for a - b.
+pub inline fn Field.difference(self, a: u8, b: u8) -> u8 {
+  if @prime == 2 {
+    a ^ b
+  } else {
+    a -% b +% (if a < b { u8.wrap(@prime) } else { 0 })
+  }
 }
 
 pub inline fn Field.element(self, remainder: Int) -> Element { @elements[remainder] }

@@ -52,3 +52,17 @@ test "remainders keep their own arithmetic inside a larger field" {
 
   expect field.remainder(field.power(1)) is none
 }
+
+test "a long sum of powers is the same as adding them one at a time" {
+  (modulus, cells) = each((4, 60), (3, 2), (3, 59_048), (7, 16_806), (251, 1), (251, 300))
+  field = field_for(modulus, cells)
+
+  // The element whose digits are all as large as they can be is the likeliest to carry.
+  largest = u32(field.by_coordinates[field.order].log)
+  logs = List.filled(300, largest) + List.filled_by(300, i => u32(i * i % field.order))
+  var sum = zero
+  for i, log in logs {
+    expect field.sum_of_powers(logs[..i]) == sum
+    sum = field.plus(sum, field.power(log))
+  }
+}

@@ -8,7 +8,7 @@
 // sum is always zero, and the few other cells whose sums are zero are ruled out one at a time.
 
 import masks
-import ./field { Element, Field, zero }
+import ./field { Element, Field, respaced, zero }
 
 // Each degree's table is about as large as the field, so rare higher degrees go without.
 const max_tabled_degree = 64
@@ -42,16 +42,7 @@ pub fn Search.new(field: Field, cells: Size, max_degree: Size) -> Search {
   var lowest_bits = 0
   for digit in 0..16 / width { lowest_bits |= 1 << (digit * width) }
 
-  sketches = field.coordinates.map(coordinates => {
-    var sketch = 0, rest = Int(coordinates)
-    for digit in 0..16 / width {
-      sketch |= (rest % prime) << (digit * width)
-      rest /= prime
-    }
-
-    u16(sketch)
-  })
-
+  sketches = field.coordinates.map(digits => u16(respaced(digits, prime, 16 / width, width)))
   Search {
     cells,
     digits: Digits { prime: u16(prime), width, lowest_bits: u16(lowest_bits) },
