@@ -70,18 +70,19 @@ inline fn each_chunk(levels: [u8], visit: fn([u8])) {
 // For a power of two. The register holds `width` bits for each check, the first check's lowest.
 pub type BinaryDivider {
   width: Width,
-  word_count: Size,
-  // For each word of the register, what each of a step's eight bytes adds to it.
-  tables: List<[[u64; 256]; 8]>,
+  // For each pair of words in the register, what each of a step's eight bytes adds to it.
+  tables: List<PairTable>,
 }
+
+type PairTable = [[[u64; 2]; 256]; 8]
 
 // A step takes as many groups of eight cells as fit in a word.
 inline fn groups_per_step(width: Width) -> Int { 8 / width }
 
 fn BinaryDivider.new(field: Field, generator: [Element]) -> BinaryDivider {
   width: Width = field.modulus.bit_width() - 1
-  word_count = ((generator.size - 1) * width).ceil_div(64)
-  var tables = List.filled(word_count, [[u64(0); 256]; 8])
+  pair_count = ((generator.size - 1) * width).ceil_div(128)
+  var tables = List.filled(pair_count, [[[u64(0); 2]; 256]; 8])
   for cell, effect in effects_of_cells(field, generator, 8 * groups_per_step(width)) {
     for bit in 0..width {
       from = cell * width + bit
@@ -90,28 +91,30 @@ fn BinaryDivider.new(field: Field, generator: [Element]) -> BinaryDivider {
         for check_bit in 0..width {
           to = check * width + check_bit
           is_set = u64((remainder >> check_bit) & 1)
-          tables[to / 64][from / 8][1 << (from % 8)] |= is_set << (to % 64)
+          tables[to / 128][from / 8][1 << (from % 8)][to / 64 % 2] |= is_set << (to % 64)
         }
       }
     }
   }
 
   // A byte's effect is the sum of the effects of its bits.
-  for edit word_tables in tables {
-    for edit effects in word_tables {
+  for edit pair_table in tables {
+    for edit effects in pair_table {
       for byte in 1..256 {
         rest = byte & (byte - 1)
-        effects[byte] = effects[rest] ^ effects[byte - rest]
+        for half in 0..2 {
+          effects[byte][half] = effects[rest][half] ^ effects[byte - rest][half]
+        }
       }
     }
   }
 
-  BinaryDivider { width, word_count, tables }
+  BinaryDivider { width, tables }
 }
 
 fn BinaryDivider.write_checks(self, levels: [u8], edit words: List<u64>, edit checks: [u8]) {
   words.clear()
-  words.grow_by(@word_count + 1, 0)
+  words.grow_by(2 * @tables.size + 1, 0)
   @divide(levels, edit words)
 
   for check in 0..checks.size {
@@ -131,8 +134,8 @@ simd fn BinaryDivider.divide(self, levels: [u8], edit words: [u64]) {
   }
 }
 
-inline fn divide_bits(tables: [[[u64; 256]; 8]], width: Width, levels: [u8], edit words: [u64]) {
-  require words.size == tables.size + 1
+inline fn divide_bits(tables: [PairTable], width: Width, levels: [u8], edit words: [u64]) {
+  require words.size == 2 * tables.size + 1
 
   step_groups = groups_per_step(width)
   step_bits = 8 * width * step_groups
@@ -145,9 +148,17 @@ inline fn divide_bits(tables: [[[u64; 256]; 8]], width: Width, levels: [u8], edi
       for k in 0..step_groups { input ^= groups[first + k] <<% (8 * width * k) }
 
       for i, effects in tables {
-        var word = (words[i] >> 1 >> (step_bits - 1)) | (words[i + 1] <<% (64 - step_bits))
-        for k in 0..8 { word ^= effects[k][u8.wrap(input >> (8 * k))] }
-        words[i] = word
+        var sum = [u64(0); 2]
+        for k in 0..8 {
+          effect = effects[k][u8.wrap(input >> (8 * k))]
+          for half in 0..2 { sum[half] ^= effect[half] }
+        }
+
+        for half in 0..2 {
+          at = 2 * i + half
+          words[at] =
+            sum[half] ^ ((words[at] >> 1 >> (step_bits - 1)) | (words[at + 1] <<% (64 - step_bits)))
+        }
       }
     }
   })
