@@ -125,6 +125,9 @@ pub fn Code.encode(self, bytes: [u8]) -> List<u8> {
 // slipped into it within the promise. Then it's mended to those.
 pub fn Code.mend(self, readings: [u8], take drifts: Drifts = Map()) -> Mended
     fails Unreadable | CountOverflow {
+  // However damaged the readings are, no cell is put out of range or moved beyond the promise.
+  claim if succeeds { @design.explains(result.cells, readings) }
+
   size = @design.shape.cells
   if readings.size % size != 0 { fail Unreadable.partial_block }
 
@@ -133,23 +136,17 @@ pub fn Code.mend(self, readings: [u8], take drifts: Drifts = Map()) -> Mended
   cells.reserve(readings.size)
   bytes.reserve(readings.size / size * @capacity() + packing.spare_bytes)
   for number in 0..readings.size / size {
+    invariant cells.size == number * size and @design.explains(cells, readings[..cells.size])
+
     start = number * size
     block = readings[start..start + size]
     if first_too_high(block, @design.shape.levels) is some(cell) {
       fail Unreadable.impossible_level(start + cell)
     }
 
-    if not @bch.find_corrections(block, edit work) { fail Unreadable.beyond_repair(number) }
     cells.extend(block)
-    for correction in work.corrections {
-      reading = block[correction.cell]
-      level =
-        @design.restore(reading, correction.remainder) else fail Unreadable.beyond_repair(number)
-      cells[start + correction.cell] = level
-      add_count(edit counts, Int(reading) - Int(level), 1)
-    }
+    if not @repair(block, edit work, edit cells[start..]) { fail Unreadable.beyond_repair(number) }
 
-    steady -= work.corrections.size
     filled = bytes.size
     bytes.grow_by(@capacity() + packing.spare_bytes, 0)
     if not @layout.unpack(cells[start..], edit quotients, edit bytes[filled..]) {
@@ -157,14 +154,38 @@ pub fn Code.mend(self, readings: [u8], take drifts: Drifts = Map()) -> Mended
     }
 
     bytes.truncate(filled + @capacity())
+    for correction in work.corrections {
+      cell = start + correction.cell
+      add_count(edit counts, Int(readings[cell]) - Int(cells[cell]), 1)
+    }
+
+    steady -= work.corrections.size
   }
 
   add_count(edit counts, 0, steady)
   Mended { bytes, cells, drifts: counts }
 }
 
+// Undoes the slips in `cells`, which starts as a copy of one block's readings. Returns false if it
+// can't.
+fn Code.repair(self, readings: [u8], edit work: Workspace, edit cells: [u8]) -> Bool {
+  claim if @design.explains(old cells, readings) { @design.explains(cells, readings) }
+
+  if not @bch.find_corrections(readings, edit work) { return false }
+  for correction in work.corrections {
+    invariant if @design.explains(old cells, readings) { @design.explains(cells, readings) }
+
+    level = @design.restore(readings[correction.cell], correction.remainder) else return false
+    cells[correction.cell] = level
+  }
+
+  true
+}
+
 // Taking the maximum first lets the usual case run as vector code.
 simd fn first_too_high(readings: [u8], levels: Int) -> Size? {
+  claim (result is none) == every reading in readings { reading < levels }
+
   var highest = u8(0)
   for reading in readings { highest = max(highest, reading) }
   if highest < levels { none } else { readings.find_where(reading => reading >= levels) }

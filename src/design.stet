@@ -19,6 +19,13 @@ pub fn Design.tells_slips_apart(self) -> Bool {
   @modulus >= min(Int(@promise.down) + Int(@promise.up) + 1, @shape.levels)
 }
 
+// Whether cells can hold these levels, and each could have slipped to its reading as promised.
+pub spec fn Design.explains(self, levels: [u8], readings: [u8]) -> Bool {
+  levels.size == readings.size and every i, level in levels {
+    level < @shape.levels and -Int(@promise.down) <= Int(readings[i]) - Int(level) <= @promise.up
+  }
+}
+
 // Returns the level with this remainder that could have slipped to `reading`, if there is one.
 pub fn Design.restore(self, reading: u8, remainder: u8) -> u8? {
   claim if result is some(level) {
