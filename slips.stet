@@ -41,6 +41,18 @@ NoChoice is Shown {
   }
 }
 
+// Makes a first histogram, from known levels that were written to the cells and later read back.
+pub fn count_drifts(written: [u8], readings: [u8]) -> Drifts {
+  require written.size == readings.size
+
+  var drifts: Drifts = Map()
+  for cell, level in written {
+    drifts.get_or_insert(Int(readings[cell]) - Int(level), 0) += 1
+  }
+
+  drifts
+}
+
 // Returns the code that holds the most bytes, of those whose promise a block would break with a
 // chance of at most `max_risk`. Keep its design, since only the same one can read the cells again.
 pub fn choose(shape: Shape, drifts: Drifts, max_risk: F64) -> Choice fails NoChoice {

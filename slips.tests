@@ -22,6 +22,11 @@ test "slips are mended and counted, and the last block is filled with zeros" {
   expect mended.drifts == Map.of_pairs([(0, 137), (1, 7), (-1, 1), (-2, 1)])
 }
 
+test "a histogram counts each cell once, by its reading less its level" {
+  expect count_drifts([3, 3, 0, 255, 7], [3, 2, 255, 0, 7])
+    == Map.of_pairs([(0, 2), (-1, 1), (255, 1), (-255, 1)])
+}
+
 test "no bytes take no cells" {
   expect meter_code().encode([]) == []
   expect meter_code().mend([]) == Mended { bytes: [], cells: [], drifts: Map() }

@@ -59,6 +59,8 @@ pub fn Bch.new(take field: Field, roots: Roots, cells: Size) -> Bch {
 
 // Sets `work.checks` to the remainders that the check cells should have.
 pub fn Bch.find_checks(self, block: [u8], edit work: Workspace) {
+  require block.size >= @data_cells
+
   work.checks.truncate(@check_cells)
   work.checks.grow_to(@check_cells, 0)
   @divider.write_checks(block[..@data_cells], edit work.register, edit work.checks)
@@ -67,6 +69,8 @@ pub fn Bch.find_checks(self, block: [u8], edit work: Workspace) {
 // Sets `work.corrections`, in order of their cells. Returns false if no codeword is within the
 // code's strength of the block.
 pub fn Bch.find_corrections(self, block: [u8], edit work: Workspace) -> Bool {
+  require block.size == @data_cells + @check_cells
+
   work.corrections.clear()
   @find_checks(block, edit work)
   check_levels = block[@data_cells..]

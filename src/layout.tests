@@ -1,5 +1,3 @@
-import ./packing { spare_bytes }
-
 fn Layout.bytes_in(self, block: [u8]) -> List<u8>? {
   var quotients = List<u8>(), bytes = List.filled(@capacity + spare_bytes, u8(0))
   if @unpack(block, edit quotients, edit bytes) { copy bytes[..@capacity] } else { none }

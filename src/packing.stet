@@ -87,6 +87,8 @@ inline fn word_at(bytes: [u8], at: Size) -> u64 {
 // Writes the digits' bits from `first_bit` on, and leaves the bits before it alone. Each digit has
 // to be less than the base. Returns false if a group has a number that `pack` never writes.
 pub fn Packing.unpack(self, digits: [u8], first_bit: Size, edit bytes: [u8]) -> Bool {
+  require bytes.size >= (first_bit + @bits_in(digits.size)) / 8 + spare_bytes
+
   var done: Size = 0, at = first_bit / 8, pending_bits = first_bit % 8
   var pending = u64(bytes[at]) & ((u64(1) << pending_bits) - 1), excess = u64(0)
   if @aligned_width(first_bit) is some(width) {
