@@ -17,3 +17,12 @@
 5. A repair never goes beyond the promise. If no stored bytes could have slipped into this block
    within it, I'm told so, and the program doesn't crash.
 6. The same design always lays out cells in the same way, so I can read what I wrote last year.
+
+## Other rules
+- Of codes that hold the same number of bytes, the one with the lowest risk is chosen.
+- A promise reaches no further than the drifts that were seen, even if the modulus has room for more.
+- The target has to be more than 0 and less than 1, and a histogram that counts no cells is refused.
+- A code has to hold at least one byte a block.
+- A reading above a cell's top level is refused as impossible, and isn't treated as a slip.
+- `mend` is all or nothing: if it fails, it returns no bytes and no counts. It also fails if a count
+  would pass 64 bits.

@@ -1,3 +1,87 @@
 # slips
 
-A repair code for memory cells that hold several levels and drift by only a step or two.
+A repair code for memory cells that hold several levels and drift by only a step or two. It protects
+just the remainder of each level under a small modulus, and works out a slip from the corrected
+remainder. A check takes up only its cell's remainder, so the rest of that cell holds data too.
+
+Add it to a project with `stet add PATH/TO/THIS/FOLDER meter/slips`, and then:
+
+```stet
+import meter/slips { Code, Drifts, Shape }
+
+fn main() {
+  // Of 100,000 cells, 340 fell by one level, 85 rose by one, and the rest stayed put.
+  drifts: Drifts = Map.of_pairs([(-1, 340), (0, 99_575), (1, 85)])
+
+  // At most one block in a billion may slip by more than the code can mend.
+  choice = slips.choose(Shape { levels: 8, cells: 240 }, drifts, max_risk: 1e-9)
+  code = Code.new(choice.design)  // Modulus 4, 11 slips a block, 74 bytes a block.
+
+  record = "bay 12 paid until 14:30"
+  var cells = code.encode(record)  // One level for each cell.
+  cells[1] -= 1
+  cells[200] += 1
+
+  mended = code.mend(cells, drifts)
+  Console.print(mended.bytes[..record.size].utf8_lossy())  // bay 12 paid until 14:30
+  Console.print("{mended.drifts[-1]} falls so far")  // 341 falls so far
+}
+```
+
+| Call | What it does |
+|-|-|
+| `count_drifts(written, readings)` | Makes a histogram from a test pattern and its readings. |
+| `choose(shape, drifts, max_risk)` | Returns the design that holds the most bytes of those that meet the target, with its capacity and risk. |
+| `Code.new(design)` | Builds a design's tables. You can also write a `Design` by hand. |
+| `code.capacity()` | Says how many bytes a block holds. |
+| `code.encode(bytes)` | Returns the levels of as many blocks as are needed. Zeros fill up the last one. |
+| `code.mend(readings, drifts)` | Returns the bytes, the repaired levels and the updated histogram. If a block is beyond repair, it fails and says which. Mend a block at a time to save the others. |
+
+demo/main.stet is a longer example.
+
+## Before you rely on it
+- **Keep the design and your data's length.** The cells store neither, and only the same design can
+  read them.
+- **The promise** is a number of slips for each block, and how far each may go down or up. The risk is
+  the chance that a block breaks it, if cells drift independently and just as the histogram says. A
+  drift that the histogram lacks gets no protection, so measure plenty of cells.
+- **A block that breaks the promise may be mended to the wrong bytes.** A slip by a multiple of the
+  modulus can't be seen at all. Put a checksum in your data if you have to know.
+- **`mend` only counts the slips that it mends.** To learn of larger ones, use a test pattern again.
+- **The available codes** are shortened BCH codes, for cells of 2 to 256 levels. The modulus is a
+  prime or a power of two, and at most the number of levels. A block has to be shorter than a power of
+  the modulus that's at most 65,536: up to 65,535 cells for 2 and 4, 59,048 for 3, and 15,624 for 5.
+
+## What's proved
+These hold for every call that returns.
+- Whatever it's given, `mend` returns only levels that the cells can hold, and none is further from its
+  reading than the promised size and direction allow.
+- Given a cell's true remainder, any slip of the promised size and direction is undone exactly.
+- From the list of available codes, the one that's picked has a risk within the target, no other such
+  code holds more, and one is picked if there is any. Making that list, with its risks and capacities,
+  is only tested.
+
+## What's only tested
+- That a block within the promise gives back its bytes, since finding the true remainders and packing
+  the bytes aren't proved. It's tested for every available modulus, at the longest blocks for moduli up
+  to 8, and on every possible reading of ten small codes. Those ten also refuse every other reading.
+- That `encode` stays within the cells' levels, that its format is stable, and that drifts are counted
+  correctly.
+- The choice as a whole, against trying every design for small blocks, and against simulated drift.
+- That damaged readings cause no panic. Most indexes and sums are proved safe, and the rest are checked
+  at run time.
+
+## Speed
+bench/main.stet measures these, in millions of cells a second on one core of a Xeon with AVX-512.
+
+| Levels | Cells | Modulus | Slips promised | Encode | Mend, no slips | One slip a block | All promised |
+|-:|-:|-:|-:|-:|-:|-:|-:|
+| 8 | 128 | 2 | 5 | 700 | 600 | 290 | 130 |
+| 8 | 1,000 | 2 | 8 | 2,000 | 1,500 | 900 | 350 |
+| 8 | 1,000 | 4 | 8 | 1,300 | 1,200 | 750 | 300 |
+| 6 | 700 | 3 | 7 | 300 | 340 | 250 | 160 |
+| 16 | 600 | 5 | 7 | 420 | 380 | 280 | 150 |
+| 16 | 65,535 | 4 | 62 | 470 | 420 | 350 | 100 |
+
+A block with more than 64 slips takes a slower search. The worst case that was tried, 32,000 slips in
+65,535 cells, took 7 seconds to set up and a minute to mend.
