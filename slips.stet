@@ -14,19 +14,15 @@ import ./src/generator { Roots }
 import ./src/layout { Layout }
 import ./src/packing
 
-pub type Modulus = field.Modulus
-
-pub type Cells = designs.Cells
-
 pub type Levels = designs.Levels
-
+pub type Cells = designs.Cells
+pub type Modulus = field.Modulus
 pub type Shape = designs.Shape
 pub type Promise = designs.Promise
 pub type Design = designs.Design
 pub type Drift = histograms.Drift
 pub type Drifts = histograms.Drifts
 pub type CountOverflow = histograms.CountOverflow
-
 pub type Choice = choice.Choice
 
 pub type NoChoice = bad_target | empty_histogram | target_out_of_reach

@@ -21,6 +21,13 @@ test "a drift that's rarer than the target costs nothing" {
     == Design { shape, modulus: 16, promise: promise(9, 6, 1) }
 }
 
+test "strength that costs no bytes is taken" {
+  // These cells hold 190 bits. No checks would meet the target, and one slip's six leave 23 bytes
+  // too.
+  choice = choose(Shape { levels: 32, cells: 38 }, Map.of_pairs([(0, 9999), (1, 1)]), 0.5)
+  expect choice.capacity == 23 and choice.design.promise == promise(1, down: 0, up: 1)
+}
+
 test "memory that never slips is all data" {
   choice = choose(Shape { levels: 8, cells: 64 }, Map.of_pairs([(0, 1000)]), 1e-9)
   expect choice.capacity == 24 and choice.risk == 0.0
