@@ -83,13 +83,7 @@ pub fn Field.new(modulus: Modulus, order: u16) -> Field {
   var remainders = List.filled(order, u8(0))
   for remainder in 1..modulus { remainders[elements[remainder].log] = u8(remainder) }
 
-  var dimension = 1
-  while prime.pow(dimension) <= order {
-    decreases 16 - dimension
-
-    dimension += 1
-  }
-
+  dimension = dimension_of(prime, order)
   Field {
     modulus,
     prime,
@@ -107,6 +101,19 @@ pub fn Field.new(modulus: Modulus, order: u16) -> Field {
     elements,
     remainders,
   }
+}
+
+// Returns how many digits an element's coordinates have.
+fn dimension_of(prime: Modulus, order: u16) -> Int {
+  var dimension = 0, rest = Int(order)
+  while rest > 0 {
+    decreases rest
+
+    dimension += 1
+    rest /= prime
+  }
+
+  dimension
 }
 
 // Returns each power of x, modulo the first polynomial for which they're all different. A

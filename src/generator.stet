@@ -22,9 +22,10 @@ fn Roots.strengthen(edit self) {
   next = @first + 2 * @strength
   for root in next..next + 2 {
     var conjugate = root % @is_root.size
-    while not @is_root[conjugate] {
-      decreases @is_root.count(is_root => not is_root)
 
+    // An element has at most one conjugate for each bit of the field's size.
+    for _ in 0..@is_root.size.bit_width() {
+      if @is_root[conjugate] { break }
       @is_root[conjugate] = true
       @count += 1
       conjugate = conjugate * @modulus % @is_root.size
