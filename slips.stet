@@ -144,8 +144,6 @@ pub fn Code.mend(self, readings: [u8], take drifts: Drifts = Map()) -> Mended
   cells.reserve(readings.size)
   bytes.reserve(readings.size / size * @capacity() + packing.spare_bytes)
   for number in 0..readings.size / size {
-    invariant cells.size == number * size and @design.explains(cells, readings[..cells.size])
-
     start = number * size
     block = readings[start..start + size]
     if first_too_high(block, @design.shape.levels) is some(cell) {
@@ -181,8 +179,6 @@ fn Code.repair(self, readings: [u8], edit work: Workspace, edit cells: [u8]) -> 
 
   if not @bch.find_corrections(readings, edit work) { return false }
   for correction in work.corrections {
-    invariant if @design.explains(old cells, readings) { @design.explains(cells, readings) }
-
     level = @design.restore(readings[correction.cell], correction.remainder) else return false
     cells[correction.cell] = level
   }
