@@ -1,6 +1,8 @@
 // Cells outlive the program that wrote them, so these levels must never change. They were worked
 // out by a separate program, which shares no code with the package.
 
+import codec
+import sha256
 import slips { Code, Design, Promise, Shape }
 
 test "a design always writes the same levels" {
@@ -14,4 +16,21 @@ test "a design always writes the same levels" {
   promise = Promise { slips: u16(slips), down: 0, up: 1 }
   code = Code.new(Design { shape: Shape { levels, cells: expected.size }, modulus, promise })
   expect code.encode("meter 4217").map(level => level.hex(1)).join("") == expected
+}
+
+// format/reference.py made these lines, and says what's in them.
+const pinned: [u8] = embed "format/pinned.txt"
+
+test "every field, every number of levels and the README's designs write what they always have" {
+  set_time_limit(120s)
+  for line in pinned.utf8_lossy().lines() {
+    [levels, cells, modulus, slips, ..] =
+      line.words().filter_map(word => word.to_int()) else panic("a line starts with a design")
+    promise = Promise { slips: u16(slips), down: 0, up: 1 }
+    code = Code.new(Design { shape: Shape { levels, cells }, modulus, promise })
+    sample =
+      List.filled_by(code.capacity() * 3 / 2, i => u8.wrap(((i + 1).pow(2) * 2_654_435_761) >> 11))
+    digest = codec.hex(sha256.sha256(code.encode(sample))[..8])
+    expect "{levels} {cells} {modulus} {slips} {code.capacity()} {digest}" == line
+  }
 }
