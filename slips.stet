@@ -8,7 +8,7 @@ pub module
 import ./src/bch { Bch, Workspace }
 import ./src/choice { available_codes, roomiest }
 import ./src/design as designs
-import ./src/drifts as histograms { add_count }
+import ./src/drifts as histograms { add_count, cells_drifting, count_for }
 import ./src/field { Field }
 import ./src/generator { Roots }
 import ./src/layout { Layout }
@@ -40,6 +40,11 @@ NoChoice is Shown {
 // Makes a first histogram, from known levels that were written to the cells and later read back.
 pub fn count_drifts(written: [u8], readings: [u8]) -> Drifts {
   require written.size == readings.size
+  claim every drift: Drift {
+    count_for(result, drift) == cells_drifting(written, readings, drift)
+  }
+
+  claim result.values().sum() == written.size
 
   var drifts: Drifts = Map()
   for cell, level in written {

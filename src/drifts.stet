@@ -12,7 +12,24 @@ CountOverflow is Shown {
   fn text(self) -> Text { "the count for a drift of {@drift} doesn't fit in 64 bits" }
 }
 
+pub spec fn count_for(drifts: Drifts, drift: Drift) -> Int { Int(drifts.get(drift) else 0) }
+
+// How many cells drifted by this much.
+pub spec fn cells_drifting(levels: [u8], readings: [u8], drift: Int) -> Int {
+  require levels.size == readings.size
+
+  range_list(0, levels.size).count(cell => Int(readings[cell]) - Int(levels[cell]) == drift)
+}
+
 pub fn add_count(edit drifts: Drifts, drift: Drift, more: Size) fails CountOverflow {
+  claim fails == (count_for(old drifts, drift) + more > u64.max_value())
+  claim if succeeds {
+    every other: Drift {
+      count_for(drifts, other)
+        == count_for(old drifts, other) + if other == drift { more } else { 0 }
+    }
+  }
+
   if more == 0 { return }
   edit count = drifts.get_or_insert(drift, 0)
   count = count.checked_add(u64(more)) else fail CountOverflow { drift }
