@@ -5,14 +5,15 @@
 
 pub module
 
-import ./src/bch { Bch, Workspace }
+import ./src/bch { Bch, Correction, Workspace, are_in_order }
 import ./src/choice { available_codes, roomiest }
-import ./src/design as designs
+import ./src/design as designs { slip_count }
 import ./src/drifts as histograms { add_count, cells_drifting, count_for }
 import ./src/field { Field }
 import ./src/generator { Roots }
 import ./src/layout { Layout }
 import ./src/packing
+import ./src/pieces { piece, piece_is_added }
 
 pub type Levels = designs.Levels
 pub type Cells = designs.Cells
@@ -99,6 +100,7 @@ pub data Mended {
 
 // A design and its tables. Make it once, and use it for every block.
 pub type Code { pub readonly design: Design, layout: Layout, bch: Bch }
+  claim @bch.strength == @design.promise.slips
 
 pub fn Code.new(design: Design) -> Code fails BadDesign {
   Design { shape, modulus, promise } = design
@@ -114,6 +116,11 @@ pub fn Code.new(design: Design) -> Code fails BadDesign {
 
 // Returns how many bytes a block holds.
 pub fn Code.capacity(self) -> Size { @layout.capacity }
+
+// One block's cells, or none if there's no such block.
+pub spec fn Code.block(self, cells: [u8], number: Int) -> [u8] {
+  piece(cells, @design.shape.cells, number)
+}
 
 // Returns the levels to write, for as many blocks as the bytes need. Zeros fill up the last one.
 pub fn Code.encode(self, bytes: [u8]) -> List<u8> {
@@ -141,6 +148,13 @@ pub fn Code.mend(self, readings: [u8], take drifts: Drifts = Map()) -> Mended
   // However damaged the readings are, no cell is put out of range or moved beyond the promise.
   claim if succeeds { @design.explains(result.cells, readings) }
 
+  // Nor are more cells moved in any block than were promised.
+  claim if succeeds {
+    every number in 0..readings.size / @design.shape.cells {
+      slip_count(@block(result.cells, number), @block(readings, number)) <= @design.promise.slips
+    }
+  }
+
   size = @design.shape.cells
   if readings.size % size != 0 { fail Unreadable.partial_block }
 
@@ -149,6 +163,12 @@ pub fn Code.mend(self, readings: [u8], take drifts: Drifts = Map()) -> Mended
   cells.reserve(readings.size)
   bytes.reserve(readings.size / size * @capacity() + packing.spare_bytes)
   for number in 0..readings.size / size {
+    invariant cells.size == number * size and @design.explains(cells, readings[..cells.size])
+    invariant every done in 0..number {
+      slip_count(@block(cells, done), @block(readings, done)) <= @design.promise.slips
+    }
+
+    spec earlier_cells = cells
     start = number * size
     block = readings[start..start + size]
     if first_too_high(block, @design.shape.levels) is some(cell) {
@@ -171,6 +191,8 @@ pub fn Code.mend(self, readings: [u8], take drifts: Drifts = Map()) -> Mended
     }
 
     steady -= work.corrections.size
+    proof piece_is_added(earlier_cells, cells, size, number)
+    prove @block(readings, number) == block
   }
 
   add_count(edit counts, 0, steady)
@@ -180,10 +202,13 @@ pub fn Code.mend(self, readings: [u8], take drifts: Drifts = Map()) -> Mended
 // Undoes the slips in `cells`, which starts as a copy of one block's readings. Returns false if it
 // can't.
 fn Code.repair(self, readings: [u8], edit work: Workspace, edit cells: [u8]) -> Bool {
-  claim if @design.explains(old cells, readings) { @design.explains(cells, readings) }
+  proved require cells == readings, every reading in readings { reading < @design.shape.levels }
+  claim if result { @design.allows(cells, readings) }
 
   if not @bch.find_corrections(readings, edit work) { return false }
-  for correction in work.corrections {
+  for done, correction in work.corrections {
+    invariant @design.explains(cells, readings) and slip_count(cells, readings) <= done
+
     level = @design.restore(readings[correction.cell], correction.remainder) else return false
     cells[correction.cell] = level
   }

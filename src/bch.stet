@@ -5,12 +5,12 @@
 import ./divider { Divider, Register }
 import ./field { Element, Field, one, zero }
 import ./generator { Roots }
-import ./search { Search, root_for }
+import ./search { Search, rise_to, root_for }
 
 pub type Bch {
   pub readonly data_cells: Size,
   pub readonly check_cells: Size,
-  strength: Size,
+  pub readonly strength: Size,
   first_root: Int,
   field: Field,
   divider: Divider,
@@ -18,8 +18,16 @@ pub type Bch {
   // The remainder of each level.
   remainders: [u8; 256],
 }
+  claim @search.cells == @data_cells + @check_cells
 
 pub data Correction { cell: Size, remainder: u8 }
+
+// Whether the corrections are all in a block of this size, and in order with no cell twice.
+pub spec fn are_in_order(corrections: [Correction], size: Int) -> Bool {
+  every j in 0..corrections.size {
+    corrections[j].cell < size and every i in 0..j { corrections[i].cell < corrections[j].cell }
+  }
+}
 
 // Lists that are used again for each block. Its polynomials have their constant terms first.
 pub type Workspace {
@@ -70,6 +78,9 @@ pub fn Bch.find_checks(self, block: [u8], edit work: Workspace) {
 // code's strength of the block.
 pub fn Bch.find_corrections(self, block: [u8], edit work: Workspace) -> Bool {
   require block.size == @data_cells + @check_cells
+  claim if result {
+    work.corrections.size <= @strength and are_in_order(work.corrections, block.size)
+  }
 
   work.corrections.clear()
   @find_checks(block, edit work)
@@ -162,6 +173,12 @@ fn Bch.find_locator(self, edit work: Workspace) {
 
 // Finds the size of each error by Forney's formula. Returns false if one isn't a remainder.
 fn Bch.find_true_remainders(self, block: [u8], edit work: Workspace) -> Bool {
+  proved require work.corrections.is_empty()
+  claim if result {
+    work.corrections.size == work.wrong_cells.size
+      and every i, correction in work.corrections { correction.cell == work.wrong_cells[i] }
+  }
+
   field = @field
   work.evaluator.clear()
   work.derivative.clear()

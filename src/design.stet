@@ -26,6 +26,16 @@ pub spec fn Design.explains(self, levels: [u8], readings: [u8]) -> Bool {
   }
 }
 
+// How many cells' readings aren't their levels.
+pub spec fn slip_count(levels: [u8], readings: [u8]) -> Int {
+  range_list(0, levels.size).count(cell => levels.get(cell) != readings.get(cell))
+}
+
+// Whether a block with these levels could have slipped to these readings within the promise.
+pub spec fn Design.allows(self, levels: [u8], readings: [u8]) -> Bool {
+  @explains(levels, readings) and slip_count(levels, readings) <= @promise.slips
+}
+
 // Returns the level with this remainder that could have slipped to `reading`, if there is one.
 pub fn Design.restore(self, reading: u8, remainder: u8) -> u8? {
   claim if result is some(level) {

@@ -37,6 +37,8 @@ fn Roots.strengthen(edit self) {
 
 // A run may start at the power 0 or 1. This returns the one that needs fewer checks.
 pub fn Roots.new(modulus: Modulus, order: u16, strength: u16) -> Roots {
+  claim result.strength == strength
+
   var from_zero = Roots.starting_at(0, modulus, order)
   var from_one = Roots.starting_at(1, modulus, order)
   for _ in 0..Int(strength) {

@@ -29,7 +29,7 @@ type TermTable {
 // How an element's coordinates sit in a sketch. For an odd prime, each has a spare bit on top.
 data Digits { prime: u16, width: Int, lowest_bits: u16 } where 1 <= width <= 9
 
-pub type Search { cells: Size, digits: Digits, terms: List<TermTable> }
+pub type Search { pub readonly cells: Size, digits: Digits, terms: List<TermTable> }
 
 // Returns the root that a locator has if this cell is wrong.
 pub inline fn root_for(field: Field, cells: Size, cell: Size) -> Element {
@@ -73,6 +73,13 @@ inline fn TermTable.chunk_from(self, value: Element) -> [u16] {
   @sketches[at..at + chunk_size]
 }
 
+// Whether the cells are all before `end`, and in order with none twice.
+pub spec fn rise_to(cells: [Size], end: Int) -> Bool {
+  every j in 0..cells.size {
+    cells[j] < end and every i in 0..j { cells[i] < cells[j] }
+  }
+}
+
 // Sets `wrong_cells`, in order. The locator's constant term comes first, and has to be one.
 pub fn Search.find_wrong_cells(
   self,
@@ -80,6 +87,8 @@ pub fn Search.find_wrong_cells(
   locator: [Element],
   edit wrong_cells: List<Size>,
 ) {
+  claim rise_to(wrong_cells, @cells)
+
   wrong_cells.clear()
   if locator.size == 2 and locator[1] != zero {
     // One slip is the commonest case, and its cell can be read off.
@@ -99,11 +108,16 @@ pub fn Search.find_wrong_cells(
 
 // Adds each cell at which the sketch of the locator's value is zero.
 simd fn Search.find_suspects(self, field: Field, locator: [Element], edit suspects: List<Size>) {
+  proved require suspects.is_empty()
+  claim rise_to(suspects, @cells)
+
   Digits { prime, width, lowest_bits } = @digits
 
   // Adding this sets the spare bit of each digit that has reached the prime.
   bias = ((u16(1) << (width - 1)) -% prime) *% lowest_bits
   for first in 0..@cells by chunk_size {
+    invariant rise_to(suspects, min(first, @cells))
+
     root = root_for(field, @cells, first)
     var sums = [u16(1); chunk_size], power = root
     for i, coefficient in locator[1..] {
@@ -122,14 +136,30 @@ simd fn Search.find_suspects(self, field: Field, locator: [Element], edit suspec
     }
 
     for row in 0..chunk_size / row_size {
-      var zeros = u64(masks.bitmask_x32(k => sums[row * row_size + k] == 0))
-      while zeros != 0 {
-        decreases zeros
+      invariant rise_to(suspects, min(first + row * row_size, @cells))
 
-        cell = first + row * row_size + masks.first_set_bit(zeros)
-        if cell < @cells { suspects.push(cell) }
-        zeros = masks.clear_first_set_bit(zeros)
-      }
+      zeros = masks.bitmask_x32(k => sums[row * row_size + k] == 0)
+      @add_row(first + row * row_size, zeros, edit suspects)
     }
+  }
+}
+
+// Adds a cell for each bit of `row`, whose lowest bit stands for the cell `first`.
+inline fn Search.add_row(self, first: Int, row: u32, edit suspects: List<Size>) {
+  proved require rise_to(suspects, min(first, @cells))
+  claim rise_to(suspects, min(first + row_size, @cells))
+
+  var rest = u64(row)
+  spec var passed = 0
+  while rest != 0 {
+    invariant 0 <= passed <= row_size and rest <= u32.max_value()
+    invariant rest == 0 or passed <= masks.first_set_bit(rest)
+    invariant rise_to(suspects, min(first + passed, @cells))
+    decreases rest
+
+    cell = first + masks.first_set_bit(rest)
+    if cell < @cells { suspects.push(cell) }
+    spec passed = masks.first_set_bit(rest) + 1
+    rest = masks.clear_first_set_bit(rest)
   }
 }
