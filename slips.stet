@@ -8,7 +8,10 @@ pub module
 import ./src/bch { Bch, Correction, Workspace, are_in_order }
 import ./src/choice { available_codes, roomiest }
 import ./src/design as designs { slip_count }
-import ./src/drifts as histograms { add_count, cells_drifting, count_for }
+import ./src/drifts as histograms {
+  add_count, cells_drifting, count_for, drifting_adds_up, one_cell_is_passed,
+  steady_cells_are_passed,
+}
 import ./src/field { Field }
 import ./src/generator { Roots }
 import ./src/layout { Layout }
@@ -155,10 +158,18 @@ pub fn Code.mend(self, readings: [u8], take drifts: Drifts = Map()) -> Mended
     }
   }
 
+  // Each count grows by the number of cells that were found to have drifted that far.
+  claim if succeeds {
+    every drift: Drift {
+      count_for(result.drifts, drift)
+        == count_for(drifts, drift) + cells_drifting(result.cells, readings, drift)
+    }
+  }
+
   size = @design.shape.cells
   if readings.size % size != 0 { fail Unreadable.partial_block }
 
-  var cells = List<u8>(), bytes = List<u8>(), counts = drifts, steady = readings.size
+  var cells = List<u8>(), bytes = List<u8>(), counts = drifts, steady: Size = 0
   var work = Workspace.new(), quotients = List<u8>()
   cells.reserve(readings.size)
   bytes.reserve(readings.size / size * @capacity() + packing.spare_bytes)
@@ -166,6 +177,11 @@ pub fn Code.mend(self, readings: [u8], take drifts: Drifts = Map()) -> Mended
     invariant cells.size == number * size and @design.explains(cells, readings[..cells.size])
     invariant every done in 0..number {
       slip_count(@block(cells, done), @block(readings, done)) <= @design.promise.slips
+    }
+
+    invariant every drift: Drift {
+      count_for(counts, drift) + (if drift == 0 { steady } else { 0 })
+        == count_for(old drifts, drift) + cells_drifting(cells, readings[..cells.size], drift)
     }
 
     spec earlier_cells = cells
@@ -185,12 +201,17 @@ pub fn Code.mend(self, readings: [u8], take drifts: Drifts = Map()) -> Mended
     }
 
     bytes.truncate(filled + @capacity())
-    for correction in work.corrections {
-      cell = start + correction.cell
-      add_count(edit counts, Int(readings[cell]) - Int(cells[cell]), 1)
+    count_corrected(work.corrections, cells[start..], block, edit counts)
+    steady += size - work.corrections.size
+
+    prove every drift: Drift {
+      cells_drifting(cells, readings[..cells.size], drift)
+        == cells_drifting(earlier_cells, readings[..start], drift)
+          + cells_drifting(cells[start..], block, drift)
+    } by {
+      drifting_adds_up(cells, readings[..cells.size], start, drift)
     }
 
-    steady -= work.corrections.size
     proof piece_is_added(earlier_cells, cells, size, number)
     prove @block(readings, number) == block
   }
@@ -204,16 +225,57 @@ pub fn Code.mend(self, readings: [u8], take drifts: Drifts = Map()) -> Mended
 fn Code.repair(self, readings: [u8], edit work: Workspace, edit cells: [u8]) -> Bool {
   proved require cells == readings, every reading in readings { reading < @design.shape.levels }
   claim if result { @design.allows(cells, readings) }
+  claim if result { are_the_only_changes(work.corrections, cells, readings) }
 
   if not @bch.find_corrections(readings, edit work) { return false }
   for done, correction in work.corrections {
     invariant @design.explains(cells, readings) and slip_count(cells, readings) <= done
+    invariant are_the_only_changes(work.corrections, cells, readings)
 
     level = @design.restore(readings[correction.cell], correction.remainder) else return false
     cells[correction.cell] = level
   }
 
   true
+}
+
+spec fn are_the_only_changes(corrections: [Correction], levels: [u8], readings: [u8]) -> Bool {
+  levels.size == readings.size
+    and are_in_order(corrections, levels.size)
+    and every cell, level in levels {
+      level == readings[cell] or any correction in corrections { correction.cell == cell }
+    }
+}
+
+// Counts the drifts of one block's corrected cells. The others are left for the caller to count
+// under 0.
+fn count_corrected(corrections: [Correction], levels: [u8], readings: [u8], edit counts: Drifts)
+    fails CountOverflow {
+  proved require are_the_only_changes(corrections, levels, readings)
+  claim if succeeds {
+    every drift: Drift {
+      count_for(counts, drift) + (if drift == 0 { levels.size - corrections.size } else { 0 })
+        == count_for(old counts, drift) + cells_drifting(levels, readings, drift)
+    }
+  }
+
+  spec var passed = 0
+  for done, correction in corrections {
+    invariant passed == if done == 0 { 0 } else { corrections[done - 1].cell + 1 }
+    invariant every drift: Drift {
+      count_for(counts, drift) + (if drift == 0 { passed - done } else { 0 })
+        == count_for(old counts, drift)
+          + cells_drifting(levels[..passed], readings[..passed], drift)
+    }
+
+    cell = correction.cell
+    proof steady_cells_are_passed(levels, readings, passed, cell)
+    proof one_cell_is_passed(levels, readings, cell)
+    add_count(edit counts, Int(readings[cell]) - Int(levels[cell]), 1)
+    spec passed = cell + 1
+  }
+
+  proof steady_cells_are_passed(levels, readings, passed, levels.size)
 }
 
 // Taking the maximum first lets the usual case run as vector code.
