@@ -28,3 +28,22 @@ pub inline fn low_bits(count: Int) -> u64 {
 
   u64.max_value() >> (64 - count)
 }
+
+pub proof fn narrow_undoes_widen(bits: u64, width: Width) {
+  claim every i in 0..8 * width {
+    has_bit(narrow(widen(bits, width), width), i) == has_bit(bits, i)
+  }
+
+  claim every k in 0..8 { byte_of(widen(bits, width), k) < 1 << width } by bits
+
+  prove narrow(widen(bits, width), width) == bits & low_bits(8 * width) by bits
+}
+
+pub proof fn narrow_loses_nothing(a: u64, b: u64, width: Width) {
+  require every k in 0..8 { byte_of(a, k) < 1 << width and byte_of(b, k) < 1 << width }
+  require every i in 0..64 {
+    i >= 8 * width or has_bit(narrow(a, width), i) == has_bit(narrow(b, width), i)
+  }
+
+  claim a == b by bits
+}

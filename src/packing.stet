@@ -3,7 +3,9 @@
 // Bits are taken from the lowest of each byte first, a group at a time, and each group is written
 // as a number with its lowest digit first. The last group may have fewer digits, and so fewer bits.
 
-import ./lanes { Width, narrow, widen }
+import ./bits as bit_fields { word_at }
+import ./lanes { Width }
+import ./words { narrow_all, widen_all }
 
 pub type Base = Int where 1 <= it <= 256
 
@@ -60,8 +62,9 @@ inline fn Packing.each_group(self, from: Size, to: Size, visit: fn(Size, Size, I
 // Fills `digits` from the bits that start at `first_bit`. Bits past the end of `bytes` are zeros.
 pub fn Packing.pack(self, bytes: [u8], first_bit: Size, edit digits: [u8]) {
   var done: Size = 0, bit = first_bit
-  if @aligned_width(first_bit) is some(width) and first_bit / 8 <= bytes.size {
-    done = widen_all(bytes[first_bit / 8..], width, edit digits)
+  if @aligned_width(first_bit) is some(width) {
+    widen_all(bytes, u32(first_bit / 8), width, edit digits)
+    done = digits.size / 8 * 8
     bit += done * width
   }
 
@@ -77,13 +80,6 @@ pub fn Packing.pack(self, bytes: [u8], first_bit: Size, edit digits: [u8]) {
   })
 }
 
-inline fn word_at(bytes: [u8], at: Size) -> u64 {
-  if at + 8 <= bytes.size { return bytes.load_le64(at) }
-  var word = u64(0)
-  for i in reverse at..bytes.size { word = (word << 8) | u64(bytes[i]) }
-  word
-}
-
 // Writes the digits' bits from `first_bit` on, and leaves the bits before it alone. Each digit has
 // to be less than the base. Returns false if a group has a number that `pack` never writes.
 pub fn Packing.unpack(self, digits: [u8], first_bit: Size, edit bytes: [u8]) -> Bool {
@@ -92,7 +88,8 @@ pub fn Packing.unpack(self, digits: [u8], first_bit: Size, edit bytes: [u8]) -> 
   var done: Size = 0, at = first_bit / 8, pending_bits = first_bit % 8
   var pending = u64(bytes[at]) & ((u64(1) << pending_bits) - 1), excess = u64(0)
   if @aligned_width(first_bit) is some(width) {
-    done = narrow_all(digits, width, edit bytes[at..])
+    narrow_all(digits, width, edit bytes, u32(at))
+    done = digits.size / 8 * 8
     at += done / 8 * width
   }
 
@@ -111,46 +108,4 @@ pub fn Packing.unpack(self, digits: [u8], first_bit: Size, edit bytes: [u8]) -> 
 
   bytes.store_le64(at, pending)
   excess == 0
-}
-
-// Packs eight digits at a time for as long as it can, and returns how many it did.
-simd fn widen_all(bytes: [u8], width: Width, edit digits: [u8]) -> Size {
-  var done: Size = 0, at: Size = 0
-  while done + 64 <= digits.size and at + 7 * width + 8 <= bytes.size {
-    var words = [u64(0); 8]
-    for k in 0..8 { words[k] = bytes.load_le64(at + k * width) }
-    for k in 0..8 { words[k] = widen(words[k], width) }
-    for k in 0..8 { digits.store_le64(done + 8 * k, words[k]) }
-    done += 64
-    at += 8 * width
-  }
-
-  while done + 8 <= digits.size {
-    digits.store_le64(done, widen(word_at(bytes, at), width))
-    done += 8
-    at += width
-  }
-
-  done
-}
-
-// Unpacks eight digits at a time for as long as it can, and returns how many it did.
-simd fn narrow_all(digits: [u8], width: Width, edit bytes: [u8]) -> Size {
-  var done: Size = 0, at: Size = 0
-  while done + 64 <= digits.size {
-    var words = [u64(0); 8]
-    for k in 0..8 { words[k] = narrow(digits.load_le64(done + 8 * k), width) }
-    edit out = bytes[at..at + 7 * width + 8]
-    for k in 0..8 { out.store_le64(k * width, words[k]) }
-    done += 64
-    at += 8 * width
-  }
-
-  while done + 8 <= digits.size {
-    bytes.store_le64(at, narrow(digits.load_le64(done), width))
-    done += 8
-    at += width
-  }
-
-  done
 }
