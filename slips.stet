@@ -103,6 +103,10 @@ pub data Mended {
 
 // A design and its tables. Make it once, and use it for every block.
 pub type Code { pub readonly design: Design, layout: Layout, bch: Bch }
+  claim @layout.shape == @design.shape and @layout.capacity > 0
+  claim @layout.modulus == @design.modulus and @bch.field.modulus == @design.modulus
+  claim @bch.data_cells == @layout.data_cells
+    and @bch.data_cells + @bch.check_cells == @design.shape.cells
   claim @bch.strength == @design.promise.slips
 
 pub fn Code.new(design: Design) -> Code fails BadDesign {

@@ -5,6 +5,7 @@
 import ./divider { Divider, Register }
 import ./field { Element, Field, one, zero }
 import ./generator { Roots }
+import ./radix { are_below }
 import ./search { Search, rise_to, root_for }
 
 pub type Bch {
@@ -12,12 +13,13 @@ pub type Bch {
   pub readonly check_cells: Size,
   pub readonly strength: Size,
   first_root: Int,
-  field: Field,
+  pub readonly field: Field,
   divider: Divider,
   search: Search,
   // The remainder of each level.
   remainders: [u8; 256],
 }
+  claim @divider.modulus() == @field.modulus
   claim @search.cells == @data_cells + @check_cells
 
 pub data Correction { cell: Size, remainder: u8 }
@@ -68,6 +70,7 @@ pub fn Bch.new(take field: Field, roots: Roots, cells: Size) -> Bch {
 // Sets `work.checks` to the remainders that the check cells should have.
 pub fn Bch.find_checks(self, block: [u8], edit work: Workspace) {
   require block.size >= @data_cells
+  claim work.checks.size == @check_cells, are_below(work.checks, @field.modulus)
 
   work.checks.truncate(@check_cells)
   work.checks.grow_to(@check_cells, 0)

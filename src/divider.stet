@@ -6,6 +6,7 @@
 
 import ./field { Element, Field, Modulus, zero }
 import ./lanes { Width, low_bits, narrow }
+import ./radix { are_below }
 
 const chunk_size = 64
 
@@ -19,8 +20,17 @@ pub type Register { words: List<u64> = [], sums: List<u16> = [] }
 
 pub fn Register.new() -> Register { Register {} }
 
+pub spec fn Divider.modulus(self) -> Int {
+  match self {
+    :binary(divider) => 1 << divider.width
+    :prime(divider) => divider.prime
+  }
+}
+
 // The generator's highest power comes first, and has the coefficient one.
 pub fn Divider.new(field: Field, generator: [Element]) -> Divider {
+  claim result.modulus() == field.modulus
+
   if field.modulus.is_power_of_two() {
     :binary(BinaryDivider.new(field, generator))
   } else {
@@ -30,6 +40,8 @@ pub fn Divider.new(field: Field, generator: [Element]) -> Divider {
 
 // `checks` has one item for each power of the generator but the highest.
 pub fn Divider.write_checks(self, levels: [u8], edit register: Register, edit checks: [u8]) {
+  claim are_below(checks, @modulus())
+
   match self {
     :binary(divider) => divider.write_checks(levels, edit register.words, edit checks)
     :prime(divider) => divider.write_checks(levels, edit register.sums, edit checks)
@@ -80,6 +92,8 @@ type PairTable = [[[u64; 2]; 256]; 8]
 inline fn groups_per_step(width: Width) -> Int { 8 / width }
 
 fn BinaryDivider.new(field: Field, generator: [Element]) -> BinaryDivider {
+  claim result.width == field.modulus.bit_width() - 1
+
   width: Width = field.modulus.bit_width() - 1
   pair_count = ((generator.size - 1) * width).ceil_div(128)
   var tables = List.filled(pair_count, [[[u64(0); 2]; 256]; 8])
@@ -113,6 +127,8 @@ fn BinaryDivider.new(field: Field, generator: [Element]) -> BinaryDivider {
 }
 
 fn BinaryDivider.write_checks(self, levels: [u8], edit words: List<u64>, edit checks: [u8]) {
+  claim are_below(checks, 1 << @width)
+
   words.clear()
   words.grow_by(2 * @tables.size + 1, 0)
   @divide(levels, edit words)
@@ -173,8 +189,11 @@ pub type PrimeDivider {
   // For each row of the register, what each cell of a chunk adds to it if its remainder is one.
   tables: List<[[u16; row_size]; chunk_size]>,
 } where 1 <= run <= chunk_size
+  claim 2 <= @prime <= 256 and @reciprocal == (1 << 16) / @prime
 
 fn PrimeDivider.new(field: Field, generator: [Element]) -> PrimeDivider {
+  claim result.prime == field.modulus
+
   prime: Modulus = field.modulus
   row_count = (generator.size - 1).ceil_div(row_size)
   var tables = List.filled(row_count, [[u16(0); row_size]; chunk_size])
@@ -194,11 +213,29 @@ fn PrimeDivider.new(field: Field, generator: [Element]) -> PrimeDivider {
 
 // Returns n % prime without dividing. The estimated quotient is at most one too small.
 inline fn PrimeDivider.reduce(self, n: u16) -> u16 {
+  claim result == n % @prime
+
+  proof estimate_is_close(n, @prime, @reciprocal)
   rest = n -% u16.wrap((u32(n) * u32(@reciprocal)) >> 16) *% @prime
   min(rest, rest -% @prime)
 }
 
+proof fn estimate_is_close(n: u16, prime: Int, reciprocal: Int) {
+  require 2 <= prime, reciprocal == (1 << 16) / prime
+
+  spec quotient = (n * reciprocal) >> 16
+
+  claim 0 <= quotient * prime <= n < quotient * prime + 2 * prime
+
+  mul_monotonic(reciprocal * prime, 1 << 16, n)
+  mul_monotonic(1 << 16, (reciprocal + 1) * prime, n)
+  mul_monotonic(quotient * (1 << 16), n * reciprocal, prime)
+  mul_monotonic(n * (reciprocal + 1) + 1, (quotient + 2) * (1 << 16), prime)
+}
+
 simd fn PrimeDivider.write_checks(self, levels: [u8], edit sums: List<u16>, edit checks: [u8]) {
+  claim are_below(checks, @prime)
+
   sums.clear()
   sums.grow_by(@tables.size * row_size + chunk_size, 0)
 

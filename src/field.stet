@@ -63,6 +63,8 @@ pub type Field {
 }
 
 pub fn Field.new(modulus: Modulus, order: u16) -> Field {
+  claim result.modulus == modulus and result.order == order
+
   prime = if modulus.is_power_of_two() { 2 } else { modulus }
   powers = powers_of_generator(prime, order)
   var by_coordinates = List.filled(Int(order) + 1, zero)

@@ -1,111 +1,195 @@
 // Packs bits into digits of any base up to 256, and back.
 //
-// Bits are taken from the lowest of each byte first, a group at a time, and each group is written
-// as a number with its lowest digit first. The last group may have fewer digits, and so fewer bits.
+// Bits are taken from the lowest of each byte first, a group at a time. If the digits are plain bit
+// fields, whole words of them take a faster way to the same result.
 
-import ./bits as bit_fields { word_at }
+import ./bits { same_bits }
+import ./groups {
+  Groups, bits_fix_groups, groups_fix_bits, groups_still_hold, held_groups_fit, room_is_exact,
+}
 import ./lanes { Width }
-import ./words { narrow_all, widen_all }
-
-pub type Base = Int where 1 <= it <= 256
-
-const max_group_bits = 32
+import ./radix { Base, are_below }
+import ./words { narrow_all, widen_all, words_hold }
 
 // `unpack` may write zeros to this many bytes after its last whole one.
 pub const spare_bytes = 8
 
-pub type Packing {
-  base: Base,
-  group_size: Int,
-  group_bits: Int,
-  // Multiplying by this divides a group's number by the base.
-  reciprocal: u64,
-} where 1 <= group_size <= max_group_bits and 0 <= group_bits <= max_group_bits
+// No block has this many bits.
+pub type BitOffset = Int where 0 <= it <= 1 << 24
 
-// Chooses the group that holds the most bits for each digit, and the longest of those.
+pub type Packing { pub readonly base: Base, groups: Groups, width: Width? }
+  claim @groups.radix.base == @base
+  claim if @width is some(width) { @base == 1 << width }
+
 pub fn Packing.new(base: Base) -> Packing {
-  var group_size = 1, group_bits = 0, values = 1
-  for size in 1..=max_group_bits {
-    values *= base
-    if values > 1 << max_group_bits { break }
-    bits = values.bit_width() - 1
-    if bits * group_size >= group_bits * size { (group_size, group_bits) = (size, bits) }
-  }
+  claim result.base == base
 
-  Packing { base, group_size, group_bits, reciprocal: u64.max_value() / u64(base) +% 1 }
+  width = if base.is_power_of_two() { Width.of(base.trailing_zeros()) } else { none }
+  Packing { base, groups: Groups.new(base), width }
 }
 
-pub fn Packing.bits_in(self, digit_count: Size) -> Size {
-  digit_count / @group_size * @group_bits + @base.pow(digit_count % @group_size).bit_width() - 1
+pub spec fn Packing.room_in(self, digit_count: Int) -> Int { @groups.room_in(digit_count) }
+
+pub fn Packing.bits_in(self, digit_count: u16) -> BitOffset {
+  claim result == @room_in(digit_count)
+
+  @groups.bits_in(digit_count)
 }
 
 // Returns the bits in a digit, if the digits are plain bit fields and the first one starts a byte.
-fn Packing.aligned_width(self, first_bit: Size) -> Width? {
-  if @base.is_power_of_two() and first_bit % 8 == 0 {
-    Width.of(@base.bit_width() - 1)
-  } else {
-    none
-  }
+fn Packing.aligned_width(self, first_bit: BitOffset) -> Width? {
+  if first_bit % 8 == 0 { @width } else { none }
 }
 
-// Calls `visit` with the range of digits and the number of bits in each group.
-inline fn Packing.each_group(self, from: Size, to: Size, visit: fn(Size, Size, Int)) {
-  var at = from
-  while at + @group_size <= to {
-    visit(at, at + @group_size, @group_bits)
-    at += @group_size
-  }
+// Whether these are the digits for the bits that start at `first_bit`.
+pub spec fn Packing.holds(self, digits: [u8], bytes: [u8], first_bit: BitOffset) -> Bool {
+  if not are_below(digits, @base) { return false }
+  width = @aligned_width(first_bit) else return @groups.hold(digits, bytes, first_bit)
+  count = digits.size / 8
+  words_hold(digits, count, width, bytes, first_bit / 8)
+    and @groups.hold(digits[8 * count..], bytes, first_bit + 8 * count * width)
+}
 
-  if at < to { visit(at, to, @bits_in(to - at)) }
+// Whether each group's number fits in its bits, as a word's always does.
+pub spec fn Packing.fits(self, digits: [u8], first_bit: BitOffset) -> Bool {
+  @groups.fit(
+    if @aligned_width(first_bit) is none { digits } else { digits[digits.size / 8 * 8..] }
+  )
 }
 
 // Fills `digits` from the bits that start at `first_bit`. Bits past the end of `bytes` are zeros.
-pub fn Packing.pack(self, bytes: [u8], first_bit: Size, edit digits: [u8]) {
-  var done: Size = 0, bit = first_bit
-  if @aligned_width(first_bit) is some(width) {
-    widen_all(bytes, u32(first_bit / 8), width, edit digits)
-    done = digits.size / 8 * 8
-    bit += done * width
-  }
+pub fn Packing.pack(self, bytes: [u8], first_bit: BitOffset, edit digits: [u8]) {
+  require digits.size <= u16.max_value()
+  claim @holds(digits, bytes, first_bit)
 
-  @each_group(done, digits.size, (from, to, bits) => {
-    var number = (word_at(bytes, bit / 8) >> (bit % 8)) & ((u64(1) << bits) - 1)
-    for edit digit in digits[from..to] {
-      quotient = number.mul_high(@reciprocal)
-      digit = u8.wrap(number -% quotient *% u64(@base))
-      number = quotient
-    }
-
-    bit += bits
-  })
+  width = @aligned_width(first_bit) else return @groups.pack(bytes, u32(first_bit), edit digits)
+  count = digits.size / 8
+  widen_all(bytes, u32(first_bit / 8), width, edit digits)
+  spec widened = digits
+  @groups.pack(bytes, u32(first_bit + 8 * count * width), edit digits[8 * count..])
+  proof words.other_digits_hold(widened, digits, count, width, bytes, first_bit / 8)
 }
 
-// Writes the digits' bits from `first_bit` on, and leaves the bits before it alone. Each digit has
-// to be less than the base. Returns false if a group has a number that `pack` never writes.
-pub fn Packing.unpack(self, digits: [u8], first_bit: Size, edit bytes: [u8]) -> Bool {
-  require bytes.size >= (first_bit + @bits_in(digits.size)) / 8 + spare_bytes
+// Writes the digits' bits from `first_bit` on, and leaves the bits before it alone. Returns false
+// if a group has a number that `pack` never writes.
+pub fn Packing.unpack(self, digits: [u8], first_bit: BitOffset, edit bytes: [u8]) -> Bool {
+  require digits.size <= u16.max_value()
 
-  var done: Size = 0, at = first_bit / 8, pending_bits = first_bit % 8
-  var pending = u64(bytes[at]) & ((u64(1) << pending_bits) - 1), excess = u64(0)
-  if @aligned_width(first_bit) is some(width) {
-    narrow_all(digits, width, edit bytes, u32(at))
-    done = digits.size / 8 * 8
-    at += done / 8 * width
+  spec end = first_bit + @room_in(digits.size)
+
+  proved require are_below(digits, @base), end / 8 + spare_bytes <= bytes.size
+  claim result == @fits(digits, first_bit)
+  claim if result { @holds(digits, bytes, first_bit) }
+  claim if result {
+    same_bits(bytes, old bytes, 0, first_bit) and same_bits(bytes, [], end, end / 8 * 8 + 8)
   }
 
-  @each_group(done, digits.size, (from, to, bits) => {
-    var number = u64(0)
-    for digit in reverse digits[from..to] { number = number *% u64(@base) +% u64(digit) }
-    excess |= number >> bits
+  width = @aligned_width(first_bit) else return @groups.unpack(digits, u32(first_bit), edit bytes)
+  count = digits.size / 8
+  proof room_splits(self, width, digits.size)
+  narrow_all(digits, width, edit bytes, u32(first_bit / 8))
+  spec narrowed = bytes
+  if not @groups.unpack(digits[8 * count..], u32(first_bit + 8 * count * width), edit bytes) {
+    return false
+  }
 
-    pending |= number << pending_bits
-    pending_bits += bits
-    bytes.store_le64(at, pending)
-    at += pending_bits / 8
-    pending >>= pending_bits / 8 * 8
-    pending_bits %= 8
-  })
+  proof words.words_still_hold(digits, count, width, narrowed, bytes, first_bit / 8)
+  true
+}
 
-  bytes.store_le64(at, pending)
-  excess == 0
+proof fn room_splits(packing: Packing, width: Width, digit_count: Int) {
+  require packing.base == 1 << width, digit_count >= 0
+
+  spec count = digit_count / 8
+
+  claim packing.room_in(digit_count) == 8 * count * width + packing.room_in(digit_count - 8 * count)
+
+  room_is_exact(packing.groups, width, digit_count)
+  room_is_exact(packing.groups, width, digit_count - 8 * count)
+}
+
+// `unpack` accepts whatever `pack` wrote.
+pub proof fn held_digits_fit(packing: Packing, digits: [u8], bytes: [u8], first_bit: BitOffset) {
+  require packing.holds(digits, bytes, first_bit)
+
+  claim packing.fits(digits, first_bit)
+
+  count = digits.size / 8
+  if packing.aligned_width(first_bit) is some(width) {
+    held_groups_fit(packing.groups, digits[8 * count..], bytes, first_bit + 8 * count * width)
+  } else {
+    held_groups_fit(packing.groups, digits, bytes, first_bit)
+  }
+}
+
+// Digits stand for just one run of bits, so `unpack` undoes `pack`.
+pub proof fn digits_fix_bits(
+  packing: Packing,
+  digits: [u8],
+  a: [u8],
+  b: [u8],
+  first_bit: BitOffset,
+) {
+  require packing.holds(digits, a, first_bit), packing.holds(digits, b, first_bit)
+
+  claim same_bits(a, b, first_bit, first_bit + packing.room_in(digits.size))
+
+  count = digits.size / 8
+  if packing.aligned_width(first_bit) is some(width) {
+    room_splits(packing, width, digits.size)
+    words.words_fix_bits(digits, count, width, a, b, first_bit / 8)
+    groups_fix_bits(packing.groups, digits[8 * count..], a, b, first_bit + 8 * count * width)
+  } else {
+    groups_fix_bits(packing.groups, digits, a, b, first_bit)
+  }
+}
+
+// A run of bits has just one spelling in digits, so `pack` undoes `unpack`.
+pub proof fn bits_fix_digits(
+  packing: Packing,
+  a: [u8],
+  b: [u8],
+  bytes: [u8],
+  first_bit: BitOffset,
+) {
+  require a.size == b.size, packing.holds(a, bytes, first_bit), packing.holds(b, bytes, first_bit)
+
+  claim a == b
+
+  count = a.size / 8
+  if packing.aligned_width(first_bit) is some(width) {
+    words.bits_fix_words(a, b, count, width, bytes, first_bit / 8)
+    bits_fix_groups(
+      packing.groups,
+      a[8 * count..],
+      b[8 * count..],
+      bytes,
+      first_bit + 8 * count * width,
+    )
+  } else {
+    bits_fix_groups(packing.groups, a, b, bytes, first_bit)
+  }
+}
+
+// The bits outside that run don't matter.
+pub proof fn digits_still_hold(
+  packing: Packing,
+  digits: [u8],
+  a: [u8],
+  b: [u8],
+  first_bit: BitOffset,
+) {
+  require packing.holds(digits, a, first_bit),
+    same_bits(a, b, first_bit, first_bit + packing.room_in(digits.size))
+
+  claim packing.holds(digits, b, first_bit)
+
+  count = digits.size / 8
+  if packing.aligned_width(first_bit) is some(width) {
+    room_splits(packing, width, digits.size)
+    words.words_still_hold(digits, count, width, a, b, first_bit / 8)
+    groups_still_hold(packing.groups, digits[8 * count..], a, b, first_bit + 8 * count * width)
+  } else {
+    groups_still_hold(packing.groups, digits, a, b, first_bit)
+  }
 }

@@ -6,7 +6,7 @@ fn bit_of(bytes: [u8], bit: Int) -> Int { Int((bytes.get(bit / 8) else 0) >> (bi
 fn plain_pack(packing: Packing, bytes: [u8], first_bit: Int, count: Int) -> List<u8> {
   var digits = List<u8>(), bit = first_bit
   while digits.size < count {
-    size = min(packing.group_size, count - digits.size)
+    size = min(packing.groups.size, count - digits.size)
     var number = 0, place = 1
     while 2 * place <= packing.base.pow(size) {
       number += bit_of(bytes, bit) * place
@@ -46,7 +46,7 @@ test "every base packs as the plain version does, and unpacks again" {
   for base in 1..=256 {
     packing = Packing.new(base)
     for (count, first_bit) in [(0, 3), (1, 0), (7, 8), (64, 0), (75, 5), (141, 16)] {
-      end = first_bit + packing.bits_in(count)
+      end = first_bit + packing.bits_in(u16(count))
       bytes = rng.bytes(max(end / 8 + rng.between(-2, 9), 0))
       var digits = List.filled(count, u8(0))
       packing.pack(bytes, first_bit, edit digits)
