@@ -17,6 +17,7 @@ import ./src/generator { Roots }
 import ./src/layout { Layout }
 import ./src/packing
 import ./src/pieces { piece, piece_is_added }
+import ./src/radix { are_below }
 
 pub type Levels = designs.Levels
 pub type Cells = designs.Cells
@@ -129,21 +130,45 @@ pub spec fn Code.block(self, cells: [u8], number: Int) -> [u8] {
   piece(cells, @design.shape.cells, number)
 }
 
+// Whether each of the first `count` blocks has its share of the bytes packed around its checks.
+pub spec fn Code.holds(self, cells: [u8], bytes: [u8], count: Int) -> Bool {
+  every number in 0..count {
+    @layout.holds(@block(cells, number), piece(bytes, @capacity(), number))
+  }
+}
+
 // Returns the levels to write, for as many blocks as the bytes need. Zeros fill up the last one.
 pub fn Code.encode(self, bytes: [u8]) -> List<u8> {
+  claim every level in result { level < @design.shape.levels }
+  claim result.size == bytes.size.ceil_div(@capacity()) * @design.shape.cells
+  claim @holds(result, bytes, bytes.size.ceil_div(@capacity()))
+
   size = @design.shape.cells
+  count = bytes.size.ceil_div(@capacity())
   var cells = List<u8>(), work = Workspace.new()
-  cells.reserve(bytes.size.ceil_div(@capacity()) * size)
-  for part in bytes.chunks(@capacity()) {
+  cells.reserve(count * size)
+  for number in 0..count {
+    invariant cells.size == number * size and are_below(cells, @design.shape.levels)
+    invariant @holds(cells, bytes, number)
+
+    spec earlier = cells
     start = cells.size
+    part = bytes[number * @capacity()..].first_items(@capacity())
+    prove part == piece(bytes, @capacity(), number)
     cells.grow_by(size, 0)
-    edit block = cells[start..]
-    @layout.pack(part, edit block)
-    @bch.find_checks(block, edit work)
-    @layout.add_checks(work.checks, edit block)
+    @encode_block(part, edit work, edit cells[start..])
+    proof piece_is_added(earlier, cells, size, number)
   }
 
   cells
+}
+
+inline fn Code.encode_block(self, bytes: [u8], edit work: Workspace, edit block: [u8]) {
+  claim are_below(block, @design.shape.levels) and @layout.holds(block, bytes)
+
+  @layout.pack(bytes, edit block)
+  @bch.find_checks(block, edit work)
+  @layout.add_checks(work.checks, edit block)
 }
 
 // Repairs the readings of any number of whole blocks, and adds each cell's drift to `drifts`.
@@ -152,14 +177,21 @@ pub fn Code.encode(self, bytes: [u8]) -> List<u8> {
 // slipped into it within the promise. Then it's mended to those.
 pub fn Code.mend(self, readings: [u8], take drifts: Drifts = Map()) -> Mended
     fails Unreadable | CountOverflow {
+  spec blocks = readings.size / @design.shape.cells
+
   // However damaged the readings are, no cell is put out of range or moved beyond the promise.
   claim if succeeds { @design.explains(result.cells, readings) }
 
   // Nor are more cells moved in any block than were promised.
   claim if succeeds {
-    every number in 0..readings.size / @design.shape.cells {
+    every number in 0..blocks {
       slip_count(@block(result.cells, number), @block(readings, number)) <= @design.promise.slips
     }
+  }
+
+  // The bytes are those that the repaired cells hold.
+  claim if succeeds {
+    result.bytes.size == blocks * @capacity() and @holds(result.cells, result.bytes, blocks)
   }
 
   // Each count grows by the number of cells that were found to have drifted that far.
@@ -179,6 +211,7 @@ pub fn Code.mend(self, readings: [u8], take drifts: Drifts = Map()) -> Mended
   bytes.reserve(readings.size / size * @capacity() + packing.spare_bytes)
   for number in 0..readings.size / size {
     invariant cells.size == number * size and @design.explains(cells, readings[..cells.size])
+    invariant bytes.size == number * @capacity() and @holds(cells, bytes, number)
     invariant every done in 0..number {
       slip_count(@block(cells, done), @block(readings, done)) <= @design.promise.slips
     }
@@ -189,6 +222,7 @@ pub fn Code.mend(self, readings: [u8], take drifts: Drifts = Map()) -> Mended
     }
 
     spec earlier_cells = cells
+    spec earlier_bytes = bytes
     start = number * size
     block = readings[start..start + size]
     if first_too_high(block, @design.shape.levels) is some(cell) {
@@ -217,6 +251,8 @@ pub fn Code.mend(self, readings: [u8], take drifts: Drifts = Map()) -> Mended
     }
 
     proof piece_is_added(earlier_cells, cells, size, number)
+    proof piece_is_added(earlier_bytes, bytes, @capacity(), number)
+    prove @layout.holds(cells[start..], bytes[filled..])
     prove @block(readings, number) == block
   }
 
@@ -289,4 +325,26 @@ simd fn first_too_high(readings: [u8], levels: Int) -> Size? {
   var highest = u8(0)
   for reading in readings { highest = max(highest, reading) }
   if highest < levels { none } else { readings.find_where(reading => reading >= levels) }
+}
+
+internal proof fn cells_fix_bytes(code: Code, cells: [u8], a: [u8], b: [u8], count: Int) {
+  require count >= 0, code.holds(cells, a, count), code.holds(cells, b, count)
+
+  claim every at in 0..count * code.capacity() { byte_or_zero(a, at) == byte_or_zero(b, at) }
+
+  if count > 0 {
+    size = code.capacity()
+    last = count - 1
+    cells_fix_bytes(code, cells, a, b, last)
+    layout.block_fixes_bytes(
+      code.layout,
+      code.block(cells, last),
+      piece(a, size, last),
+      piece(b, size, last),
+    )
+    prove every at in last * size..count * size {
+      byte_or_zero(a, at) == byte_or_zero(piece(a, size, last), at - last * size)
+        and byte_or_zero(b, at) == byte_or_zero(piece(b, size, last), at - last * size)
+    }
+  }
 }
