@@ -1,6 +1,44 @@
 // The rules that are about `encode` and `mend` together.
 
 import ./slips { Code, Drifts }
+import ./src/drifts { has_headroom }
+
+// Blocks that slipped within the promise give back their bytes, if the BCH decoder finds their true
+// remainders.
+// - That it does is only tested.
+pub proof fn promised_slips_are_mended(
+  code: Code,
+  bytes: List<u8>,
+  written: List<u8>,
+  readings: [u8],
+  drifts: Drifts,
+) {
+  spec count = bytes.size.ceil_div(code.capacity())
+
+  require code.encode(bytes) returns _, code.encode(bytes) == written
+  require code.finds_slips(written, readings, count)
+  require every reading in readings { reading < code.design.shape.levels }
+  require has_headroom(drifts, readings.size)
+
+  claim if read_back(code, readings, drifts) returns found {
+    found is some(padded) and is_padded(padded, bytes)
+  }
+
+  prove readings.size / code.design.shape.cells == count
+  prove code.can_restore(written, readings)
+  right_levels_give_right_bytes(code, bytes, readings, drifts)
+}
+
+// Cells that haven't slipped always give back their bytes.
+pub proof fn steady_cells_read_back(code: Code, bytes: List<u8>, written: List<u8>) {
+  require code.encode(bytes) returns _, code.encode(bytes) == written
+
+  claim if read_back(code, written, Map()) returns found {
+    found is some(padded) and is_padded(padded, bytes)
+  }
+
+  promised_slips_are_mended(code, bytes, written, written, Map())
+}
 
 // Whenever `mend` gets back the levels that were written, it returns the bytes that were stored,
 // and then zeros.
@@ -27,6 +65,12 @@ pub proof fn right_levels_give_right_bytes(
       and code.holds(mended.cells, bytes, count) {
     slips.cells_fix_bytes(code, mended.cells, mended.bytes, bytes, count)
   }
+}
+
+// Returns none if `mend` fails.
+pub fn read_back(code: Code, readings: [u8], drifts: Drifts) -> List<u8>? {
+  mended = code.mend(readings, drifts) catch _ { return none }
+  mended.bytes
 }
 
 // Whether `padded` is `bytes` and then any number of zeros.

@@ -5,11 +5,11 @@
 
 pub module
 
-import ./src/bch { Bch, Correction, Workspace, are_in_order }
+import ./src/bch { Bch, Correction, Workspace, are_the_only_changes }
 import ./src/choice { available_codes, roomiest }
 import ./src/design as designs { slip_count }
 import ./src/drifts as histograms {
-  add_count, cells_drifting, count_for, drifting_adds_up, one_cell_is_passed,
+  add_count, cells_drifting, count_for, drifting_adds_up, has_headroom, one_cell_is_passed,
   steady_cells_are_passed,
 }
 import ./src/field { Field }
@@ -108,7 +108,7 @@ pub type Code { pub readonly design: Design, layout: Layout, bch: Bch }
   claim @layout.modulus == @design.modulus and @bch.field.modulus == @design.modulus
   claim @bch.data_cells == @layout.data_cells
     and @bch.data_cells + @bch.check_cells == @design.shape.cells
-  claim @bch.strength == @design.promise.slips
+  claim @bch.strength == @design.promise.slips and @design.tells_slips_apart()
 
 pub fn Code.new(design: Design) -> Code fails BadDesign {
   Design { shape, modulus, promise } = design
@@ -137,11 +137,28 @@ pub spec fn Code.holds(self, cells: [u8], bytes: [u8], count: Int) -> Bool {
   }
 }
 
+// Whether each of the first `count` blocks slipped within the promise, and the BCH decoder finds
+// its true remainders.
+pub spec fn Code.finds_slips(self, written: [u8], readings: [u8], count: Int) -> Bool {
+  written.size == count * @design.shape.cells
+    and readings.size == written.size
+    and every number in 0..count {
+      @design.allows(@block(written, number), @block(readings, number))
+        and @bch.decodes(@block(written, number), @block(readings, number))
+    }
+}
+
+// Whether each of the first `count` blocks has the checks for its data.
+pub spec fn Code.is_checked(self, cells: [u8], count: Int) -> Bool {
+  every number in 0..count { @bch.is_codeword(@block(cells, number)) }
+}
+
 // Returns the levels to write, for as many blocks as the bytes need. Zeros fill up the last one.
 pub fn Code.encode(self, bytes: [u8]) -> List<u8> {
   claim every level in result { level < @design.shape.levels }
   claim result.size == bytes.size.ceil_div(@capacity()) * @design.shape.cells
   claim @holds(result, bytes, bytes.size.ceil_div(@capacity()))
+  claim @is_checked(result, bytes.size.ceil_div(@capacity()))
 
   size = @design.shape.cells
   count = bytes.size.ceil_div(@capacity())
@@ -149,7 +166,7 @@ pub fn Code.encode(self, bytes: [u8]) -> List<u8> {
   cells.reserve(count * size)
   for number in 0..count {
     invariant cells.size == number * size and are_below(cells, @design.shape.levels)
-    invariant @holds(cells, bytes, number)
+    invariant @holds(cells, bytes, number) and @is_checked(cells, number)
 
     spec earlier = cells
     start = cells.size
@@ -165,10 +182,19 @@ pub fn Code.encode(self, bytes: [u8]) -> List<u8> {
 
 inline fn Code.encode_block(self, bytes: [u8], edit work: Workspace, edit block: [u8]) {
   claim are_below(block, @design.shape.levels) and @layout.holds(block, bytes)
+  claim @bch.is_codeword(block)
 
   @layout.pack(bytes, edit block)
   @bch.find_checks(block, edit work)
   @layout.add_checks(work.checks, edit block)
+}
+
+// Whether `written` holds some bytes, and its slips are within the promise and found.
+pub spec fn Code.can_restore(self, written: [u8], readings: [u8]) -> Bool {
+  count = readings.size / @design.shape.cells
+  @finds_slips(written, readings, count)
+    and are_below(readings, @design.shape.levels)
+    and any stored: List<u8> { @holds(written, stored, count) }
 }
 
 // Repairs the readings of any number of whole blocks, and adds each cell's drift to `drifts`.
@@ -194,6 +220,16 @@ pub fn Code.mend(self, readings: [u8], take drifts: Drifts = Map()) -> Mended
     result.bytes.size == blocks * @capacity() and @holds(result.cells, result.bytes, blocks)
   }
 
+  // If the decoder finds the slips, no block is refused, and each is restored exactly.
+  claim every written: List<u8> {
+    if @can_restore(written, readings) {
+      not (fails Unreadable) and if succeeds { result.cells == written }
+    }
+  }
+
+  // A count overflows only if it was near its limit.
+  claim if has_headroom(drifts, readings.size) { never (fails CountOverflow) }
+
   // Each count grows by the number of cells that were found to have drifted that far.
   claim if succeeds {
     every drift: Drift {
@@ -212,6 +248,10 @@ pub fn Code.mend(self, readings: [u8], take drifts: Drifts = Map()) -> Mended
   for number in 0..readings.size / size {
     invariant cells.size == number * size and @design.explains(cells, readings[..cells.size])
     invariant bytes.size == number * @capacity() and @holds(cells, bytes, number)
+    invariant every written: List<u8> {
+      if @can_restore(written, readings) { cells == written[..cells.size] }
+    }
+
     invariant every done in 0..number {
       slip_count(@block(cells, done), @block(readings, done)) <= @design.promise.slips
     }
@@ -225,12 +265,27 @@ pub fn Code.mend(self, readings: [u8], take drifts: Drifts = Map()) -> Mended
     spec earlier_bytes = bytes
     start = number * size
     block = readings[start..start + size]
+    prove every written: List<u8> {
+      if @can_restore(written, readings) {
+        written.size == readings.size
+          and @design.explains(written[start..start + size], block)
+          and @bch.decodes(written[start..start + size], block)
+          and @layout.is_packed(written[start..start + size])
+      }
+    } by {
+      block_can_be_restored(self, written, readings, number)
+    }
+
     if first_too_high(block, @design.shape.levels) is some(cell) {
       fail Unreadable.impossible_level(start + cell)
     }
 
     cells.extend(block)
     if not @repair(block, edit work, edit cells[start..]) { fail Unreadable.beyond_repair(number) }
+
+    prove every written: List<u8> {
+      if @can_restore(written, readings) { cells[start..] == written[start..start + size] }
+    }
 
     filled = bytes.size
     bytes.grow_by(@capacity() + packing.spare_bytes, 0)
@@ -265,12 +320,35 @@ pub fn Code.mend(self, readings: [u8], take drifts: Drifts = Map()) -> Mended
 fn Code.repair(self, readings: [u8], edit work: Workspace, edit cells: [u8]) -> Bool {
   proved require cells == readings, every reading in readings { reading < @design.shape.levels }
   claim if result { @design.allows(cells, readings) }
+  claim every written: List<u8> {
+    if @design.explains(written, readings) and @bch.decodes(written, readings) {
+      result and cells == written
+    }
+  }
+
   claim if result { are_the_only_changes(work.corrections, cells, readings) }
 
   if not @bch.find_corrections(readings, edit work) { return false }
   for done, correction in work.corrections {
     invariant @design.explains(cells, readings) and slip_count(cells, readings) <= done
     invariant are_the_only_changes(work.corrections, cells, readings)
+    invariant every written: List<u8> {
+      if @design.explains(written, readings)
+          and @bch.are_true(work.corrections, written, readings) {
+        every i in 0..done {
+          cells[work.corrections[i].cell] == written[work.corrections[i].cell]
+        }
+      }
+    }
+
+    prove every written: List<u8> {
+      if @design.explains(written, readings)
+          and @bch.are_true(work.corrections, written, readings) {
+        @design.restore(readings[correction.cell], correction.remainder) == written[correction.cell]
+      }
+    } by {
+      designs.slip_is_undone(@design, written[correction.cell], readings[correction.cell])
+    }
 
     level = @design.restore(readings[correction.cell], correction.remainder) else return false
     cells[correction.cell] = level
@@ -279,19 +357,12 @@ fn Code.repair(self, readings: [u8], edit work: Workspace, edit cells: [u8]) -> 
   true
 }
 
-spec fn are_the_only_changes(corrections: [Correction], levels: [u8], readings: [u8]) -> Bool {
-  levels.size == readings.size
-    and are_in_order(corrections, levels.size)
-    and every cell, level in levels {
-      level == readings[cell] or any correction in corrections { correction.cell == cell }
-    }
-}
-
 // Counts the drifts of one block's corrected cells. The others are left for the caller to count
 // under 0.
 fn count_corrected(corrections: [Correction], levels: [u8], readings: [u8], edit counts: Drifts)
     fails CountOverflow {
   proved require are_the_only_changes(corrections, levels, readings)
+  claim if has_headroom(old counts, levels.size) { succeeds }
   claim if succeeds {
     every drift: Drift {
       count_for(counts, drift) + (if drift == 0 { levels.size - corrections.size } else { 0 })
@@ -347,4 +418,20 @@ internal proof fn cells_fix_bytes(code: Code, cells: [u8], a: [u8], b: [u8], cou
         and byte_or_zero(b, at) == byte_or_zero(piece(b, size, last), at - last * size)
     }
   }
+}
+
+proof fn block_can_be_restored(code: Code, written: [u8], readings: [u8], number: Int) {
+  spec size = code.design.shape.cells
+  spec start = number * size
+
+  require code.can_restore(written, readings),
+    0 <= number < readings.size / size,
+    start + size <= readings.size
+
+  claim code.design.explains(written[start..start + size], readings[start..start + size])
+  claim code.bch.decodes(written[start..start + size], readings[start..start + size])
+  claim code.layout.is_packed(written[start..start + size])
+
+  prove code.block(written, number) == written[start..start + size]
+  prove code.block(readings, number) == readings[start..start + size]
 }

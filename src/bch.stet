@@ -20,6 +20,7 @@ pub type Bch {
   remainders: [u8; 256],
 }
   claim @divider.modulus() == @field.modulus
+  claim every level in 0..256 { @remainders[level] == level % @field.modulus }
   claim @search.cells == @data_cells + @check_cells
 
 pub data Correction { cell: Size, remainder: u8 }
@@ -29,6 +30,14 @@ pub spec fn are_in_order(corrections: [Correction], size: Int) -> Bool {
   every j in 0..corrections.size {
     corrections[j].cell < size and every i in 0..j { corrections[i].cell < corrections[j].cell }
   }
+}
+
+pub spec fn are_the_only_changes(corrections: [Correction], levels: [u8], readings: [u8]) -> Bool {
+  levels.size == readings.size
+    and are_in_order(corrections, levels.size)
+    and every cell, level in levels {
+      level == readings[cell] or any correction in corrections { correction.cell == cell }
+    }
 }
 
 // Lists that are used again for each block. Its polynomials have their constant terms first.
@@ -49,6 +58,24 @@ pub type Workspace {
 
 pub fn Workspace.new() -> Workspace { Workspace {} }
 
+// Keeps only the memory, so that nothing in one block can affect the next.
+inline fn Workspace.clear(edit self) {
+  claim self == Workspace.new()
+
+  @checks.clear()
+  @corrections.clear()
+  @register.clear()
+  @term_logs.clear()
+  @term_degrees.clear()
+  @syndromes.clear()
+  @locator.clear()
+  @earlier_locator.clear()
+  @spare_locator.clear()
+  @evaluator.clear()
+  @derivative.clear()
+  @wrong_cells.clear()
+}
+
 pub fn Bch.new(take field: Field, roots: Roots, cells: Size) -> Bch {
   require roots.count < cells <= field.order
 
@@ -67,13 +94,54 @@ pub fn Bch.new(take field: Field, roots: Roots, cells: Size) -> Bch {
   }
 }
 
+// Whether the check cells have the remainders that the divider gives for the data cells.
+pub spec fn Bch.is_codeword(self, block: [u8]) -> Bool {
+  block.size == @data_cells + @check_cells
+    and block.size <= u16.max_value()
+    and @checks_for(block[..@data_cells]) is some(checks)
+    and checks.size == @check_cells
+    and every i, check in checks { Int(block[@data_cells + i]) % @field.modulus == check }
+}
+
+// Whether the decoder finds each cell that has changed, and its true remainder. That's proved only
+// for a codeword that hasn't changed. For one with errors up to the code's strength, it's tested.
+pub spec fn Bch.decodes(self, written: [u8], readings: [u8]) -> Bool {
+  (written == readings and @is_codeword(written))
+    or (readings.size <= u16.max_value()
+      and readings.size == @data_cells + @check_cells
+      and @corrections_for(readings) is some(corrections)
+      and @are_true(corrections, written, readings))
+}
+
+pub spec fn Bch.are_true(self, corrections: [Correction], written: [u8], readings: [u8]) -> Bool {
+  are_the_only_changes(corrections, written, readings) and every correction in corrections {
+    correction.remainder == Int(written[correction.cell]) % @field.modulus
+  }
+}
+
+// Claims can't make calls that edit, so they use these two. To a claim, a call that panics gives
+// none.
+fn Bch.checks_for(self, levels: [u8]) -> List<u8>? {
+  var register = Register.new(), checks = List<u8>()
+  checks.grow_by(@check_cells, 0)
+  @divider.write_checks(levels, edit register, edit checks)
+  checks
+}
+
+fn Bch.corrections_for(self, block: [u8]) -> List<Correction>? {
+  var work = Workspace.new()
+  if @decode(block, edit work) { work.corrections } else { none }
+}
+
 // Sets `work.checks` to the remainders that the check cells should have.
 pub fn Bch.find_checks(self, block: [u8], edit work: Workspace) {
   require block.size >= @data_cells
   claim work.checks.size == @check_cells, are_below(work.checks, @field.modulus)
+  claim @checks_for(block[..@data_cells]) == work.checks
 
-  work.checks.truncate(@check_cells)
-  work.checks.grow_to(@check_cells, 0)
+  work.register.clear()
+  work.checks.clear()
+  work.checks.grow_by(@check_cells, 0)
   @divider.write_checks(block[..@data_cells], edit work.register, edit work.checks)
 }
 
@@ -85,11 +153,32 @@ pub fn Bch.find_corrections(self, block: [u8], edit work: Workspace) -> Bool {
     work.corrections.size <= @strength and are_in_order(work.corrections, block.size)
   }
 
-  work.corrections.clear()
+  claim every written: List<u8> {
+    if @decodes(written, block) { result and @are_true(work.corrections, written, block) }
+  }
+
+  work.clear()
+  @decode(block, edit work)
+}
+
+fn Bch.decode(self, block: [u8], edit work: Workspace) -> Bool {
+  require block.size == @data_cells + @check_cells
+  proved require work.corrections.is_empty()
+  claim if result {
+    work.corrections.size <= @strength and are_in_order(work.corrections, block.size)
+  }
+
+  claim if @is_codeword(block) { result and work.corrections.is_empty() }
+
   @find_checks(block, edit work)
   check_levels = block[@data_cells..]
   var difference = u8(0)
-  for i, level in check_levels { difference |= @remainders[level] ^ work.checks[i] }
+  for i, level in check_levels {
+    invariant if @is_codeword(block) { difference == 0 }
+
+    difference |= @remainders[level] ^ work.checks[i]
+  }
+
   if difference == 0 { return true }
 
   @find_syndromes(check_levels, edit work)

@@ -20,6 +20,13 @@ pub type Register { words: List<u64> = [], sums: List<u16> = [] }
 
 pub fn Register.new() -> Register { Register {} }
 
+pub inline fn Register.clear(edit self) {
+  claim self == Register.new()
+
+  @words.clear()
+  @sums.clear()
+}
+
 pub spec fn Divider.modulus(self) -> Int {
   match self {
     :binary(divider) => 1 << divider.width

@@ -14,9 +14,15 @@ CountOverflow is Shown {
 
 pub spec fn count_for(drifts: Drifts, drift: Drift) -> Int { Int(drifts.get(drift) else 0) }
 
+// Whether every count could grow by this much.
+pub spec fn has_headroom(drifts: Drifts, more: Int) -> Bool {
+  every drift: Drift { count_for(drifts, drift) + more <= u64.max_value() }
+}
+
 // How many cells drifted by this much.
 pub spec fn cells_drifting(levels: [u8], readings: [u8], drift: Int) -> Int {
   require levels.size == readings.size
+  claim 0 <= result <= levels.size
 
   range_list(0, levels.size).count(cell => Int(readings[cell]) - Int(levels[cell]) == drift)
 }

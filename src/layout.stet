@@ -44,6 +44,10 @@ pub spec fn Layout.holds(self, block: [u8], bytes: [u8]) -> Bool {
     and @parts_hold(block[..@data_cells], @quotients_of(block[@data_cells..]), bytes)
 }
 
+pub spec fn Layout.is_packed(self, block: [u8]) -> Bool {
+  any bytes: List<u8> { @holds(block, bytes) }
+}
+
 pub spec fn Layout.parts_hold(self, levels: [u8], quotients: [u8], bytes: [u8]) -> Bool {
   bytes.size <= @capacity
     and @levels.holds(levels, bytes, 0)
