@@ -123,4 +123,93 @@ test "any small design is refused or keeps its promise" (
   _ = Code.new(tried) catch _ { return }
   var rng = random.new(seed)
   expect_promise_kept(tried, edit rng)
+  expect_damage_handled(tried, edit rng)
+}
+
+// Returns false if the block is refused. Otherwise its bytes have to be some that could have
+// slipped to it.
+fn is_mended_soundly(code: Code, readings: [u8]) -> Bool {
+  mended = code.mend(readings) catch Unreadable.beyond_repair(0) { return false }
+  promise = code.design.promise
+  expect code.encode(mended.bytes) == mended.cells
+  moves = List.filled_by(readings.size, cell => Int(readings[cell]) - Int(mended.cells[cell]))
+  expect moves.all(move => -Int(promise.down) <= move <= promise.up)
+  expect moves.count(move => move != 0) <= promise.slips
+  expect mended.drifts == count_drifts(mended.cells, readings)
+  true
+}
+
+type Damage = too_many_slips | wild_cells | stuck_run | noise
+
+fn damaged(code: Code, damage: Damage, edit rng: random.Rng) -> List<u8> {
+  Shape { levels, cells } = code.design.shape
+  slips = Int(code.design.promise.slips)
+  var block = code.encode(rng.bytes(code.capacity()))
+  match damage {
+    :too_many_slips =>
+      return with_slips(code.design, block, min(slips + rng.between(1, 3), cells), edit rng)
+    :wild_cells => for _ in 0..rng.between(1, slips + 1) {
+      block[rng.below(cells)] = u8(rng.below(levels))
+    }
+    :stuck_run => block[rng.below(cells)..].fill(u8(rng.below(levels)))
+    :noise => for edit level in block { level = u8(rng.below(levels)) }
+  }
+
+  block
+}
+
+test "damage beyond the promise is refused, or mended to bytes that could have slipped to it" {
+  // These codes are dense enough for damage to land near other bytes.
+  tried = each(
+    design(2, 31, 2, 3, 1, 1),
+    design(8, 62, 2, 3, 1, 0),
+    design(16, 63, 2, 4, 0, 1),
+    design(9, 80, 3, 3, 1, 1),
+    design(16, 255, 4, 2, 1, 2),
+    design(25, 124, 5, 2, 2, 2),
+    design(256, 255, 256, 4, 255, 255),
+    design(16, 1023, 2, 4, 1, 0),
+  )
+  code = Code.new(tried)
+  var rng = random.new(tried.shape.cells), mended = 0
+  for round in 0..2000 {
+    damage = Damage.all[round % Damage.all.size]
+    if is_mended_soundly(code, damaged(code, damage, edit rng)) and damage is :too_many_slips {
+      mended += 1
+    }
+  }
+
+  expect 0 < mended < 500
+}
+
+fn expect_damage_handled(design: Design, edit rng: random.Rng) {
+  code = Code.new(design)
+  for damage in Damage.all {
+    for _ in 0..3 { _ = is_mended_soundly(code, damaged(code, damage, edit rng)) }
+  }
+}
+
+test "every field mends what's promised and handles what isn't, at its longest block" {
+  set_time_limit(120s)
+  var rng = random.new(1)
+  for modulus in 2..=256 {
+    if not field.is_available(modulus) { continue }
+    var size = modulus
+    while size <= field.max_field_size {
+      down = rng.below(modulus)
+      tried =
+        design(256, size - 1, modulus, min(size / 8, rng.between(2, 9)), down, modulus - 1 - down)
+      expect_promise_kept(tried, edit rng)
+      expect_damage_handled(tried, edit rng)
+      size *= modulus
+    }
+  }
+}
+
+test "strong codes handle damage, with the search's tables and without" {
+  (modulus, cells) = each((2, 1000), (3, 700), (4, 1000), (5, 600), (251, 250))
+  tried = design(256, cells, modulus, each(11, 64, 65, 100), modulus - 1, 0)
+  var rng = random.new(cells)
+  expect_promise_kept(tried, edit rng)
+  expect_damage_handled(tried, edit rng)
 }
