@@ -127,3 +127,92 @@ test "the chosen code loses no more blocks than it says" {
 
   expect 0 < lost and F64(lost) <= 2000.0 * choice.risk
 }
+
+// The risk for each number of promised slips up to `most`, if only the drifts from `-down` to `up`
+// are covered.
+fn plain_risks(drifts: Drifts, down: Int, up: Int, cells: Int, most: Int) -> List<F64> {
+  total = F64(drifts.values().sum())
+  var within = 0.0, beyond = 0.0
+  for drift, count in drifts {
+    if drift < -down or drift > up {
+      beyond += F64(count) / total
+    } else if drift != 0 {
+      within += F64(count) / total
+    }
+  }
+
+  steady = F64(drifts[0]) / total
+  var by_slips = List.filled(most + 1, 0.0)
+  for _ in 0..cells {
+    for slips in reverse 0..most + 1 {
+      after_a_slip = if slips == 0 { 1.0 } else { by_slips[slips - 1] }
+      by_slips[slips] = beyond + within * after_a_slip + steady * by_slips[slips]
+    }
+  }
+
+  by_slips
+}
+
+// Tries every modulus and every reach up to `widest`, each with the fewest slips that meet the
+// target. The test of small blocks doesn't suppose that more slips never make more room.
+fn most_room_at_fewest_slips(shape: Shape, drifts: Drifts, widest: Int, max_risk: F64) -> Int {
+  var promises = List<Promise>()
+  for down in 0..=widest {
+    for up in 0..=widest {
+      by_slips = plain_risks(drifts, down, up, shape.cells, 40)
+      if by_slips.find_where(risk => risk <= max_risk) is some(slips) {
+        promises.push(promise(u16(slips), u8(down), u8(up)))
+      }
+    }
+  }
+
+  promises.sort_by(tried => tried.slips)
+  var most = 0
+  for modulus in 2..=shape.levels {
+    for tried in promises {
+      code = Code.new(Design { shape, modulus, promise: tried }) catch _ { continue }
+      most = max(most, code.capacity())
+      break
+    }
+  }
+
+  most
+}
+
+test "nor is one roomier in long blocks, with many levels and wide drifts" {
+  set_time_limit(120s)
+  (levels, cells, widest) = each(
+    (8, 240, 7),
+    (7, 342, 6),
+    (6, 728, 2),
+    (6, 729, 2),
+    (27, 1000, 4),
+    (32, 1023, 5),
+    (32, 1024, 5),
+    (100, 120, 9),
+    (256, 60, 12),
+    (256, 256, 6),
+    (10, 15_624, 2),
+    (10, 15_625, 2),
+    (9, 59_049, 1),
+    (16, 65_535, 1),
+  )
+  shape = Shape { levels, cells }
+  var rng = random.new(cells)
+  for _ in 0..3 {
+    // A block has at most four slips on average, so no target here needs more than 40.
+    var drifts: Drifts = Map.of_pairs([(0, u64(cells * widest * 500_000_000))])
+    for drift in -widest..=widest {
+      if drift != 0 { drifts[drift] = u64(rng.below(10.pow(rng.between(0, 9)))) }
+    }
+
+    max_risk = 0.1.powi(rng.between(1, 9))
+    choice = choose(shape, drifts, max_risk)
+    expect choice.capacity == most_room_at_fewest_slips(shape, drifts, widest, max_risk)
+    expect Code.new(choice.design).capacity() == choice.capacity
+
+    Promise { slips, down, up } = choice.design.promise
+    risk = plain_risks(drifts, down, up, cells, slips)[slips]
+    expect (choice.risk - risk).abs() <= 1e-7 * risk
+  }
+}
