@@ -6,7 +6,7 @@
 pub module
 
 import ./src/bch { Bch, Correction, Workspace, are_the_only_changes }
-import ./src/choice { available_codes, roomiest }
+import ./src/choice { available_codes, is_safe_enough, room_for, roomiest }
 import ./src/design as designs { slip_count }
 import ./src/drifts as histograms {
   add_count, cells_drifting, count_for, drifting_adds_up, has_headroom, one_cell_is_passed,
@@ -62,7 +62,22 @@ pub fn count_drifts(written: [u8], readings: [u8]) -> Drifts {
 // Returns the code that holds the most bytes, of those whose promise a block would break with a
 // chance of at most `max_risk`. Keep its design, since only the same one can read the cells again.
 pub fn choose(shape: Shape, drifts: Drifts, max_risk: F64) -> Choice fails NoChoice {
-  claim if succeeds { result.risk <= max_risk }
+  claim if succeeds { result.risk <= max_risk and result.is_true(shape, drifts) }
+  claim (fails :bad_target) == not (0.0 < max_risk < 1.0)
+  claim if fails :empty_histogram {
+    every _, count in drifts { count == 0 }
+  }
+
+  // No modulus and strength that meet the target hold more, and the target is only out of reach if
+  // none does.
+  claim every modulus: Modulus {
+    every slips: u16 {
+      if is_safe_enough(shape, drifts, modulus, slips, max_risk) {
+        never (fails :target_out_of_reach)
+          and if succeeds { room_for(shape, modulus, slips) <= result.capacity }
+      }
+    }
+  }
 
   if not (0.0 < max_risk < 1.0) { fail :bad_target }
   if drifts.all((_, count) => count == 0) { fail :empty_histogram }
@@ -111,6 +126,12 @@ pub type Code { pub readonly design: Design, layout: Layout, bch: Bch }
   claim @bch.strength == @design.promise.slips and @design.tells_slips_apart()
 
 pub fn Code.new(design: Design) -> Code fails BadDesign {
+  // It builds just the codes that `choose` compares, and they hold what it says.
+  spec room = room_for(design.shape, design.modulus, design.promise.slips)
+
+  claim succeeds == (design.tells_slips_apart() and room > 0)
+  claim if succeeds { result.design == design and result.capacity() == room }
+
   Design { shape, modulus, promise } = design
   if modulus > shape.levels or not field.is_available(modulus) { fail :unavailable_modulus }
   if not design.tells_slips_apart() { fail :modulus_too_small }

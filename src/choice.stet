@@ -2,8 +2,8 @@
 
 import ./design { Design, Promise, Shape }
 import ./drifts { Drifts }
-import ./field
-import ./generator { check_counts }
+import ./field { Modulus }
+import ./generator { check_count, check_counts }
 import ./layout { Layout }
 import ./risk { best_reach, risks }
 
@@ -15,21 +15,108 @@ pub data Choice {
   risk: F64,
 }
 
+// How many bytes a block holds with this modulus and strength, or 0 if that code isn't available.
+pub spec fn room_for(shape: Shape, modulus: Modulus, slips: u16) -> Int {
+  if modulus > shape.levels or not field.is_available(modulus) { return 0 }
+  order = field.order_for(modulus, shape.cells) else return 0
+  check_cells = check_count(modulus, order, slips)
+  if check_cells >= shape.cells { 0 } else { capacity_with(shape, modulus, check_cells) else 0 }
+}
+
+// The risk of this modulus and strength, with the reach that suits them.
+pub spec fn risk_for(shape: Shape, drifts: Drifts, modulus: Modulus, slips: u16) -> F64? {
+  (try risks_at_best_reach(shape, drifts, modulus)).get(slips)
+}
+
+// Whether this modulus and strength are available, and meet the target.
+pub spec fn is_safe_enough(
+  shape: Shape,
+  drifts: Drifts,
+  modulus: Modulus,
+  slips: u16,
+  max_risk: F64,
+) -> Bool {
+  room_for(shape, modulus, slips) > 0
+    and risk_for(shape, drifts, modulus, slips) is some(risk)
+    and risk <= max_risk
+}
+
+// Whether the design is an available one for this shape, and has the capacity and risk that are
+// stated.
+pub spec fn Choice.is_true(self, shape: Shape, drifts: Drifts) -> Bool {
+  @design.shape == shape
+    and @design.tells_slips_apart()
+    and @capacity > 0
+    and @capacity == room_for(shape, @design.modulus, @design.promise.slips)
+    and identical(risk_for(shape, drifts, @design.modulus, @design.promise.slips), some(@risk))
+}
+
+// Claims call code through these two. To a claim, a call that panics gives none.
+fn capacity_with(shape: Shape, modulus: Modulus, check_cells: Size) -> Size? {
+  Layout.new(shape, modulus, check_cells).capacity
+}
+
+fn risks_at_best_reach(shape: Shape, drifts: Drifts, modulus: Modulus) -> List<F64>? {
+  risks(drifts, best_reach(drifts, shape.levels, modulus), shape.cells)
+}
+
+spec fn lists(choices: [Choice], modulus: Modulus, slips: u16) -> Bool {
+  any choice in choices {
+    choice.design.modulus == modulus and choice.design.promise.slips == slips
+  }
+}
+
 // Returns each modulus at each strength that leaves room for data, with the reach that suits it.
 pub fn available_codes(shape: Shape, drifts: Drifts) -> List<Choice> {
+  claim every choice in result { choice.is_true(shape, drifts) }
+  claim every modulus: Modulus {
+    every slips: u16 {
+      if room_for(shape, modulus, slips) > 0 { lists(result, modulus, slips) }
+    }
+  }
+
   var choices = List<Choice>()
   for modulus in 2..shape.levels + 1 {
-    if not field.is_available(modulus) { continue }
-    order = field.order_for(modulus, shape.cells) else continue
-    reach = best_reach(drifts, shape.levels, modulus)
-    by_slips = risks(drifts, reach, shape.cells)
-    for slips, check_cells in check_counts(modulus, order, shape.cells) {
-      capacity = Layout.new(shape, modulus, check_cells).capacity
-      if capacity == 0 { continue }
-      promise = Promise { slips: u16(slips), down: reach.down, up: reach.up }
-      design = Design { shape, modulus, promise }
-      choices.push(Choice { design, capacity, risk: by_slips[slips] })
+    invariant every choice in choices { choice.is_true(shape, drifts) }
+    invariant every smaller: Modulus {
+      every slips: u16 {
+        if smaller < modulus and room_for(shape, smaller, slips) > 0 {
+          lists(choices, smaller, slips)
+        }
+      }
     }
+
+    choices.append(codes_with(shape, drifts, modulus))
+  }
+
+  choices
+}
+
+fn codes_with(shape: Shape, drifts: Drifts, modulus: Modulus) -> List<Choice> {
+  require modulus <= shape.levels
+  claim every choice in result { choice.is_true(shape, drifts) }
+  claim every slips: u16 {
+    if room_for(shape, modulus, slips) > 0 { lists(result, modulus, slips) }
+  }
+
+  if not field.is_available(modulus) { return [] }
+  order = field.order_for(modulus, shape.cells) else return []
+  reach = best_reach(drifts, shape.levels, modulus)
+  by_slips = risks(drifts, reach, shape.cells)
+  prove identical(risks_at_best_reach(shape, drifts, modulus), some(by_slips))
+  var choices = List<Choice>()
+  for slips, check_cells in check_counts(modulus, order, shape.cells) {
+    invariant every choice in choices { choice.is_true(shape, drifts) }
+    invariant every fewer: u16 {
+      if fewer < slips and room_for(shape, modulus, fewer) > 0 { lists(choices, modulus, fewer) }
+    }
+
+    capacity = Layout.new(shape, modulus, check_cells).capacity
+    prove capacity == room_for(shape, modulus, u16(slips))
+    if capacity == 0 { continue }
+    promise = Promise { slips: u16(slips), down: reach.down, up: reach.up }
+    design = Design { shape, modulus, promise }
+    choices.push(Choice { design, capacity, risk: by_slips[slips] })
   }
 
   choices

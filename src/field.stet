@@ -9,6 +9,9 @@ pub const max_field_size = 1 << 16
 
 pub type Modulus = Int where 2 <= it <= 256
 
+// The number of nonzero elements in a field.
+pub type Order = u16 where it >= 1
+
 // An element is kept as its logarithm to the base of the generator, so that a product is a sum.
 pub data Element { log: u16 }
 
@@ -28,7 +31,7 @@ fn is_prime(modulus: Modulus) -> Bool {
 
 // Returns the number of nonzero elements in the smallest field that has one for each cell, or none
 // if that field is too large.
-pub fn order_for(modulus: Modulus, cells: Int) -> u16? {
+pub fn order_for(modulus: Modulus, cells: Int) -> Order? {
   var size: Int = modulus
   while size <= max_field_size {
     decreases max_field_size - size
@@ -44,8 +47,7 @@ pub type Field {
   pub readonly modulus: Modulus,
   // How many ones add up to zero.
   pub readonly prime: Modulus,
-  // The number of nonzero elements.
-  pub readonly order: u16,
+  pub readonly order: Order,
   minus_one: Element,
   // Each nonzero element's coordinates as the digits of a number, by its logarithm.
   pub readonly coordinates: List<u16>,
@@ -62,7 +64,7 @@ pub type Field {
   remainders: List<u8>,
 }
 
-pub fn Field.new(modulus: Modulus, order: u16) -> Field {
+pub fn Field.new(modulus: Modulus, order: Order) -> Field {
   claim result.modulus == modulus and result.order == order
 
   prime = if modulus.is_power_of_two() { 2 } else { modulus }
@@ -106,7 +108,7 @@ pub fn Field.new(modulus: Modulus, order: u16) -> Field {
 }
 
 // Returns how many digits an element's coordinates have.
-fn dimension_of(prime: Modulus, order: u16) -> Int {
+fn dimension_of(prime: Modulus, order: Order) -> Int {
   var dimension = 0, rest = Int(order)
   while rest > 0 {
     decreases rest
@@ -121,7 +123,7 @@ fn dimension_of(prime: Modulus, order: u16) -> Int {
 // Returns each power of x, modulo the first polynomial for which they're all different. A
 // polynomial is written as a number whose digits, in base `prime`, are its coefficients. Stored
 // blocks depend on which polynomial is found.
-fn powers_of_generator(prime: Modulus, order: u16) -> List<u16> {
+fn powers_of_generator(prime: Modulus, order: Order) -> List<u16> {
   top_place = (Int(order) + 1) / prime
   var powers = List<u16>()
   for feedback in 1..=Int(order) {

@@ -3,45 +3,104 @@
 // A code corrects t errors if 2t powers in a row of the field's generator are roots of the
 // polynomial. For its coefficients to be remainders, each root's conjugates have to be roots too.
 
-import ./field { Element, Field, Modulus, one, zero }
+import ./field { Element, Field, Modulus, Order, one, zero }
+
+// An element has at most one conjugate for each bit of the field's size.
+const max_conjugates = 16
+
+// A run starts at the power 0 or 1.
+pub type FirstRoot = Int where 0 <= it <= 1
 
 // The logarithms of a run of roots, and of their conjugates.
 pub type Roots {
   modulus: Modulus,
-  pub readonly first: Int,
-  pub readonly strength: Int,
-  pub readonly count: Int,
+  order: Order,
+  pub readonly first: FirstRoot,
+  pub readonly strength: u16,
+  pub readonly count: Size,
   is_root: List<Bool>,
+} where is_root.size == order
+  claim @is_root == run_marks(@first, @modulus, @order, 2 * @strength)
+  claim @count == @is_root.count(is_marked => is_marked)
+
+// Marks a root and its conjugates, until it comes to one that's marked or has taken so many steps.
+spec fn with_conjugates(marks: [Bool], modulus: Modulus, root: Int, steps: Int) -> [Bool] {
+  decreases max(steps, 0)
+  claim result.size == marks.size
+  claim result.count(is_marked => is_marked) >= marks.count(is_marked => is_marked)
+
+  if steps <= 0 or root < 0 or root >= marks.size or marks[root] { return marks }
+  with_conjugates(marks.with_item_at(root, true), modulus, root * modulus % marks.size, steps - 1)
 }
 
-fn Roots.starting_at(first: Int, modulus: Modulus, order: u16) -> Roots {
-  Roots { modulus, first, strength: 0, count: 0, is_root: List.filled(order, false) }
+spec fn run_marks(first: FirstRoot, modulus: Modulus, order: Order, length: Int) -> [Bool] {
+  decreases max(length, 0)
+  claim result.size == order
+
+  if length <= 0 { return range_list(0, order).map(_ => false) }
+  with_conjugates(
+    run_marks(first, modulus, order, length - 1),
+    modulus,
+    (first + length - 1) % order,
+    max_conjugates,
+  )
+}
+
+spec fn root_count(first: FirstRoot, modulus: Modulus, order: Order, length: Int) -> Int {
+  run_marks(first, modulus, order, length).count(is_marked => is_marked)
+}
+
+// How many checks a code of this strength has.
+pub spec fn check_count(modulus: Modulus, order: Order, strength: Int) -> Int {
+  claim result >= 0
+
+  min(root_count(0, modulus, order, 2 * strength), root_count(1, modulus, order, 2 * strength))
+}
+
+fn Roots.starting_at(first: FirstRoot, modulus: Modulus, order: Order) -> Roots {
+  Roots { modulus, order, first, strength: 0, count: 0, is_root: List.filled(order, false) }
 }
 
 fn Roots.strengthen(edit self) {
-  next = @first + 2 * @strength
-  for root in next..next + 2 {
-    var conjugate = root % @is_root.size
+  require @strength < u16.max_value()
+  claim @strength == old @strength + 1
 
-    // An element has at most one conjugate for each bit of the field's size.
-    for _ in 0..@is_root.size.bit_width() {
-      if @is_root[conjugate] { break }
-      @is_root[conjugate] = true
-      @count += 1
-      conjugate = conjugate * @modulus % @is_root.size
-    }
-  }
-
+  next = @first + 2 * Int(@strength)
+  @count += mark_conjugates(edit @is_root, @modulus, next % Int(@order))
+  @count += mark_conjugates(edit @is_root, @modulus, (next + 1) % Int(@order))
   @strength += 1
 }
 
-// A run may start at the power 0 or 1. This returns the one that needs fewer checks.
-pub fn Roots.new(modulus: Modulus, order: u16, strength: u16) -> Roots {
-  claim result.strength == strength
+// Returns how many weren't marked yet.
+fn mark_conjugates(edit marks: [Bool], modulus: Modulus, root: Size) -> Size {
+  require root < marks.size <= u16.max_value()
+  claim marks == with_conjugates(old marks, modulus, root, max_conjugates)
+  claim marks.count(is_marked => is_marked) == (old marks).count(is_marked => is_marked) + result
+
+  var conjugate = root
+  for step in 0..max_conjugates {
+    invariant with_conjugates(marks, modulus, conjugate, max_conjugates - step)
+      == with_conjugates(old marks, modulus, root, max_conjugates)
+    invariant marks.count(is_marked => is_marked)
+      == (old marks).count(is_marked => is_marked) + step
+
+    if marks[conjugate] { return step }
+    marks[conjugate] = true
+    conjugate = conjugate * modulus % marks.size
+  }
+
+  max_conjugates
+}
+
+// Returns the run that needs fewer checks.
+pub fn Roots.new(modulus: Modulus, order: Order, strength: u16) -> Roots {
+  claim result.strength == strength and result.count == check_count(modulus, order, strength)
 
   var from_zero = Roots.starting_at(0, modulus, order)
   var from_one = Roots.starting_at(1, modulus, order)
-  for _ in 0..Int(strength) {
+  for done in 0..Int(strength) {
+    invariant from_zero.strength == done and from_one.strength == done
+
     from_zero.strengthen()
     from_one.strengthen()
   }
@@ -50,16 +109,42 @@ pub fn Roots.new(modulus: Modulus, order: u16, strength: u16) -> Roots {
 }
 
 // Returns the number of checks for each strength from 0 up, for as long as it's less than `cells`.
-pub fn check_counts(modulus: Modulus, order: u16, cells: Int) -> List<Int> {
+pub fn check_counts(modulus: Modulus, order: Order, cells: Int) -> List<Size> {
+  claim result.size <= 1 << 16
+  claim every strength, count in result {
+    count == check_count(modulus, order, strength) and count < cells
+  }
+
+  claim every strength in result.size..1 << 16 { check_count(modulus, order, strength) >= cells }
+
   var from_zero = Roots.starting_at(0, modulus, order)
   var from_one = Roots.starting_at(1, modulus, order)
-  var counts = List<Int>()
-  for _ in 0..cells {
+  var counts = List<Size>()
+  for strength in 0..1 << 16 {
+    invariant counts.size == strength
+    invariant from_zero.strength == max(strength - 1, 0) and from_one.strength == from_zero.strength
+    invariant every weaker, count in counts {
+      count == check_count(modulus, order, weaker) and count < cells
+    }
+
+    if strength > 0 {
+      from_zero.strengthen()
+      from_one.strengthen()
+    }
+
     count = min(from_zero.count, from_one.count)
-    if count >= cells { break }
+    if count >= cells {
+      prove every stronger in strength..1 << 16 {
+        check_count(modulus, order, stronger) >= cells
+      } by {
+        longer_runs_have_more_roots(0, modulus, order, 2 * strength, 2 * stronger)
+        longer_runs_have_more_roots(1, modulus, order, 2 * strength, 2 * stronger)
+      }
+
+      return counts
+    }
+
     counts.push(count)
-    from_zero.strengthen()
-    from_one.strengthen()
   }
 
   counts
@@ -78,4 +163,21 @@ pub fn Roots.polynomial(self, field: Field) -> List<Element> {
   }
 
   product
+}
+
+proof fn longer_runs_have_more_roots(
+  first: FirstRoot,
+  modulus: Modulus,
+  order: Order,
+  short: Int,
+  long: Int,
+) {
+  require 0 <= short <= long
+  decreases long
+
+  claim root_count(first, modulus, order, short) <= root_count(first, modulus, order, long)
+
+  if short < long {
+    longer_runs_have_more_roots(first, modulus, order, short, long - 1)
+  }
 }

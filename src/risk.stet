@@ -29,6 +29,8 @@ fn tally(drifts: Drifts, reach: Reach) -> Tally {
 
 // Returns the reach that covers the most slips, of those that the modulus can tell apart.
 pub fn best_reach(drifts: Drifts, levels: Levels, modulus: Modulus) -> Reach {
+  claim modulus == levels or Int(result.down) + Int(result.up) < modulus
+
   widest = u8(modulus - 1)
   if modulus == levels { return trimmed(drifts, Reach { down: widest, up: widest }) }
 
@@ -44,6 +46,8 @@ pub fn best_reach(drifts: Drifts, levels: Levels, modulus: Modulus) -> Reach {
 
 // A remainder that no observed slip needs is left over, so that it can give away a damaged block.
 fn trimmed(drifts: Drifts, reach: Reach) -> Reach {
+  claim result.down <= reach.down and result.up <= reach.up
+
   var seen = Reach { down: 0, up: 0 }
   for drift, count in drifts {
     if count == 0 or drift < -Int(reach.down) or drift > reach.up { continue }
@@ -60,6 +64,8 @@ fn trimmed(drifts: Drifts, reach: Reach) -> Reach {
 // Returns, for each number of slips from 0 to `cells`, the chance that a block has more than that
 // many or has one beyond the reach. The histogram mustn't be empty.
 pub fn risks(drifts: Drifts, reach: Reach, cells: Cells) -> List<F64> {
+  claim result.size == cells + 1
+
   counts = tally(drifts, reach)
   total = F64(counts.steady + counts.within + counts.beyond)
   log_steady = (F64(counts.steady) / total).ln()
