@@ -21,6 +21,7 @@
 ## Other rules
 - Of codes that hold the same number of bytes, the one with the lowest risk is chosen.
 - A promise reaches no further than the drifts that were seen, even if the modulus has room for more.
+- A drift of as many steps as the cell has levels, or more, counts toward every code's risk.
 - The target has to be more than 0 and less than 1, and a histogram that counts no cells is refused.
 - A code has to hold at least one byte a block.
 - A reading above a cell's top level is refused as impossible, and isn't treated as a slip.

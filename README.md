@@ -53,23 +53,38 @@ demo/main.stet is a longer example.
   the modulus that's at most 65,536: up to 65,535 cells for 2 and 4, 59,048 for 3, and 15,624 for 5.
 
 ## What's proved
-These hold for every call that returns.
-- Whatever it's given, `mend` returns only levels that the cells can hold, and none is further from its
-  reading than the promised size and direction allow.
-- Given a cell's true remainder, any slip of the promised size and direction is undone exactly.
-- From the list of available codes, the one that's picked has a risk within the target, no other such
-  code holds more, and one is picked if there is any. Making that list, with its risks and capacities,
-  is only tested.
+These hold for every design and every call that doesn't panic. The claims are in slips.stet, and those
+about `encode` and `mend` together are in proved.stet.
+- **Cells that haven't slipped give back your bytes,** and then zeros.
+- **So do blocks that slipped within the promise, if the BCH decoder finds their true remainders.**
+  That it does is only tested. The steps around it are proved: `mend` refuses no such block, undoes
+  each slip exactly, and unpacks what `encode` packed. It fails then only if a count has no room for
+  as many cells as were read.
+- **`encode` and `mend` return only levels that the cells can hold.**
+- **A repair stays within the promise,** whatever it's given. No cell is moved further than the promised
+  size and direction allow, and no block has more cells moved than were promised. The bytes are those
+  that are packed in the repaired cells.
+- **Each drift's count grows by just the number of cells that drifted that far,** between the readings
+  and the levels that `mend` returns or `count_drifts` is given.
+- **`choose` compares every modulus and strength that `Code.new` accepts.** None whose risk is within
+  the target holds more bytes than the chosen one, and the target is called out of reach only if there's
+  none. `Code.new` accepts the chosen design, which holds as many bytes as was said. A risk here is the
+  figure that the package works out, for the size and direction that it picks for that modulus.
 
 ## What's only tested
-- That a block within the promise gives back its bytes, since finding the true remainders and packing
-  the bytes aren't proved. It's tested for every available modulus, at the longest blocks for moduli up
-  to 8, and on every possible reading of ten small codes. Those ten also refuse every other reading.
-- That `encode` stays within the cells' levels, that its format is stable, and that drifts are counted
-  correctly.
-- The choice as a whole, against trying every design for small blocks, and against simulated drift.
-- That damaged readings cause no panic. Most indexes and sums are proved safe, and the rest are checked
-  at run time.
+- **That the BCH decoder finds the true remainders.** It's tested in every field of every modulus at its
+  longest block, with up to 150 slips in some, and on every possible reading of ten small codes.
+- **That a block is refused if no stored bytes could have slipped into it.** The proof stops short of
+  the repaired cells' checks being right. Those ten codes refuse every such reading. In every field, and
+  in codes of up to 100 slips, blocks with four kinds of damage have to be refused, or else mended to
+  levels that `encode` writes.
+- **That the risks are the true chances, and that the best size and direction are picked.** The choice
+  is compared with every design for small blocks, with every modulus and reach for some of up to 65,535
+  cells, 256 levels or drifts of 12 steps, and with simulated drift.
+- **That the format is stable.** A separate program in tests/format/ worked out the levels for 439
+  designs, which cover every field, every number of levels and each design on this page.
+- **That damaged readings cause no panic.** Most indexes and sums are proved safe, and the rest are
+  checked at run time.
 
 ## Speed
 bench/main.stet measures these, in millions of cells a second on one core of a Xeon with AVX-512.
