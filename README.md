@@ -70,6 +70,8 @@ about `encode` and `mend` together are in proved.stet.
   the target holds more bytes than the chosen one, and the target is called out of reach only if there's
   none. `Code.new` accepts the chosen design, which holds as many bytes as was said. A risk here is the
   figure that the package works out, for the size and direction that it picks for that modulus.
+  No other size and direction that the modulus can tell apart within a cell cover more of the
+  histogram's slips.
 
 ## What's only tested
 - **That the BCH decoder finds the true remainders.** It's tested in every field of every modulus at its
@@ -78,7 +80,7 @@ about `encode` and `mend` together are in proved.stet.
   the repaired cells' checks being right. Those ten codes refuse every such reading. In every field, and
   in codes of up to 100 slips, blocks with four kinds of damage have to be refused, or else mended to
   levels that `encode` writes.
-- **That the risks are the true chances, and that the best size and direction are picked.** The choice
+- **That the risks are the true chances,** since they're worked out in floating point. The choice
   is compared with every design for small blocks, with every modulus and reach for some of up to 65,535
   cells, 256 levels or drifts of 12 steps, and with simulated drift.
 - **That the format is stable.** A separate program in tests/format/ worked out the levels for 439
