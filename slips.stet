@@ -202,8 +202,10 @@ pub fn Code.encode(self, bytes: [u8]) -> List<u8> {
 }
 
 inline fn Code.encode_block(self, bytes: [u8], edit work: Workspace, edit block: [u8]) {
+  proved require bytes.size <= @capacity(), block.size == @design.shape.cells
   claim are_below(block, @design.shape.levels) and @layout.holds(block, bytes)
   claim @bch.is_codeword(block)
+  claim never panics
 
   @layout.pack(bytes, edit block)
   @bch.find_checks(block, edit work)
@@ -225,6 +227,8 @@ pub spec fn Code.can_restore(self, written: [u8], readings: [u8]) -> Bool {
 pub fn Code.mend(self, readings: [u8], take drifts: Drifts = Map()) -> Mended
     fails Unreadable | CountOverflow {
   spec blocks = readings.size / @design.shape.cells
+
+  claim never panics
 
   // However damaged the readings are, no cell is put out of range or moved beyond the promise.
   claim if succeeds { @design.explains(result.cells, readings) }
@@ -265,9 +269,11 @@ pub fn Code.mend(self, readings: [u8], take drifts: Drifts = Map()) -> Mended
   var cells = List<u8>(), bytes = List<u8>(), counts = drifts, steady: Size = 0
   var work = Workspace.new(), quotients = List<u8>()
   cells.reserve(readings.size)
+  proof mul_monotonic(@capacity(), size, blocks)
   bytes.reserve(readings.size / size * @capacity() + packing.spare_bytes)
   for number in 0..readings.size / size {
     invariant cells.size == number * size and @design.explains(cells, readings[..cells.size])
+    invariant steady <= cells.size
     invariant bytes.size == number * @capacity() and @holds(cells, bytes, number)
     invariant every written: List<u8> {
       if @can_restore(written, readings) { cells == written[..cells.size] }
@@ -308,6 +314,7 @@ pub fn Code.mend(self, readings: [u8], take drifts: Drifts = Map()) -> Mended
       if @can_restore(written, readings) { cells[start..] == written[start..start + size] }
     }
 
+    proof mul_monotonic(@capacity(), size, number)
     filled = bytes.size
     bytes.grow_by(@capacity() + packing.spare_bytes, 0)
     if not @layout.unpack(cells[start..], edit quotients, edit bytes[filled..]) {
@@ -339,7 +346,9 @@ pub fn Code.mend(self, readings: [u8], take drifts: Drifts = Map()) -> Mended
 // Undoes the slips in `cells`, which starts as a copy of one block's readings. Returns false if it
 // can't.
 fn Code.repair(self, readings: [u8], edit work: Workspace, edit cells: [u8]) -> Bool {
+  proved require readings.size == @design.shape.cells
   proved require cells == readings, every reading in readings { reading < @design.shape.levels }
+  claim never panics
   claim if result { @design.allows(cells, readings) }
   claim every written: List<u8> {
     if @design.explains(written, readings) and @bch.decodes(written, readings) {
@@ -384,6 +393,7 @@ fn count_corrected(corrections: [Correction], levels: [u8], readings: [u8], edit
     fails CountOverflow {
   proved require are_the_only_changes(corrections, levels, readings)
   claim if has_headroom(old counts, levels.size) { succeeds }
+  claim if succeeds { corrections.size <= levels.size }
   claim if succeeds {
     every drift: Drift {
       count_for(counts, drift) + (if drift == 0 { levels.size - corrections.size } else { 0 })
@@ -393,6 +403,7 @@ fn count_corrected(corrections: [Correction], levels: [u8], readings: [u8], edit
 
   spec var passed = 0
   for done, correction in corrections {
+    invariant done <= passed
     invariant passed == if done == 0 { 0 } else { corrections[done - 1].cell + 1 }
     invariant every drift: Drift {
       count_for(counts, drift) + (if drift == 0 { passed - done } else { 0 })
@@ -412,6 +423,7 @@ fn count_corrected(corrections: [Correction], levels: [u8], readings: [u8], edit
 
 // Taking the maximum first lets the usual case run as vector code.
 simd fn first_too_high(readings: [u8], levels: Int) -> Size? {
+  claim if result is some(cell) { cell < readings.size and readings[cell] >= levels }
   claim (result is none) == every reading in readings { reading < levels }
 
   var highest = u8(0)

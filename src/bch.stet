@@ -4,24 +4,24 @@
 
 import ./divider { Divider, Register }
 import ./field { Element, Field, one, zero }
-import ./generator { Roots }
+import ./generator { FirstRoot, Roots }
 import ./radix { are_below }
 import ./search { Search, rise_to, root_for }
 
 pub type Bch {
   pub readonly data_cells: Size,
   pub readonly check_cells: Size,
-  pub readonly strength: Size,
-  first_root: Int,
+  pub readonly strength: u16,
+  first_root: FirstRoot,
   pub readonly field: Field,
   divider: Divider,
   search: Search,
   // The remainder of each level.
   remainders: [u8; 256],
 }
-  claim @divider.modulus() == @field.modulus
+  claim @divider.modulus() == @field.modulus and @divider.has_room_for(@check_cells)
   claim every level in 0..256 { @remainders[level] == level % @field.modulus }
-  claim @search.cells == @data_cells + @check_cells
+  claim @search.cells == @data_cells + @check_cells and @search.cells <= @field.order
 
 pub data Correction { cell: Size, remainder: u8 }
 
@@ -136,6 +136,7 @@ fn Bch.corrections_for(self, block: [u8]) -> List<Correction>? {
 // Sets `work.checks` to the remainders that the check cells should have.
 pub fn Bch.find_checks(self, block: [u8], edit work: Workspace) {
   require block.size >= @data_cells
+  claim never panics
   claim work.checks.size == @check_cells, are_below(work.checks, @field.modulus)
   claim @checks_for(block[..@data_cells]) == work.checks
 
@@ -164,6 +165,7 @@ pub fn Bch.find_corrections(self, block: [u8], edit work: Workspace) -> Bool {
 fn Bch.decode(self, block: [u8], edit work: Workspace) -> Bool {
   require block.size == @data_cells + @check_cells
   proved require work.corrections.is_empty()
+  claim never panics
   claim if result {
     work.corrections.size <= @strength and are_in_order(work.corrections, block.size)
   }
@@ -193,11 +195,20 @@ fn Bch.decode(self, block: [u8], edit work: Workspace) -> Bool {
 // Evaluates the block at each root of the run. The difference between its checks and the right
 // ones has the same values there, and is much shorter.
 simd fn Bch.find_syndromes(self, check_levels: [u8], edit work: Workspace) {
+  proved require check_levels.size == @check_cells, work.checks.size == @check_cells
+  proved require are_below(work.checks, @field.modulus)
+  claim never panics
+  claim work.syndromes.size == 2 * @strength and @field.has_all(work.syndromes)
+
   field = @field
   work.term_logs.grow_to(check_levels.size, 0)
   work.term_degrees.grow_to(check_levels.size, 0)
   var count: Size = 0
   for i, level in check_levels {
+    invariant count <= i and every k in 0..count {
+      work.term_logs[k] < field.order and work.term_degrees[k] < field.order
+    }
+
     difference = field.difference(@remainders[level], work.checks[i])
     work.term_logs[count] = field.element(difference).log
     work.term_degrees[count] = u32(check_levels.size - 1 - i)
@@ -208,7 +219,10 @@ simd fn Bch.find_syndromes(self, check_levels: [u8], edit work: Workspace) {
   edit logs = work.term_logs[..count]
   degrees = work.term_degrees[..count]
   work.syndromes.clear()
-  for root in @first_root..@first_root + 2 * @strength {
+  for root in @first_root..@first_root + 2 * Int(@strength) {
+    invariant work.syndromes.size == root - @first_root and field.has_all(work.syndromes)
+    invariant every log in logs { log < field.order }
+
     if root > 0 {
       for i in 0..count { logs[i] = field.reduced(logs[i] +% degrees[i]) }
     }
@@ -227,6 +241,10 @@ simd fn Bch.find_syndromes(self, check_levels: [u8], edit work: Workspace) {
 // Finds the shortest recurrence that gives the syndromes, by the Berlekamp-Massey algorithm. Its
 // polynomial has a root for each wrong cell.
 fn Bch.find_locator(self, edit work: Workspace) {
+  proved require @field.has_all(work.syndromes), work.syndromes.size == 2 * @strength
+  claim never panics
+  claim work.locator.size > 0 and @field.has_all(work.locator)
+
   field = @field
   work.locator.clear()
   work.locator.push(one)
@@ -235,8 +253,15 @@ fn Bch.find_locator(self, edit work: Workspace) {
 
   var earlier_miss = one, earlier_at = -1
   for at in 0..work.syndromes.size {
+    invariant -1 <= earlier_at < at and work.locator.size > 0 and work.earlier_locator.size > 0
+    invariant work.locator.size + work.earlier_locator.size == earlier_at + 3
+    invariant field.has_all(work.locator) and field.has_all(work.earlier_locator)
+    invariant field.has(earlier_miss) and earlier_miss != zero
+
     var miss = zero
     for i, coefficient in work.locator {
+      invariant field.has(miss)
+
       miss = field.plus(miss, field.times(coefficient, work.syndromes[at - i]))
     }
 
@@ -251,6 +276,8 @@ fn Bch.find_locator(self, edit work: Workspace) {
     }
 
     for i, coefficient in work.earlier_locator {
+      invariant field.has_all(work.locator)
+
       work.locator[shift + i] =
         field.plus(work.locator[shift + i], field.times(factor, coefficient))
     }
@@ -265,7 +292,10 @@ fn Bch.find_locator(self, edit work: Workspace) {
 
 // Finds the size of each error by Forney's formula. Returns false if one isn't a remainder.
 fn Bch.find_true_remainders(self, block: [u8], edit work: Workspace) -> Bool {
-  proved require work.corrections.is_empty()
+  proved require work.corrections.is_empty(), rise_to(work.wrong_cells, block.size)
+  proved require work.locator.size <= work.syndromes.size + 1
+  proved require @field.has_all(work.locator), @field.has_all(work.syndromes)
+  claim never panics
   claim if result {
     work.corrections.size == work.wrong_cells.size
       and every i, correction in work.corrections { correction.cell == work.wrong_cells[i] }
@@ -275,8 +305,12 @@ fn Bch.find_true_remainders(self, block: [u8], edit work: Workspace) -> Bool {
   work.evaluator.clear()
   work.derivative.clear()
   for power in 1..work.locator.size {
+    invariant field.has_all(work.evaluator) and field.has_all(work.derivative)
+
     var sum = zero
     for i in 0..power {
+      invariant field.has(sum)
+
       sum = field.plus(sum, field.times(work.locator[i], work.syndromes[power - 1 - i]))
     }
 
@@ -286,8 +320,9 @@ fn Bch.find_true_remainders(self, block: [u8], edit work: Workspace) -> Bool {
 
   for cell in work.wrong_cells {
     root = root_for(field, block.size, cell)
-    var fix =
-      field.over(field.evaluate(work.evaluator, root), field.evaluate(work.derivative, root))
+    slope = field.evaluate(work.derivative, root)
+    if slope == zero { return false }  // No set of wrong cells gives a repeated root.
+    var fix = field.over(field.evaluate(work.evaluator, root), slope)
     if @first_root == 0 { fix = field.over(fix, root) }
     fixed = field.plus(field.element(@remainders[block[cell]]), fix)
     remainder = field.remainder(fixed) else return false

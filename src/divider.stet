@@ -34,9 +34,17 @@ pub spec fn Divider.modulus(self) -> Int {
   }
 }
 
+pub spec fn Divider.has_room_for(self, check_count: Int) -> Bool {
+  match self {
+    :binary(divider) => check_count * divider.width <= 128 * divider.tables.size <= 1 << 20
+    :prime(divider) => check_count <= row_size * divider.tables.size <= 1 << 20
+  }
+}
+
 // The generator's highest power comes first, and has the coefficient one.
 pub fn Divider.new(field: Field, generator: [Element]) -> Divider {
-  claim result.modulus() == field.modulus
+  require 1 <= generator.size <= 1 << 16
+  claim result.modulus() == field.modulus and result.has_room_for(generator.size - 1)
 
   if field.modulus.is_power_of_two() {
     :binary(BinaryDivider.new(field, generator))
@@ -47,6 +55,8 @@ pub fn Divider.new(field: Field, generator: [Element]) -> Divider {
 
 // `checks` has one item for each power of the generator but the highest.
 pub fn Divider.write_checks(self, levels: [u8], edit register: Register, edit checks: [u8]) {
+  proved require @has_room_for(checks.size)
+  claim never panics
   claim are_below(checks, @modulus())
 
   match self {
@@ -100,6 +110,7 @@ inline fn groups_per_step(width: Width) -> Int { 8 / width }
 
 fn BinaryDivider.new(field: Field, generator: [Element]) -> BinaryDivider {
   claim result.width == field.modulus.bit_width() - 1
+  claim result.tables.size == ((generator.size - 1) * result.width).ceil_div(128)
 
   width: Width = field.modulus.bit_width() - 1
   pair_count = ((generator.size - 1) * width).ceil_div(128)
@@ -148,6 +159,8 @@ fn BinaryDivider.write_checks(self, levels: [u8], edit words: List<u64>, edit ch
 }
 
 simd fn BinaryDivider.divide(self, levels: [u8], edit words: [u64]) {
+  require words.size == 2 * @tables.size + 1
+
   // The common widths get code of their own, with constant shifts.
   match @width {
     1 => divide_bits(@tables, 1, levels, edit words)
@@ -200,6 +213,7 @@ pub type PrimeDivider {
 
 fn PrimeDivider.new(field: Field, generator: [Element]) -> PrimeDivider {
   claim result.prime == field.modulus
+  claim result.tables.size == (generator.size - 1).ceil_div(row_size)
 
   prime: Modulus = field.modulus
   row_count = (generator.size - 1).ceil_div(row_size)

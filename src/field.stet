@@ -56,12 +56,41 @@ pub type Field {
   // carries.
   spread: List<u64>,
   dimension: Int,
+  // How many of those can be added.
+  batch_size: u32,
   // The sum of one and each nonzero element, by its logarithm. These are Zech's logarithms.
   successors: List<Element>,
   // The element that stands for each remainder.
   elements: List<Element>,
   // The remainder that each nonzero element stands for, by its logarithm, or 0 if there is none.
   remainders: List<u8>,
+}
+  where prime == (if modulus.is_power_of_two() { 2 } else { modulus })
+    and 1 <= dimension <= 16
+    and prime.pow(dimension) == Int(order) + 1
+    and coordinates.size == order
+    and coordinates.all(digits => digits <= order)
+    and by_coordinates.size == Int(order) + 1
+    and are_elements(by_coordinates, order)
+    and successors.size == order
+    and are_elements(successors, order)
+    and elements.size == modulus
+    and are_elements(elements, order)
+    and elements[1..].all(element => element != zero)
+    and remainders.size == order
+    and minus_one.log < order
+    and (if prime == 2 { (Int(order) + 1).is_power_of_two() } else { spread.size == order })
+    and batch_size > 0
+    and spread.all(word => word <= u64.max_value() / u64(batch_size))
+
+fn are_elements(elements: [Element], order: Order) -> Bool {
+  elements.all(element => element == zero or element.log < order)
+}
+
+pub spec fn Field.has(self, element: Element) -> Bool { element == zero or element.log < @order }
+
+pub spec fn Field.has_all(self, elements: [Element]) -> Bool {
+  every element in elements { @has(element) }
 }
 
 pub fn Field.new(modulus: Modulus, order: Order) -> Field {
@@ -100,6 +129,7 @@ pub fn Field.new(modulus: Modulus, order: Order) -> Field {
       powers.map(digits => respaced(digits, prime, dimension, 64 / dimension))
     },
     dimension,
+    batch_size: u32(low_bits(min(64 / dimension, 32)) >> prime.bit_width()),
     coordinates: powers,
     by_coordinates,
     elements,
@@ -206,19 +236,41 @@ pub inline fn Field.conjugate(self, a: Element) -> Element {
 
 // Adds up the nonzero elements that have these logarithms, several times faster than `plus` would.
 pub inline fn Field.sum_of_powers(self, logs: [u32]) -> Element {
+  proved require every log in logs { log < @order }
+  claim never panics
+  claim @has(result)
+
   if @prime == 2 {
     var digits = u16(0)
-    for log in logs { digits ^= @coordinates[log] }
+    for log in logs {
+      invariant digits <= @order
+
+      proof xor_stays_below(digits, @coordinates[log], @order)
+      digits ^= @coordinates[log]
+    }
+
     return @by_coordinates[digits]
   }
 
   width = 64 / @dimension
   mask = low_bits(min(width, 32))
   var sum = zero
-  for batch in logs.chunks(Int(mask >> @prime.bit_width())) {
+  for first in 0..logs.size by Int(@batch_size) {
+    invariant @has(sum)
+
     var totals = u64(0), digits = 0
-    for log in batch { totals += @spread[log] }
+    for added, log in logs[first..].first_items(@batch_size) {
+      invariant totals <= added * (Int(u64.max_value()) / @batch_size)
+
+      proof mul_monotonic(added + 1, @batch_size, Int(u64.max_value()) / @batch_size)
+      totals += @spread[log]
+    }
+
     for place in reverse 0..@dimension {
+      invariant 0 <= digits < @prime.power(@dimension - place)
+
+      proof power_grows_with_exponent(@prime, @dimension - place, @dimension)
+      proof mul_monotonic(digits + 1, @prime.power(@dimension - place - 1), @prime)
       digits = digits * @prime + Int(u32((totals >> (place * width)) & mask) % u32(@prime))
     }
 
@@ -230,8 +282,12 @@ pub inline fn Field.sum_of_powers(self, logs: [u32]) -> Element {
 
 // Evaluates a polynomial whose constant term is first.
 pub fn Field.evaluate(self, polynomial: [Element], x: Element) -> Element {
+  claim if @has_all(polynomial) and @has(x) { @has(result) }
+
   var sum = zero, power = one
   for coefficient in polynomial {
+    invariant if @has_all(polynomial) and @has(x) { @has(sum) and @has(power) }
+
     sum = @plus(sum, @times(coefficient, power))
     power = @times(power, x)
   }
@@ -241,6 +297,12 @@ pub fn Field.evaluate(self, polynomial: [Element], x: Element) -> Element {
 
 // Returns the remainder that stands for a - b.
 pub inline fn Field.difference(self, a: u8, b: u8) -> u8 {
+  claim if a < @modulus and b < @modulus { result < @modulus }
+
+  proof if @prime == 2 and a < @modulus and b < @modulus {
+    xor_stays_below(a, b, u16(@modulus - 1))
+  }
+
   if @prime == 2 {
     a ^ b
   } else {
@@ -255,4 +317,10 @@ pub fn Field.remainder(self, element: Element) -> u8? {
   if element == zero { return 0 }
   remainder = @remainders[element.log]
   if remainder == 0 { none } else { remainder }
+}
+
+proof fn xor_stays_below(a: u16, b: u16, limit: u16) {
+  require a <= limit, b <= limit, (Int(limit) + 1).is_power_of_two()
+
+  claim a ^ b <= limit by bits
 }

@@ -152,8 +152,12 @@ pub fn check_counts(modulus: Modulus, order: Order, cells: Int) -> List<Size> {
 
 // Returns the polynomial that has these roots, with its highest power first.
 pub fn Roots.polynomial(self, field: Field) -> List<Element> {
+  claim result.size == @count + 1
+
   var product: List<Element> = [one]
   for log, is_root in @is_root {
+    invariant product.size == @is_root[..log].count(is_marked => is_marked) + 1
+
     if not is_root { continue }
     constant = field.negated(field.power(log))
     product.push(zero)

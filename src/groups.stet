@@ -20,7 +20,9 @@ pub type Groups {
 
 // Whether this is the most bits that fit in so many digits, and their number fits in a field.
 spec fn has_room(base: Base, size: Int, count: BitCount) -> Bool {
-  1 << count <= base.power(size) < 2 << count and base.power(size) <= 1 << max_field_bits
+  count <= 8 * size
+    and 1 << count <= base.power(size) < 2 << count
+    and base.power(size) <= 1 << max_field_bits
 }
 
 // Chooses the group that holds the most bits for each digit, and the longest of those.
@@ -33,6 +35,8 @@ pub fn Groups.new(base: Base) -> Groups {
     invariant values == base.power(size - 1) and best <= max(size - 1, 1)
     invariant every smaller in 0..size { has_room(base, smaller, bits_by_size[smaller]) }
 
+    invariant size > 4 or values <= 1 << (8 * (size - 1))
+
     values *= base
     if values > 1 << max_field_bits { break }
     bits_by_size[size] = values.bit_width() - 1
@@ -43,7 +47,7 @@ pub fn Groups.new(base: Base) -> Groups {
 }
 
 pub spec fn Groups.room_in(self, digit_count: Int) -> Int {
-  claim 0 <= result <= max_field_bits * max(digit_count, 0)
+  claim 0 <= result <= 8 * max(digit_count, 0)
 
   if digit_count <= 0 { return 0 }
   digit_count / @size * @bits_by_size[@size] + @bits_by_size[digit_count % @size]
@@ -86,6 +90,7 @@ pub spec fn Groups.fit(self, digits: [u8]) -> Bool {
 
 pub fn Groups.pack(self, bytes: [u8], first_bit: u32, edit digits: [u8]) {
   require digits.size <= u16.max_value()
+  claim never panics
   claim are_below(digits, @radix.base) and @hold(digits, bytes, first_bit)
 
   var from: Size = 0, bit: Size = first_bit
@@ -113,6 +118,7 @@ pub fn Groups.unpack(self, digits: [u8], first_bit: u32, edit bytes: [u8]) -> Bo
   spec end = first_bit + @room_in(digits.size)
 
   proved require are_below(digits, @radix.base), end / 8 + 8 <= bytes.size
+  claim never panics
   claim result == @fit(digits)
   claim if result { @hold(digits, bytes, first_bit) }
   claim if result {

@@ -21,6 +21,7 @@ pub type Layout {
   quotients: Packing,
 } where data_cells <= shape.cells
   claim @levels.base == @shape.levels and @quotients.base == @shape.levels / @modulus
+  claim @capacity <= @shape.cells
   claim @data_bits == @levels.room_in(@data_cells)
   claim @capacity == (@data_bits + @quotients.room_in(@shape.cells - @data_cells)) / 8
 
@@ -64,6 +65,7 @@ spec fn Layout.end(self) -> Int { @data_bits + @quotients.room_in(@shape.cells -
 // Sets the data cells' levels and the check cells' quotients. Missing bytes are zeros.
 pub fn Layout.pack(self, bytes: [u8], edit block: [u8]) {
   require bytes.size <= @capacity, block.size == @shape.cells
+  claim never panics
   claim @parts_hold(block[..@data_cells], block[@data_cells..], bytes)
   claim are_below(block[..@data_cells], @shape.levels)
     and are_below(block[@data_cells..], @shape.levels / @modulus)
@@ -77,6 +79,7 @@ pub fn Layout.add_checks(self, checks: [u8], edit block: [u8]) {
   require block.size == @shape.cells, checks.size == @shape.cells - @data_cells
   proved require are_below(checks, @modulus),
     are_below(block[@data_cells..], @shape.levels / @modulus)
+  claim never panics
   claim block[..@data_cells] == (old block)[..@data_cells]
   claim @quotients_of(block[@data_cells..]) == (old block)[@data_cells..]
   claim every i, check in checks { Int(block[@data_cells + i]) % @modulus == check }
@@ -110,6 +113,7 @@ inline fn Layout.level_for(self, quotient: u8, check: u8) -> u8 {
 pub fn Layout.unpack(self, block: [u8], edit quotients: List<u8>, edit bytes: [u8]) -> Bool {
   require block.size == @shape.cells, bytes.size >= @capacity + spare_bytes
   proved require are_below(block, @shape.levels)
+  claim never panics
   claim if result { @holds(block, bytes[..@capacity]) }
   claim every stored: List<u8> {
     if @holds(block, stored) { result }

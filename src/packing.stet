@@ -60,6 +60,7 @@ pub spec fn Packing.fits(self, digits: [u8], first_bit: BitOffset) -> Bool {
 // Fills `digits` from the bits that start at `first_bit`. Bits past the end of `bytes` are zeros.
 pub fn Packing.pack(self, bytes: [u8], first_bit: BitOffset, edit digits: [u8]) {
   require digits.size <= u16.max_value()
+  claim never panics
   claim @holds(digits, bytes, first_bit)
 
   width = @aligned_width(first_bit) else return @groups.pack(bytes, u32(first_bit), edit digits)
@@ -78,6 +79,7 @@ pub fn Packing.unpack(self, digits: [u8], first_bit: BitOffset, edit bytes: [u8]
   spec end = first_bit + @room_in(digits.size)
 
   proved require are_below(digits, @base), end / 8 + spare_bytes <= bytes.size
+  claim never panics
   claim result == @fits(digits, first_bit)
   claim if result { @holds(digits, bytes, first_bit) }
   claim if result {

@@ -25,6 +25,10 @@ type TermTable {
   steps_per_unit: Int,
   sketches: List<u16>,
 }
+  where 1 <= cycle_count <= max_tabled_degree
+    and 1 <= cycle_size <= u16.max_value()
+    and 0 <= steps_per_unit < cycle_size
+    and sketches.size == cycle_count * (cycle_size + chunk_size)
 
 // How an element's coordinates sit in a sketch. For an odd prime, each has a spare bit on top.
 data Digits { prime: u16, width: Int, lowest_bits: u16 } where 1 <= width <= 9
@@ -67,9 +71,13 @@ fn TermTable.new(by_log: [u16], degree: Int) -> TermTable {
 
 // Returns the sketches of a term for a chunk of cells, given its value at the first of them.
 inline fn TermTable.chunk_from(self, value: Element) -> [u16] {
+  claim never panics
+  claim result.size == chunk_size
+
   cycle = Int(value.log) % @cycle_count
   step = Int(value.log) / @cycle_count * @steps_per_unit % @cycle_size
   at = cycle * (@cycle_size + chunk_size) + step
+  proof mul_monotonic(cycle + 1, @cycle_count, @cycle_size + chunk_size)
   @sketches[at..at + chunk_size]
 }
 
@@ -87,6 +95,8 @@ pub fn Search.find_wrong_cells(
   locator: [Element],
   edit wrong_cells: List<Size>,
 ) {
+  proved require locator.size > 0, field.has_all(locator)
+  claim never panics
   claim rise_to(wrong_cells, @cells)
 
   wrong_cells.clear()
@@ -108,7 +118,8 @@ pub fn Search.find_wrong_cells(
 
 // Adds each cell at which the sketch of the locator's value is zero.
 simd fn Search.find_suspects(self, field: Field, locator: [Element], edit suspects: List<Size>) {
-  proved require suspects.is_empty()
+  proved require suspects.is_empty(), 0 <= locator.size - 1 <= @terms.size, field.has_all(locator)
+  claim never panics
   claim rise_to(suspects, @cells)
 
   Digits { prime, width, lowest_bits } = @digits
@@ -121,6 +132,8 @@ simd fn Search.find_suspects(self, field: Field, locator: [Element], edit suspec
     root = root_for(field, @cells, first)
     var sums = [u16(1); chunk_size], power = root
     for i, coefficient in locator[1..] {
+      invariant field.has(power)
+
       value = field.times(coefficient, power)
       power = field.times(power, root)
       if value == zero { continue }
