@@ -53,8 +53,9 @@ demo/main.stet is a longer example.
   the modulus that's at most 65,536: up to 65,535 cells for 2 and 4, 59,048 for 3, and 15,624 for 5.
 
 ## What's proved
-These hold for every design and every call that doesn't panic. The claims are in slips.stet, and those
-about `encode` and `mend` together are in proved.stet.
+The claims are in slips.stet, and those about `encode` and `mend` together are in proved.stet. They hold
+for every design. All but the first are about calls that return or fail, and none covers time or memory.
+- **No readings make `mend` panic,** and no bytes make the encoding of a block panic.
 - **Cells that haven't slipped give back your bytes,** and then zeros.
 - **So do blocks that slipped within the promise, if the BCH decoder finds their true remainders.**
   That it does is only tested. The steps around it are proved: `mend` refuses no such block, undoes
@@ -85,8 +86,9 @@ about `encode` and `mend` together are in proved.stet.
   cells, 256 levels or drifts of 12 steps, and with simulated drift.
 - **That the format is stable.** A separate program in tests/format/ worked out the levels for 439
   designs, which cover every field, every number of levels and each design on this page.
-- **That damaged readings cause no panic.** Most indexes and sums are proved safe, and the rest are
-  checked at run time.
+- **That `choose` and `Code.new` don't panic.** The tests build every field. `stet add` reports about
+  80 guards, which are checked at run time. That includes the ones in `mend`, which are proved never to
+  fail there.
 
 ## Speed
 bench/main.stet measures these, in millions of cells a second on one core of a Xeon with AVX-512.

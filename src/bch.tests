@@ -39,6 +39,9 @@ test "any errors up to the strength are found, with their true remainders" {
 
     expect code.find_corrections(block, edit work)
     expect work.corrections == wrong.map(cell => Correction { cell, remainder: written[cell] })
+
+    // The proof that slips are mended supposes this.
+    expect code.corrections_for(block) == work.corrections
   }
 }
 
@@ -60,4 +63,15 @@ test "noise is either refused or corrected to a codeword that's near enough" {
   }
 
   expect 0 < refused < 500
+}
+
+test "a locator with a repeated root is refused" {
+  // In a binary field, 1 + x * x is the square of 1 + x, whose root stands for the last cell.
+  var work = Workspace {
+    locator: [one, zero, one],
+    syndromes: [one, one, one, one],
+    wrong_cells: [14],
+  }
+
+  expect not bch_for(2, 15, 2).find_true_remainders([0; 15], edit work)
 }
