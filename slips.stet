@@ -5,6 +5,8 @@
 
 pub module
 
+part proofs/slips
+
 import ./src/bch { Bch, Correction, Workspace, are_the_only_changes }
 import ./src/choice { available_codes, is_safe_enough, room_for, roomiest }
 import ./src/design as designs { slip_count }
@@ -146,7 +148,7 @@ pub fn Code.new(design: Design) -> Code fails BadDesign {
 // Returns how many bytes a block holds.
 pub fn Code.capacity(self) -> Size { @layout.capacity }
 
-// One block's cells, or none if there's no such block.
+// One block's cells, which are empty if there's no such block.
 pub spec fn Code.block(self, cells: [u8], number: Int) -> [u8] {
   piece(cells, @design.shape.cells, number)
 }
@@ -429,42 +431,4 @@ simd fn first_too_high(readings: [u8], levels: Int) -> Size? {
   var highest = u8(0)
   for reading in readings { highest = max(highest, reading) }
   if highest < levels { none } else { readings.find_where(reading => reading >= levels) }
-}
-
-internal proof fn cells_fix_bytes(code: Code, cells: [u8], a: [u8], b: [u8], count: Int) {
-  require count >= 0, code.holds(cells, a, count), code.holds(cells, b, count)
-
-  claim every at in 0..count * code.capacity() { byte_or_zero(a, at) == byte_or_zero(b, at) }
-
-  if count > 0 {
-    size = code.capacity()
-    last = count - 1
-    cells_fix_bytes(code, cells, a, b, last)
-    layout.block_fixes_bytes(
-      code.layout,
-      code.block(cells, last),
-      piece(a, size, last),
-      piece(b, size, last),
-    )
-    prove every at in last * size..count * size {
-      byte_or_zero(a, at) == byte_or_zero(piece(a, size, last), at - last * size)
-        and byte_or_zero(b, at) == byte_or_zero(piece(b, size, last), at - last * size)
-    }
-  }
-}
-
-proof fn block_can_be_restored(code: Code, written: [u8], readings: [u8], number: Int) {
-  spec size = code.design.shape.cells
-  spec start = number * size
-
-  require code.can_restore(written, readings),
-    0 <= number < readings.size / size,
-    start + size <= readings.size
-
-  claim code.design.explains(written[start..start + size], readings[start..start + size])
-  claim code.bch.decodes(written[start..start + size], readings[start..start + size])
-  claim code.layout.is_packed(written[start..start + size])
-
-  prove code.block(written, number) == written[start..start + size]
-  prove code.block(readings, number) == readings[start..start + size]
 }

@@ -3,6 +3,8 @@
 // The data cells come first, and use all of their levels. A check only fixes its cell's remainder,
 // so the bits carry on in the check cells' quotients. Bits short of a last whole byte are zeros.
 
+part proofs/layout
+
 import ./bits { same_bits }
 import ./design { Shape }
 import ./field { Modulus }
@@ -174,49 +176,4 @@ inline fn Layout.unpack_parts(self, levels: [u8], quotients: [u8], edit bytes: [
   if not @quotients.unpack(quotients, @data_bits, edit bytes) { return false }
   proof packing.digits_still_hold(@levels, levels, before, bytes, 0)
   true
-}
-
-proof fn reciprocal_divides_bytes(byte: u8, modulus: Modulus, reciprocal: Int) {
-  require 1 << 16 <= reciprocal * modulus < (1 << 16) + modulus
-
-  claim (byte * reciprocal) >> 16 == byte / modulus
-
-  quotient = (byte * reciprocal) >> 16
-  mul_monotonic(1 << 16, reciprocal * modulus, byte)
-  mul_monotonic(reciprocal * modulus, (1 << 16) + 256, byte)
-  mul_monotonic(quotient * (1 << 16), byte * reciprocal, modulus)
-  mul_monotonic(byte * reciprocal + 1, (quotient + 1) * (1 << 16), modulus)
-  prove quotient * modulus <= byte < quotient * modulus + modulus
-}
-
-// A block holds just one run of bytes, apart from zeros at its end.
-pub proof fn block_fixes_bytes(layout: Layout, block: [u8], a: [u8], b: [u8]) {
-  require layout.holds(block, a), layout.holds(block, b)
-
-  claim every at in 0..layout.capacity { byte_or_zero(a, at) == byte_or_zero(b, at) } by {
-    bits.bits_fix_byte(a, b, at)
-  }
-
-  packing.digits_fix_bits(layout.levels, block[..layout.data_cells], a, b, 0)
-  quotients = layout.quotients_of(block[layout.data_cells..])
-  packing.digits_fix_bits(layout.quotients, quotients, a, b, layout.data_bits)
-}
-
-// Two blocks that hold the same bytes can differ only in their checks.
-pub proof fn bytes_fix_block(layout: Layout, a: [u8], b: [u8], bytes: [u8]) {
-  require layout.holds(a, bytes), layout.holds(b, bytes)
-
-  spec split = layout.data_cells
-
-  claim a[..split] == b[..split]
-    and layout.quotients_of(a[split..]) == layout.quotients_of(b[split..])
-
-  packing.bits_fix_digits(layout.levels, a[..split], b[..split], bytes, 0)
-  packing.bits_fix_digits(
-    layout.quotients,
-    layout.quotients_of(a[split..]),
-    layout.quotients_of(b[split..]),
-    bytes,
-    layout.data_bits,
-  )
 }

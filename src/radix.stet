@@ -1,5 +1,7 @@
 // Writes a number as digits of any base up to 256, lowest first, and reads it back.
 
+part proofs/radix
+
 pub type Base = Int where 1 <= it <= 256
 
 // Multiplying by `reciprocal` divides a 32-bit number by the base.
@@ -68,53 +70,4 @@ pub inline fn Radix.read(self, digits: [u8]) -> u64 {
   }
 
   number
-}
-
-proof fn reciprocal_divides(number: Int, base: Base, reciprocal: Int, quotient: Int) {
-  require 0 <= number < 1 << 32, 1 << 64 <= reciprocal * base < (1 << 64) + base
-  require quotient == number * reciprocal / (1 << 64)
-
-  claim quotient * base <= number < quotient * base + base
-
-  mul_monotonic(1 << 64, reciprocal * base, number)
-  mul_monotonic(reciprocal * base, (1 << 64) + 256, number)
-  mul_monotonic(quotient * (1 << 64), number * reciprocal, base)
-  mul_monotonic(number * reciprocal + 1, (quotient + 1) * (1 << 64), base)
-}
-
-proof fn powers_of_one(exponent: Int) { claim Int(1).power(exponent) == 1 }
-
-proof fn top_digit_is_added(digits: [u8], base: Base) {
-  require digits.size > 0
-
-  spec top = digits.size - 1
-
-  claim value_of(digits, base) == value_of(digits[..top], base) + base.power(top) * digits[top]
-
-  if top > 0 { top_digit_is_added(digits[1..], base) }
-}
-
-proof fn value_is_bounded(digits: [u8], base: Base) {
-  require are_below(digits, base)
-
-  claim value_of(digits, base) < base.power(digits.size)
-
-  if digits.size > 0 {
-    value_is_bounded(digits[1..], base)
-    mul_monotonic(value_of(digits[1..], base) + 1, base.power(digits.size - 1), base)
-  }
-}
-
-pub proof fn digits_are_unique(a: [u8], b: [u8], base: Base) {
-  require a.size == b.size,
-    are_below(a, base),
-    are_below(b, base),
-    value_of(a, base) == value_of(b, base)
-
-  claim a == b
-
-  if a.size > 0 {
-    prove value_of(a[1..], base) == value_of(b[1..], base)
-    digits_are_unique(a[1..], b[1..], base)
-  }
 }
