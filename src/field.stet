@@ -282,11 +282,13 @@ pub inline fn Field.sum_of_powers(self, logs: [u32]) -> Element {
 
 // Evaluates a polynomial whose constant term is first.
 pub fn Field.evaluate(self, polynomial: [Element], x: Element) -> Element {
-  claim if @has_all(polynomial) and @has(x) { @has(result) }
+  proved require @has_all(polynomial), @has(x)
+  claim never panics
+  claim @has(result)
 
   var sum = zero, power = one
   for coefficient in polynomial {
-    invariant if @has_all(polynomial) and @has(x) { @has(sum) and @has(power) }
+    invariant @has(sum) and @has(power)
 
     sum = @plus(sum, @times(coefficient, power))
     power = @times(power, x)

@@ -110,10 +110,35 @@ pub fn Search.find_wrong_cells(
   if locator.size - 1 <= @terms.size {
     @find_suspects(field, locator, edit wrong_cells)
   } else {
-    for cell in 0..@cells { wrong_cells.push(cell) }
+    for cell in 0..@cells {
+      invariant rise_to(wrong_cells, cell)
+
+      wrong_cells.push(cell)
+    }
   }
 
-  wrong_cells.retain(cell => field.evaluate(locator, root_for(field, @cells, cell)) == zero)
+  @keep_roots(field, locator, edit wrong_cells)
+}
+
+// Drops each suspect at which the locator isn't zero.
+fn Search.keep_roots(self, field: Field, locator: [Element], edit suspects: List<Size>) {
+  proved require field.has_all(locator), rise_to(suspects, @cells)
+  claim never panics
+  claim rise_to(suspects, @cells)
+
+  var kept: Size = 0
+  for at in 0..suspects.size {
+    invariant kept <= at and suspects[at..] == (old suspects)[at..]
+    invariant rise_to(suspects[..kept], if at < suspects.size { suspects[at] } else { @cells })
+
+    cell = suspects[at]
+    if field.evaluate(locator, root_for(field, @cells, cell)) == zero {
+      suspects[kept] = cell
+      kept += 1
+    }
+  }
+
+  suspects.truncate(kept)
 }
 
 // Adds each cell at which the sketch of the locator's value is zero.
