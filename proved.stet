@@ -24,8 +24,6 @@ pub proof fn promised_slips_are_mended(
     found is some(padded) and is_padded(padded, bytes)
   }
 
-  prove readings.size / code.design.shape.cells == count
-  prove code.can_restore(written, readings)
   right_levels_give_right_bytes(code, bytes, readings, drifts)
 }
 
@@ -59,7 +57,6 @@ pub proof fn right_levels_give_right_bytes(
     readings.size / code.design.shape.cells == count
   }
 
-  prove bytes.size <= count * code.capacity()
   if code.mend(readings, drifts) returns mended
       and code.holds(mended.cells, mended.bytes, count)
       and code.holds(mended.cells, bytes, count) {

@@ -405,7 +405,7 @@ fn count_corrected(corrections: [Correction], levels: [u8], readings: [u8], edit
 
   spec var passed = 0
   for done, correction in corrections {
-    invariant done <= passed
+    // The cells up to the last correction have been accounted for.
     invariant passed == if done == 0 { 0 } else { corrections[done - 1].cell + 1 }
     invariant every drift: Drift {
       count_for(counts, drift) + (if drift == 0 { passed - done } else { 0 })

@@ -15,10 +15,6 @@ internal proof fn cells_fix_bytes(code: Code, cells: [u8], a: [u8], b: [u8], cou
       piece(a, size, last),
       piece(b, size, last),
     )
-    prove every at in last * size..count * size {
-      byte_or_zero(a, at) == byte_or_zero(piece(a, size, last), at - last * size)
-        and byte_or_zero(b, at) == byte_or_zero(piece(b, size, last), at - last * size)
-    }
   }
 }
 

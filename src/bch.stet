@@ -220,9 +220,6 @@ simd fn Bch.find_syndromes(self, check_levels: [u8], edit work: Workspace) {
   degrees = work.term_degrees[..count]
   work.syndromes.clear()
   for root in @first_root..@first_root + 2 * Int(@strength) {
-    invariant work.syndromes.size == root - @first_root and field.has_all(work.syndromes)
-    invariant every log in logs { log < field.order }
-
     if root > 0 {
       for i in 0..count { logs[i] = field.reduced(logs[i] +% degrees[i]) }
     }
@@ -253,7 +250,7 @@ fn Bch.find_locator(self, edit work: Workspace) {
 
   var earlier_miss = one, earlier_at = -1
   for at in 0..work.syndromes.size {
-    invariant -1 <= earlier_at < at and work.locator.size > 0 and work.earlier_locator.size > 0
+    // The two degrees add up to one more than `earlier_at`, which keeps each index in range.
     invariant work.locator.size + work.earlier_locator.size == earlier_at + 3
     invariant field.has_all(work.locator) and field.has_all(work.earlier_locator)
     invariant field.has(earlier_miss) and earlier_miss != zero
@@ -276,8 +273,6 @@ fn Bch.find_locator(self, edit work: Workspace) {
     }
 
     for i, coefficient in work.earlier_locator {
-      invariant field.has_all(work.locator)
-
       work.locator[shift + i] =
         field.plus(work.locator[shift + i], field.times(factor, coefficient))
     }

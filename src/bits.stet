@@ -74,7 +74,6 @@ pub inline fn write_field(
   }
 
   word = pending | (number <<% (bit % 8))
-  prove every i in 0..bit % 8 { has_bit(word, i) == has_bit(pending, i) }
   proof if pending >> (bit % 8) == 0 and number >> count == 0 {
     field_is_added(pending, bit % 8, number, count)
   }

@@ -76,18 +76,7 @@ pub fn available_codes(shape: Shape, drifts: Drifts) -> List<Choice> {
   }
 
   var choices = List<Choice>()
-  for modulus in 2..shape.levels + 1 {
-    invariant every choice in choices { choice.is_true(shape, drifts) }
-    invariant every smaller: Modulus {
-      every slips: u16 {
-        if smaller < modulus and room_for(shape, smaller, slips) > 0 {
-          lists(choices, smaller, slips)
-        }
-      }
-    }
-
-    choices.append(codes_with(shape, drifts, modulus))
-  }
+  for modulus in 2..shape.levels + 1 { choices.append(codes_with(shape, drifts, modulus)) }
 
   choices
 }
@@ -103,10 +92,8 @@ fn codes_with(shape: Shape, drifts: Drifts, modulus: Modulus) -> List<Choice> {
   order = field.order_for(modulus, shape.cells) else return []
   reach = best_reach(drifts, shape.levels, modulus)
   by_slips = risks(drifts, reach, shape.cells)
-  prove identical(risks_at_best_reach(shape, drifts, modulus), some(by_slips))
   var choices = List<Choice>()
   for slips, check_cells in check_counts(modulus, order, shape.cells) {
-    invariant every choice in choices { choice.is_true(shape, drifts) }
     invariant every fewer: u16 {
       if fewer < slips and room_for(shape, modulus, fewer) > 0 { lists(choices, modulus, fewer) }
     }

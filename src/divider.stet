@@ -249,9 +249,6 @@ proof fn estimate_is_close(n: u16, prime: Int, reciprocal: Int) {
   claim 0 <= quotient * prime <= n < quotient * prime + 2 * prime
 
   mul_monotonic(reciprocal * prime, 1 << 16, n)
-  mul_monotonic(1 << 16, (reciprocal + 1) * prime, n)
-  mul_monotonic(quotient * (1 << 16), n * reciprocal, prime)
-  mul_monotonic(n * (reciprocal + 1) + 1, (quotient + 2) * (1 << 16), prime)
 }
 
 simd fn PrimeDivider.write_checks(self, levels: [u8], edit sums: List<u16>, edit checks: [u8]) {

@@ -245,7 +245,6 @@ pub inline fn Field.sum_of_powers(self, logs: [u32]) -> Element {
     for log in logs {
       invariant digits <= @order
 
-      proof xor_stays_below(digits, @coordinates[log], @order)
       digits ^= @coordinates[log]
     }
 
@@ -262,13 +261,10 @@ pub inline fn Field.sum_of_powers(self, logs: [u32]) -> Element {
     for added, log in logs[first..].first_items(@batch_size) {
       invariant totals <= added * (Int(u64.max_value()) / @batch_size)
 
-      proof mul_monotonic(added + 1, @batch_size, Int(u64.max_value()) / @batch_size)
       totals += @spread[log]
     }
 
     for place in reverse 0..@dimension {
-      invariant 0 <= digits < @prime.power(@dimension - place)
-
       proof power_grows_with_exponent(@prime, @dimension - place, @dimension)
       proof mul_monotonic(digits + 1, @prime.power(@dimension - place - 1), @prime)
       digits = digits * @prime + Int(u32((totals >> (place * width)) & mask) % u32(@prime))
@@ -301,10 +297,6 @@ pub fn Field.evaluate(self, polynomial: [Element], x: Element) -> Element {
 pub inline fn Field.difference(self, a: u8, b: u8) -> u8 {
   claim if a < @modulus and b < @modulus { result < @modulus }
 
-  proof if @prime == 2 and a < @modulus and b < @modulus {
-    xor_stays_below(a, b, u16(@modulus - 1))
-  }
-
   if @prime == 2 {
     a ^ b
   } else {
@@ -319,10 +311,4 @@ pub fn Field.remainder(self, element: Element) -> u8? {
   if element == zero { return 0 }
   remainder = @remainders[element.log]
   if remainder == 0 { none } else { remainder }
-}
-
-proof fn xor_stays_below(a: u16, b: u16, limit: u16) {
-  require a <= limit, b <= limit, (Int(limit) + 1).is_power_of_two()
-
-  claim a ^ b <= limit by bits
 }

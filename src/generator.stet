@@ -79,11 +79,6 @@ fn mark_conjugates(edit marks: [Bool], modulus: Modulus, root: Size) -> Size {
 
   var conjugate = root
   for step in 0..max_conjugates {
-    invariant with_conjugates(marks, modulus, conjugate, max_conjugates - step)
-      == with_conjugates(old marks, modulus, root, max_conjugates)
-    invariant marks.count(is_marked => is_marked)
-      == (old marks).count(is_marked => is_marked) + step
-
     if marks[conjugate] { return step }
     marks[conjugate] = true
     conjugate = conjugate * modulus % marks.size
@@ -123,9 +118,6 @@ pub fn check_counts(modulus: Modulus, order: Order, cells: Int) -> List<Size> {
   for strength in 0..1 << 16 {
     invariant counts.size == strength
     invariant from_zero.strength == max(strength - 1, 0) and from_one.strength == from_zero.strength
-    invariant every weaker, count in counts {
-      count == check_count(modulus, order, weaker) and count < cells
-    }
 
     if strength > 0 {
       from_zero.strengthen()

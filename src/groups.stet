@@ -100,15 +100,12 @@ pub fn Groups.pack(self, bytes: [u8], first_bit: u32, edit digits: [u8]) {
     invariant from == digits.size or (from < digits.size and from % @size == 0)
     invariant bit <= first_bit + max_field_bits * from
     invariant bit == first_bit + @room_in(from)
-    invariant are_below(digits[..from], @radix.base) and @hold(digits[..from], bytes, first_bit)
 
     to = min(from + @size, digits.size)
     count = @bits_by_size[to - from]
-    spec before = digits[..from]
     proof next_group(self, from, to)
     proof pow2_is_shift(count)
     @radix.write(bits.read_field(bytes, bit, count), edit digits[from..to])
-    prove digits[..to][..from] == before and digits[..to][from..] == digits[from..to]
     (from, bit) = (to, bit + count)
   }
 }
@@ -130,7 +127,6 @@ pub fn Groups.unpack(self, digits: [u8], first_bit: u32, edit bytes: [u8]) -> Bo
   var from: Size = 0, bit: Size = first_bit
   var pending = bits.pending_at(bytes, bit), excess = u64(0)
   while from < digits.size {
-    invariant from == digits.size or (from < digits.size and from % @size == 0)
     invariant bit == first_bit + @room_in(from)
     invariant (excess == 0) == @fit(digits[..from])
     invariant if excess == 0 { @hold(digits[..from], bytes, first_bit) }
@@ -142,8 +138,6 @@ pub fn Groups.unpack(self, digits: [u8], first_bit: u32, edit bytes: [u8]) -> Bo
     count = @bits_by_size[to - from]
     spec before = bytes
     proof next_group(self, from, to)
-    proof room_grows(self, from, digits.size)
-    prove digits[..to][..from] == digits[..from] and digits[..to][from..] == digits[from..to]
     number = @radix.read(digits[from..to])
     prove (number >> count == 0) == (number < 1 << count)
     excess |= number >> count

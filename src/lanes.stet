@@ -35,8 +35,6 @@ pub proof fn narrow_undoes_widen(bits: u64, width: Width) {
   }
 
   claim every k in 0..8 { byte_of(widen(bits, width), k) < 1 << width } by bits
-
-  prove narrow(widen(bits, width), width) == bits & low_bits(8 * width) by bits
 }
 
 pub proof fn narrow_loses_nothing(a: u64, b: u64, width: Width) {

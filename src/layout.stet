@@ -88,14 +88,6 @@ pub fn Layout.add_checks(self, checks: [u8], edit block: [u8]) {
   claim are_below(block[@data_cells..], @shape.levels)
 
   for i, check in checks {
-    invariant block[..@data_cells] == (old block)[..@data_cells]
-      and block[@data_cells + i..] == (old block)[@data_cells + i..]
-    invariant every cell in @data_cells..@data_cells + i {
-      block[cell] < @shape.levels
-        and Int(block[cell]) / @modulus == (old block)[cell]
-        and Int(block[cell]) % @modulus == checks[cell - @data_cells]
-    }
-
     block[@data_cells + i] = @level_for(block[@data_cells + i], check)
   }
 }
@@ -106,7 +98,6 @@ inline fn Layout.level_for(self, quotient: u8, check: u8) -> u8 {
     and Int(result) / @modulus == quotient
     and Int(result) % @modulus == check
 
-  proof mul_monotonic(quotient + 1, @shape.levels / @modulus, @modulus)
   u8(Int(quotient) * @modulus + Int(check))
 }
 
@@ -136,7 +127,6 @@ pub fn Layout.unpack(self, block: [u8], edit quotients: List<u8>, edit bytes: [u
   }
 
   if not fits or bytes[@capacity] != 0 { return false }
-  proof bits.zero_byte_is_cut(bytes, @capacity)
   proof packing.digits_still_hold(@levels, levels, bytes, bytes[..@capacity], 0)
   proof packing.digits_still_hold(@quotients, quotients, bytes, bytes[..@capacity], @data_bits)
   true

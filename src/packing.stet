@@ -68,9 +68,7 @@ pub fn Packing.pack(self, bytes: [u8], first_bit: BitOffset, edit digits: [u8]) 
   width = @aligned_width(first_bit) else return @groups.pack(bytes, u32(first_bit), edit digits)
   count = digits.size / 8
   widen_all(bytes, u32(first_bit / 8), width, edit digits)
-  spec widened = digits
   @groups.pack(bytes, u32(first_bit + 8 * count * width), edit digits[8 * count..])
-  proof words.other_digits_hold(widened, digits, count, width, bytes, first_bit / 8)
 }
 
 // Writes the digits' bits from `first_bit` on, and leaves the bits before it alone. Returns false
@@ -92,11 +90,9 @@ pub fn Packing.unpack(self, digits: [u8], first_bit: BitOffset, edit bytes: [u8]
   count = digits.size / 8
   proof room_splits(self, width, digits.size)
   narrow_all(digits, width, edit bytes, u32(first_bit / 8))
-  spec narrowed = bytes
   if not @groups.unpack(digits[8 * count..], u32(first_bit + 8 * count * width), edit bytes) {
     return false
   }
 
-  proof words.words_still_hold(digits, count, width, narrowed, bytes, first_bit / 8)
   true
 }

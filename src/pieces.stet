@@ -12,7 +12,5 @@ pub proof fn piece_is_added(before: [u8], after: [u8], size: Int, count: Int) {
   require after[..before.size] == before
 
   claim piece(after, size, count) == after[before.size..]
-  claim every number in 0..count { piece(after, size, number) == piece(before, size, number) } by {
-    mul_monotonic(number + 1, count, size)
-  }
+  claim every number in 0..count { piece(after, size, number) == piece(before, size, number) }
 }

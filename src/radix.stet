@@ -43,7 +43,6 @@ pub inline fn Radix.write(self, number: u64, edit digits: [u8]) {
   var rest = number
   for at in 0..digits.size {
     invariant rest <= number and rest < @base.power(digits.size - at)
-    invariant are_below(digits[..at], @base)
     invariant value_of(digits[..at], @base) + @base.power(at) * Int(rest) == number
 
     proof powers_of_one(digits.size - at)
@@ -62,8 +61,6 @@ pub inline fn Radix.read(self, digits: [u8]) -> u64 {
 
   var number = u64(0)
   for at, digit in reverse digits {
-    invariant number == value_of(digits[at..], @base)
-
     proof value_is_bounded(digits[at..], @base)
     proof power_grows_with_exponent(@base, digits.size - at, digits.size)
     number = number *% u64(@base) +% u64(digit)

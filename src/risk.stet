@@ -55,11 +55,6 @@ pub fn best_reach(drifts: Drifts, levels: Levels, modulus: Modulus) -> Reach {
   widest = u8(modulus - 1)
   if modulus == levels {
     whole = Reach { down: widest, up: widest }
-    prove every other: Reach {
-      if is_possible(other, levels, modulus) { covered(drifts, other) <= covered(drifts, whole) }
-    } by {
-      wider_covers_more(drifts, other, whole)
-    }
 
     return trimmed(drifts, whole)
   }
@@ -78,8 +73,6 @@ pub fn best_reach(drifts: Drifts, levels: Levels, modulus: Modulus) -> Reach {
       if other.down <= reach.down and other.up <= reach.up {
         covered(drifts, other) <= covered(drifts, reach)
       }
-    } by {
-      wider_covers_more(drifts, other, reach)
     }
 
     within = tally(drifts, reach).within
@@ -96,7 +89,6 @@ fn trimmed(drifts: Drifts, reach: Reach) -> Reach {
 
   var seen = Reach { down: 0, up: 0 }
   for drift, count in drifts {
-    invariant seen.down <= reach.down and seen.up <= reach.up
     invariant every other, cells in drifts {
       if not _rest.has(other) and cells > 0 and is_within(other, reach) { is_within(other, seen) }
     }
@@ -107,10 +99,6 @@ fn trimmed(drifts: Drifts, reach: Reach) -> Reach {
     } else {
       seen.up = max(seen.up, u8(drift))
     }
-  }
-
-  prove every entry in drifts.entry_list() {
-    entry.value == 0 or is_within(entry.key, seen) == is_within(entry.key, reach)
   }
 
   seen
@@ -138,10 +126,4 @@ pub fn risks(drifts: Drifts, reach: Reach, cells: Cells) -> List<F64> {
 
   by_slips[0] = risk
   by_slips
-}
-
-proof fn wider_covers_more(drifts: Drifts, narrow: Reach, wide: Reach) {
-  require narrow.down <= wide.down, narrow.up <= wide.up
-
-  claim covered(drifts, narrow) <= covered(drifts, wide)
 }

@@ -77,7 +77,6 @@ inline fn TermTable.chunk_from(self, value: Element) -> [u16] {
   cycle = Int(value.log) % @cycle_count
   step = Int(value.log) / @cycle_count * @steps_per_unit % @cycle_size
   at = cycle * (@cycle_size + chunk_size) + step
-  proof mul_monotonic(cycle + 1, @cycle_count, @cycle_size + chunk_size)
   @sketches[at..at + chunk_size]
 }
 
@@ -152,13 +151,9 @@ simd fn Search.find_suspects(self, field: Field, locator: [Element], edit suspec
   // Adding this sets the spare bit of each digit that has reached the prime.
   bias = ((u16(1) << (width - 1)) -% prime) *% lowest_bits
   for first in 0..@cells by chunk_size {
-    invariant rise_to(suspects, min(first, @cells))
-
     root = root_for(field, @cells, first)
     var sums = [u16(1); chunk_size], power = root
     for i, coefficient in locator[1..] {
-      invariant field.has(power)
-
       value = field.times(coefficient, power)
       power = field.times(power, root)
       if value == zero { continue }
@@ -174,8 +169,6 @@ simd fn Search.find_suspects(self, field: Field, locator: [Element], edit suspec
     }
 
     for row in 0..chunk_size / row_size {
-      invariant rise_to(suspects, min(first + row * row_size, @cells))
-
       zeros = masks.bitmask_x32(k => sums[row * row_size + k] == 0)
       @add_row(first + row * row_size, zeros, edit suspects)
     }

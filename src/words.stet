@@ -44,11 +44,7 @@ pub simd fn widen_all(bytes: [u8], start: u32, width: Width, edit digits: [u8]) 
       proof low_bits.load_matches(bytes, start + (done + k) * width)
     }
 
-    for k in 0..8 {
-      invariant every j in 0..k { spread[j] == widen(packed[j], width) }
-
-      spread[k] = widen(packed[k], width)
-    }
+    for k in 0..8 { spread[k] = widen(packed[k], width) }
 
     for k in 0..8 {
       invariant words_hold(digits, done + k, width, bytes, start)
@@ -63,9 +59,6 @@ pub simd fn widen_all(bytes: [u8], start: u32, width: Width, edit digits: [u8]) 
   }
 
   for word in done..digits.size / 8 {
-    invariant words_hold(digits, word, width, bytes, start)
-      and are_below(digits[..8 * word], 1 << width)
-
     spec before = digits
     packed = word_at(bytes, start + word * width)
     digits.store_le64(8 * word, widen(packed, width))
@@ -85,20 +78,12 @@ pub simd fn narrow_all(digits: [u8], width: Width, edit bytes: [u8], start: u32)
       and same_bits(bytes, old bytes, 0, 8 * start)
 
     var packed = [u64(0); 8]
-    for k in 0..8 {
-      invariant every j in 0..k { packed[j] == narrow(digits.load_le64(8 * (done + j)), width) }
-
-      packed[k] = narrow(digits.load_le64(8 * (done + k)), width)
-    }
+    for k in 0..8 { packed[k] = narrow(digits.load_le64(8 * (done + k)), width) }
 
     for k in 0..8 {
-      invariant words_hold(digits, done + k, width, bytes, start)
-        and same_bits(bytes, old bytes, 0, 8 * start)
-
       spec before = bytes
       store_word(edit bytes, start + (done + k) * width, packed[k])
       proof words_still_hold(digits, done + k, width, before, bytes, start)
-      prove word_holds(digits, done + k, width, bytes, start)
     }
 
     done += 8
@@ -111,6 +96,5 @@ pub simd fn narrow_all(digits: [u8], width: Width, edit bytes: [u8], start: u32)
     spec before = bytes
     store_word(edit bytes, start + word * width, narrow(digits.load_le64(8 * word), width))
     proof words_still_hold(digits, word, width, before, bytes, start)
-    prove word_holds(digits, word, width, bytes, start)
   }
 }

@@ -10,8 +10,6 @@ pub proof fn word_fixes_bits(word: u64, a: [u8], b: [u8], from: Int, count: Int)
   require word_matches(word, a, from, 0, count), word_matches(word, b, from, 0, count)
 
   claim same_bits(a, b, from, from + count)
-
-  prove every bit in from..from + count { bit_at(a, bit) == Int(has_bit(word, bit - from)) }
 }
 
 pub proof fn number_fixes_bits(a: [u8], b: [u8], from: Int, count: Int) {
@@ -29,8 +27,6 @@ pub proof fn bits_fix_byte(a: [u8], b: [u8], at: Int) {
   claim byte_or_zero(a, at) == byte_or_zero(b, at)
 
   low_bits.same_bits_give_same_number(a, 8 * at, b, 8 * at, 8)
-  low_bits.byte_is_number(a, at)
-  low_bits.byte_is_number(b, at)
 }
 
 pub proof fn zero_byte_is_cut(bytes: [u8], at: Int) {

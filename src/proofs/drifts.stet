@@ -29,8 +29,5 @@ pub proof fn steady_cells_are_passed(levels: [u8], readings: [u8], from: Int, to
         + if drift == 0 { to - from } else { 0 }
   }
 
-  if from < to {
-    steady_cells_are_passed(levels, readings, from, to - 1)
-    one_cell_is_passed(levels, readings, to - 1)
-  }
+  if from < to { steady_cells_are_passed(levels, readings, from, to - 1) }
 }

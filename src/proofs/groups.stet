@@ -7,23 +7,6 @@ proof fn next_group(groups: Groups, from: Int, to: Int) {
   claim groups.room_in(to) == groups.room_in(from) + groups.bits_by_size[to - from]
 
   prove groups.bits_by_size[0] == 0
-  prove (to - 1) / groups.size == from / groups.size
-
-  if to == from + groups.size {
-    prove to / groups.size == from / groups.size + 1 and to % groups.size == 0
-  } else {
-    prove to / groups.size == from / groups.size and to % groups.size == to - from
-  }
-}
-
-proof fn room_grows(groups: Groups, from: Int, to: Int) {
-  require 0 <= from <= to, from % groups.size == 0
-
-  claim groups.room_in(from) <= groups.room_in(to)
-
-  prove groups.bits_by_size[0] == 0
-
-  mul_monotonic(from / groups.size, to / groups.size, groups.bits_by_size[groups.size])
 }
 
 // A power of two wastes no bits.
@@ -36,7 +19,6 @@ pub proof fn room_is_exact(groups: Groups, width: BitCount, digit_count: Int) {
   if digit_count > 0 {
     from = groups.last_start(digit_count)
     room_is_exact(groups, width, from)
-    next_group(groups, from, digit_count)
     group_is_exact(
       groups.radix.base,
       width,
@@ -53,10 +35,8 @@ proof fn group_is_exact(base: Base, width: BitCount, size: Int, count: BitCount)
 
   shift_is_power(width)
   shift_is_power(count)
-  shift_is_power(count + 1)
   power_of_power(2, width, size)
   if width * size > count { power_grows_with_exponent(2, count + 1, width * size) }
-  if width * size < count { power_grows_with_exponent(2, width * size + 1, count) }
 }
 
 pub proof fn groups_still_hold(groups: Groups, digits: [u8], a: [u8], b: [u8], first_bit: Int) {
@@ -70,8 +50,6 @@ pub proof fn groups_still_hold(groups: Groups, digits: [u8], a: [u8], b: [u8], f
     from = groups.last_start(digits.size)
     next_group(groups, from, digits.size)
     groups_still_hold(groups, digits[..from], a, b, first_bit)
-    bit = first_bit + groups.room_in(from)
-    low_bits.same_bits_give_same_number(a, bit, b, bit, groups.bits_by_size[digits.size - from])
   }
 }
 
@@ -84,7 +62,6 @@ pub proof fn held_groups_fit(groups: Groups, digits: [u8], bytes: [u8], first_bi
   if digits.size > 0 {
     from = groups.last_start(digits.size)
     held_groups_fit(groups, digits[..from], bytes, first_bit)
-    pow2_is_shift(groups.bits_by_size[digits.size - from])
   }
 }
 

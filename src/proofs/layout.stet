@@ -5,12 +5,7 @@ proof fn reciprocal_divides_bytes(byte: u8, modulus: Modulus, reciprocal: Int) {
 
   claim (byte * reciprocal) >> 16 == byte / modulus
 
-  quotient = (byte * reciprocal) >> 16
   mul_monotonic(1 << 16, reciprocal * modulus, byte)
-  mul_monotonic(reciprocal * modulus, (1 << 16) + 256, byte)
-  mul_monotonic(quotient * (1 << 16), byte * reciprocal, modulus)
-  mul_monotonic(byte * reciprocal + 1, (quotient + 1) * (1 << 16), modulus)
-  prove quotient * modulus <= byte < quotient * modulus + modulus
 }
 
 // A block holds just one run of bytes, apart from zeros at its end.
@@ -22,8 +17,6 @@ pub proof fn block_fixes_bytes(layout: Layout, block: [u8], a: [u8], b: [u8]) {
   }
 
   packing.digits_fix_bits(layout.levels, block[..layout.data_cells], a, b, 0)
-  quotients = layout.quotients_of(block[layout.data_cells..])
-  packing.digits_fix_bits(layout.quotients, quotients, a, b, layout.data_bits)
 }
 
 // Two blocks that hold the same bytes can differ only in their checks.

@@ -20,8 +20,6 @@ pub proof fn held_digits_fit(packing: Packing, digits: [u8], bytes: [u8], first_
   count = digits.size / 8
   if packing.aligned_width(first_bit) is some(width) {
     held_groups_fit(packing.groups, digits[8 * count..], bytes, first_bit + 8 * count * width)
-  } else {
-    held_groups_fit(packing.groups, digits, bytes, first_bit)
   }
 }
 
@@ -42,8 +40,6 @@ pub proof fn digits_fix_bits(
     room_splits(packing, width, digits.size)
     words.words_fix_bits(digits, count, width, a, b, first_bit / 8)
     groups_fix_bits(packing.groups, digits[8 * count..], a, b, first_bit + 8 * count * width)
-  } else {
-    groups_fix_bits(packing.groups, digits, a, b, first_bit)
   }
 }
 
@@ -90,9 +86,6 @@ pub proof fn digits_still_hold(
   count = digits.size / 8
   if packing.aligned_width(first_bit) is some(width) {
     room_splits(packing, width, digits.size)
-    words.words_still_hold(digits, count, width, a, b, first_bit / 8)
     groups_still_hold(packing.groups, digits[8 * count..], a, b, first_bit + 8 * count * width)
-  } else {
-    groups_still_hold(packing.groups, digits, a, b, first_bit)
   }
 }

@@ -6,8 +6,6 @@ proof fn reciprocal_divides(number: Int, base: Base, reciprocal: Int, quotient: 
 
   claim quotient * base <= number < quotient * base + base
 
-  mul_monotonic(1 << 64, reciprocal * base, number)
-  mul_monotonic(reciprocal * base, (1 << 64) + 256, number)
   mul_monotonic(quotient * (1 << 64), number * reciprocal, base)
   mul_monotonic(number * reciprocal + 1, (quotient + 1) * (1 << 64), base)
 }
@@ -29,10 +27,7 @@ proof fn value_is_bounded(digits: [u8], base: Base) {
 
   claim value_of(digits, base) < base.power(digits.size)
 
-  if digits.size > 0 {
-    value_is_bounded(digits[1..], base)
-    mul_monotonic(value_of(digits[1..], base) + 1, base.power(digits.size - 1), base)
-  }
+  if digits.size > 0 { value_is_bounded(digits[1..], base) }
 }
 
 pub proof fn digits_are_unique(a: [u8], b: [u8], base: Base) {
@@ -43,8 +38,5 @@ pub proof fn digits_are_unique(a: [u8], b: [u8], base: Base) {
 
   claim a == b
 
-  if a.size > 0 {
-    prove value_of(a[1..], base) == value_of(b[1..], base)
-    digits_are_unique(a[1..], b[1..], base)
-  }
+  if a.size > 0 { digits_are_unique(a[1..], b[1..], base) }
 }

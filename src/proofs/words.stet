@@ -23,9 +23,6 @@ proof fn word_is_widened(
   prove digits.load_le64(8 * word) == widen(packed, width)
   prove word_holds(digits, word, width, bytes, start)
   loaded_word_has_bytes(digits, 8 * word)
-  prove every i in 8 * word..8 * word + 8 {
-    digits[i] == byte_of(widen(packed, width), i - 8 * word)
-  }
 }
 
 pub proof fn other_digits_hold(
@@ -40,11 +37,6 @@ pub proof fn other_digits_hold(
   require 0 <= 8 * count <= digits.size, digits[..8 * count] == before[..8 * count]
 
   claim words_hold(digits, count, width, bytes, start)
-
-  prove every word in 0..count { word_holds(digits, word, width, bytes, start) } by {
-    prove word_holds(before, word, width, bytes, start)
-    loads_same(before, 8 * word, digits, 8 * word)
-  }
 }
 
 pub proof fn words_still_hold(
@@ -59,11 +51,6 @@ pub proof fn words_still_hold(
     same_bits(a, b, 8 * start, 8 * (start + count * width))
 
   claim words_hold(digits, count, width, b, start)
-
-  prove every word in 0..count { word_holds(digits, word, width, b, start) } by {
-    prove word_holds(digits, word, width, a, start)
-    mul_monotonic(word + 1, count, width)
-  }
 }
 
 pub proof fn words_fix_bits(digits: [u8], count: Int, width: Width, a: [u8], b: [u8], start: Int) {
@@ -73,18 +60,7 @@ pub proof fn words_fix_bits(digits: [u8], count: Int, width: Width, a: [u8], b: 
 
   claim same_bits(a, b, 8 * start, 8 * (start + count * width))
 
-  if count > 0 {
-    words_fix_bits(digits, count - 1, width, a, b, start)
-    prove word_holds(digits, count - 1, width, a, start)
-      and word_holds(digits, count - 1, width, b, start)
-    bits.word_fixes_bits(
-      narrow(digits.load_le64(8 * (count - 1)), width),
-      a,
-      b,
-      8 * (start + (count - 1) * width),
-      8 * width,
-    )
-  }
+  if count > 0 { words_fix_bits(digits, count - 1, width, a, b, start) }
 }
 
 pub proof fn bits_fix_words(a: [u8], b: [u8], count: Int, width: Width, bytes: [u8], start: Int) {
@@ -98,11 +74,6 @@ pub proof fn bits_fix_words(a: [u8], b: [u8], count: Int, width: Width, bytes: [
   if count > 0 {
     bits_fix_words(a, b, count - 1, width, bytes, start)
     at = 8 * (count - 1)
-    prove word_holds(a, count - 1, width, bytes, start)
-      and word_holds(b, count - 1, width, bytes, start)
-    loaded_word_has_bytes(a, at)
-    loaded_word_has_bytes(b, at)
     lanes.narrow_loses_nothing(a.load_le64(at), b.load_le64(at), width)
-    loads_same(a, at, b, at)
   }
 }
