@@ -75,6 +75,7 @@ pub fn Packing.pack(self, bytes: [u8], first_bit: BitOffset, edit digits: [u8]) 
 // if a group has a number that `pack` never writes.
 pub fn Packing.unpack(self, digits: [u8], first_bit: BitOffset, edit bytes: [u8]) -> Bool {
   require digits.size <= u16.max_value()
+  require bytes.size >= (first_bit + @bits_in(u16(digits.size))) / 8 + spare_bytes
 
   spec end = first_bit + @room_in(digits.size)
 
