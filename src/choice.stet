@@ -5,7 +5,7 @@ import ./drifts { Drifts }
 import ./field { Modulus }
 import ./generator { check_count, check_counts }
 import ./layout { Layout }
-import ./risk { best_reach, risks }
+import ./risk { Reach, best_reach, covered, is_possible, risks }
 
 pub data Choice {
   design: Design,
@@ -42,18 +42,29 @@ pub spec fn is_safe_enough(
 }
 
 // Whether the design is an available one for this shape, and has the capacity and risk that are
-// stated.
+// stated. Its promise has the reach that the risk is for, and no other reach covers more slips.
 pub spec fn Choice.is_true(self, shape: Shape, drifts: Drifts) -> Bool {
+  reach = Reach { down: @design.promise.down, up: @design.promise.up }
   @design.shape == shape
     and @design.tells_slips_apart()
     and @capacity > 0
     and @capacity == room_for(shape, @design.modulus, @design.promise.slips)
     and identical(risk_for(shape, drifts, @design.modulus, @design.promise.slips), some(@risk))
+    and reach_for(shape, drifts, @design.modulus) == reach
+    and every other: Reach {
+      if is_possible(other, shape.levels, @design.modulus) {
+        covered(drifts, other) <= covered(drifts, reach)
+      }
+    }
 }
 
-// Claims call code through these two. To a claim, a call that panics gives none.
+// Claims call code through these three. To a claim, a call that panics gives none.
 fn capacity_with(shape: Shape, modulus: Modulus, check_cells: Size) -> Size? {
   Layout.new(shape, modulus, check_cells).capacity
+}
+
+fn reach_for(shape: Shape, drifts: Drifts, modulus: Modulus) -> Reach? {
+  best_reach(drifts, shape.levels, modulus)
 }
 
 fn risks_at_best_reach(shape: Shape, drifts: Drifts, modulus: Modulus) -> List<F64>? {
