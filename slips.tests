@@ -60,6 +60,17 @@ test "a design that can't work is refused" {
   expect Code.new(design(8, 2, 2, 0, 0, 0)) fails :no_room
 }
 
+test "a block whose cells are all checks holds data in the rest of each cell" {
+  // Two slips take eight checks, and each leaves three of its cell's four bits.
+  code = Code.new(design(16, 8, 2, slips: 2, down: 1, up: 0))
+  expect code.capacity() == 3
+
+  written = code.encode([0b11_010_101, 0, 0b111_000_00])
+  expect written == [10, 4, 6, 0, 0, 0, 0, 14]
+  expect code.mend([9, 4, 6, 0, 0, 0, 0, 13]).cells == written
+  expect code.mend([9, 3, 6, 0, 0, 0, 0, 13]) fails Unreadable.beyond_repair(0)
+}
+
 // Gives `count` different cells a slip that the promise covers, unless a cell has room for none.
 fn with_slips(design: Design, written: [u8], count: Int, edit rng: random.Rng) -> List<u8> {
   var readings = copy written

@@ -33,6 +33,12 @@ test "memory that never slips is all data" {
   expect choice.capacity == 24 and choice.risk == 0.0
 }
 
+test "a short block gets a code, even if every cell has to be a check" {
+  drifts: Drifts = Map.of_pairs([(-1, 340), (0, 99_660)])
+  expect choose(Shape { levels: 8, cells: 16 }, drifts, 1e-9).capacity == 4
+  expect choose(Shape { levels: 8, cells: 32 }, drifts, 1e-9).capacity == 8
+}
+
 test "a choice that can't be made says why" {
   shape = Shape { levels: 8, cells: 64 }
   drifts: Drifts = Map.of_pairs([(0, 1000), (1, 1)])
