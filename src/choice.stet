@@ -19,8 +19,7 @@ pub data Choice {
 pub spec fn room_for(shape: Shape, modulus: Modulus, slips: u16) -> Int {
   if modulus > shape.levels or not field.is_available(modulus) { return 0 }
   order = field.order_for(modulus, shape.cells) else return 0
-  check_cells = check_count(modulus, order, slips)
-  if check_cells >= shape.cells { 0 } else { capacity_with(shape, modulus, check_cells) else 0 }
+  capacity_with(shape, modulus, min(check_count(modulus, order, slips), shape.cells)) else 0
 }
 
 // The risk of this modulus and strength, with the reach that suits them.

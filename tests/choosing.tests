@@ -115,6 +115,32 @@ test "no design that meets the target is roomier than the one that's chosen" {
   }
 }
 
+type ShortBlock = Int where 1 <= it <= 255
+type Step = Int where 0 <= it <= 3
+
+// Levels that are further apart than the drifts reach need no code at all. This floor is worked out
+// without asking the package what's available.
+test "no block holds less than it would with its levels spaced apart" (
+  levels: slips.Levels,
+  cells: ShortBlock,
+  down: Step,
+  up: Step,
+  steady: u16,
+  strength: u16,
+) {
+  spacing = [2, 2, 3, 4, 5, 7, 7][down + up]
+  floor = cells * max((levels / spacing).bit_width() - 1, 0) / 8
+  if floor == 0 { return }
+
+  shape = Shape { levels, cells }
+  var drifts: Drifts = Map.of_pairs([(-down, 1), (up, 1)])
+  drifts.get_or_insert(0, 0) += u64(steady)
+  expect choose(shape, drifts, 1e-9).capacity >= floor
+
+  by_hand = Design { shape, modulus: spacing, promise: promise(strength, u8(down), u8(up)) }
+  expect Code.new(by_hand).capacity() >= floor
+}
+
 test "the chosen code loses no more blocks than it says" {
   drifts: Drifts = Map.of_pairs([(0, 980), (-1, 12), (1, 8)])
   choice = choose(Shape { levels: 16, cells: 80 }, drifts, 0.1)
