@@ -51,6 +51,7 @@ demo/main.stet is a longer example.
 - **The available codes** are shortened BCH codes, for cells of 2 to 256 levels. The modulus is a
   prime or a power of two, and at most the number of levels. A block has to be shorter than a power of
   the modulus that's at most 65,536: up to 65,535 cells for 2 and 4, 59,048 for 3, and 15,624 for 5.
+  In a short block, or with many slips, every cell may be a check. The rest of each still holds data.
 
 ## What's proved
 The claims are in slips.stet, and those about `encode` and `mend` together are in proved.stet. They hold
@@ -67,18 +68,18 @@ for every design. All but the first are about calls that return or fail, and non
   that are packed in the repaired cells.
 - **Each drift's count grows by just the number of cells that drifted that far,** between the readings
   and the levels that `mend` returns or `count_drifts` is given.
-- **`choose` compares every modulus and strength that `Code.new` accepts.** None whose risk is within
-  the target holds more bytes than the chosen one, and the target is called out of reach only if there's
-  none. `Code.new` accepts the chosen design, which holds as many bytes as was said. A risk here is the
-  figure that the package works out, for the size and direction that it picks for that modulus.
-  No other size and direction that the modulus can tell apart within a cell cover more of the
-  histogram's slips.
+- **`choose` compares every modulus and strength that `Code.new` accepts,** up to a slip in every cell.
+  None whose risk is within the target holds more bytes than the chosen one, and the target is called
+  out of reach only if there's none. `Code.new` accepts the chosen design, which holds as many bytes as
+  was said. A risk here is the figure that the package works out, for the size and direction that it
+  picks for that modulus. The chosen design promises just those, and no other size and direction that
+  the modulus can tell apart within a cell cover more of the histogram's slips.
 
 ## What's only tested
 - **That the BCH decoder finds the true remainders.** It's tested in every field of every modulus at its
-  longest block, with up to 150 slips in some, and on every possible reading of ten small codes.
+  longest block, with up to 150 slips in some, and on every possible reading of 13 small codes.
 - **That a block is refused if no stored bytes could have slipped into it.** The proof stops short of
-  the repaired cells' checks being right. Those ten codes refuse every such reading. In every field, and
+  the repaired cells' checks being right. Those 13 codes refuse every such reading. In every field, and
   in codes of up to 100 slips, blocks with four kinds of damage have to be refused, or else mended to
   levels that `encode` writes.
 - **That the risks are the true chances,** since they're worked out in floating point. The choice

@@ -139,8 +139,7 @@ pub fn Code.new(design: Design) -> Code fails BadDesign {
   if not design.tells_slips_apart() { fail :modulus_too_small }
   order = field.order_for(modulus, shape.cells) else fail :block_too_long
   roots = Roots.new(modulus, order, promise.slips)
-  if roots.count >= shape.cells { fail :no_room }
-  layout = Layout.new(shape, modulus, roots.count)
+  layout = Layout.new(shape, modulus, min(roots.count, shape.cells))
   if layout.capacity == 0 { fail :no_room }
   Code { design, layout, bch: Bch.new(Field.new(modulus, order), roots, shape.cells) }
 }

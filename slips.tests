@@ -56,7 +56,7 @@ test "a design that can't work is refused" {
   expect Code.new(design(8, 20, 11, 1, 1, 1)) fails :unavailable_modulus
   expect Code.new(design(8, 20, 2, 1, 1, 1)) fails :modulus_too_small
   expect Code.new(design(8, 15_625, 5, 1, 1, 1)) fails :block_too_long
-  expect Code.new(design(8, 20, 3, 65_535, 1, 1)) fails :no_room
+  expect Code.new(design(5, 20, 3, 65_535, 1, 1)) fails :no_room
   expect Code.new(design(8, 2, 2, 0, 0, 0)) fails :no_room
 }
 
@@ -69,6 +69,9 @@ test "a block whose cells are all checks holds data in the rest of each cell" {
   expect written == [10, 4, 6, 0, 0, 0, 0, 14]
   expect code.mend([9, 4, 6, 0, 0, 0, 0, 13]).cells == written
   expect code.mend([9, 3, 6, 0, 0, 0, 0, 13]) fails Unreadable.beyond_repair(0)
+
+  // No promise can take more checks than there are cells.
+  expect Code.new(design(8, 20, 3, 65_535, 1, 1)).capacity() == 2
 }
 
 // Gives `count` different cells a slip that the promise covers, unless a cell has room for none.

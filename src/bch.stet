@@ -1,4 +1,5 @@
-// A shortened BCH code on the remainders of a block's levels. Its checks are the last cells.
+// A shortened BCH code on the remainders of a block's levels. Its checks are the last cells, or
+// all of them if the generator has at least as many roots as the block has cells.
 //
 // It knows nothing of slips. It only says which remainders are wrong, and what they should be.
 
@@ -77,14 +78,15 @@ inline fn Workspace.clear(edit self) {
 }
 
 pub fn Bch.new(take field: Field, roots: Roots, cells: Size) -> Bch {
-  require roots.count < cells <= field.order
+  require cells <= field.order
 
+  check_cells = min(roots.count, cells)
   var remainders = [u8(0); 256]
   for level in 0..256 { remainders[level] = u8(level % field.modulus) }
 
   Bch {
-    data_cells: cells - roots.count,
-    check_cells: roots.count,
+    data_cells: cells - check_cells,
+    check_cells,
     strength: roots.strength,
     first_root: roots.first,
     divider: Divider.new(field, roots.polynomial(field)),
@@ -183,6 +185,8 @@ fn Bch.decode(self, block: [u8], edit work: Workspace) -> Bool {
 
   if difference == 0 { return true }
 
+  if @data_cells == 0 { return @find_nonzero_remainders(block, edit work) }
+
   @find_syndromes(check_levels, edit work)
   @find_locator(edit work)
   error_count = work.locator.size - 1
@@ -190,6 +194,21 @@ fn Bch.decode(self, block: [u8], edit work: Workspace) -> Bool {
 
   @search.find_wrong_cells(@field, work.locator, edit work.wrong_cells)
   work.wrong_cells.size == error_count and @find_true_remainders(block, edit work)
+}
+
+// If every cell is a check, every remainder should be 0, so the wrong ones need no search.
+fn Bch.find_nonzero_remainders(self, block: [u8], edit work: Workspace) -> Bool {
+  proved require work.corrections.is_empty()
+  claim are_in_order(work.corrections, block.size)
+  claim result == (work.corrections.size <= @strength)
+
+  for cell, level in block {
+    invariant are_in_order(work.corrections, cell)
+
+    if @remainders[level] != 0 { work.corrections.push(Correction { cell, remainder: 0 }) }
+  }
+
+  work.corrections.size <= @strength
 }
 
 // Evaluates the block at each root of the run. The difference between its checks and the right

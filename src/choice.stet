@@ -76,12 +76,15 @@ spec fn lists(choices: [Choice], modulus: Modulus, slips: u16) -> Bool {
   }
 }
 
-// Returns each modulus at each strength that leaves room for data, with the reach that suits it.
+// Returns each modulus at each strength that leaves room for data, up to a slip in every cell, with
+// the reach that suits it.
 pub fn available_codes(shape: Shape, drifts: Drifts) -> List<Choice> {
   claim every choice in result { choice.is_true(shape, drifts) }
   claim every modulus: Modulus {
     every slips: u16 {
-      if room_for(shape, modulus, slips) > 0 { lists(result, modulus, slips) }
+      if slips <= shape.cells and room_for(shape, modulus, slips) > 0 {
+        lists(result, modulus, slips)
+      }
     }
   }
 
@@ -95,7 +98,9 @@ fn codes_with(shape: Shape, drifts: Drifts, modulus: Modulus) -> List<Choice> {
   require modulus <= shape.levels
   claim every choice in result { choice.is_true(shape, drifts) }
   claim every slips: u16 {
-    if room_for(shape, modulus, slips) > 0 { lists(result, modulus, slips) }
+    if slips <= shape.cells and room_for(shape, modulus, slips) > 0 {
+      lists(result, modulus, slips)
+    }
   }
 
   if not field.is_available(modulus) { return [] }
@@ -103,12 +108,12 @@ fn codes_with(shape: Shape, drifts: Drifts, modulus: Modulus) -> List<Choice> {
   reach = best_reach(drifts, shape.levels, modulus)
   by_slips = risks(drifts, reach, shape.cells)
   var choices = List<Choice>()
-  for slips, check_cells in check_counts(modulus, order, shape.cells) {
+  for slips, checks in check_counts(modulus, order, u16(shape.cells)) {
     invariant every fewer: u16 {
       if fewer < slips and room_for(shape, modulus, fewer) > 0 { lists(choices, modulus, fewer) }
     }
 
-    capacity = Layout.new(shape, modulus, check_cells).capacity
+    capacity = Layout.new(shape, modulus, min(checks, shape.cells)).capacity
     prove capacity == room_for(shape, modulus, u16(slips))
     if capacity == 0 { continue }
     promise = Promise { slips: u16(slips), down: reach.down, up: reach.up }

@@ -103,40 +103,21 @@ pub fn Roots.new(modulus: Modulus, order: Order, strength: u16) -> Roots {
   if from_zero.count < from_one.count { from_zero } else { from_one }
 }
 
-// Returns the number of checks for each strength from 0 up, for as long as it's less than `cells`.
-pub fn check_counts(modulus: Modulus, order: Order, cells: Int) -> List<Size> {
-  claim result.size <= 1 << 16
-  claim every strength, count in result {
-    count == check_count(modulus, order, strength) and count < cells
-  }
-
-  claim every strength in result.size..1 << 16 { check_count(modulus, order, strength) >= cells }
+// Returns the number of checks for each strength from 0 to `strongest`.
+pub fn check_counts(modulus: Modulus, order: Order, strongest: u16) -> List<Size> {
+  claim result.size == strongest + 1
+  claim every strength, count in result { count == check_count(modulus, order, strength) }
 
   var from_zero = Roots.starting_at(0, modulus, order)
   var from_one = Roots.starting_at(1, modulus, order)
-  var counts = List<Size>()
-  for strength in 0..1 << 16 {
-    invariant counts.size == strength
-    invariant from_zero.strength == max(strength - 1, 0) and from_one.strength == from_zero.strength
+  var counts: List<Size> = [0]
+  for done in 0..Int(strongest) {
+    invariant counts.size == done + 1
+    invariant from_zero.strength == done and from_one.strength == done
 
-    if strength > 0 {
-      from_zero.strengthen()
-      from_one.strengthen()
-    }
-
-    count = min(from_zero.count, from_one.count)
-    if count >= cells {
-      prove every stronger in strength..1 << 16 {
-        check_count(modulus, order, stronger) >= cells
-      } by {
-        longer_runs_have_more_roots(0, modulus, order, 2 * strength, 2 * stronger)
-        longer_runs_have_more_roots(1, modulus, order, 2 * strength, 2 * stronger)
-      }
-
-      return counts
-    }
-
-    counts.push(count)
+    from_zero.strengthen()
+    from_one.strengthen()
+    counts.push(min(from_zero.count, from_one.count))
   }
 
   counts
@@ -159,21 +140,4 @@ pub fn Roots.polynomial(self, field: Field) -> List<Element> {
   }
 
   product
-}
-
-proof fn longer_runs_have_more_roots(
-  first: FirstRoot,
-  modulus: Modulus,
-  order: Order,
-  short: Int,
-  long: Int,
-) {
-  require 0 <= short <= long
-  decreases long
-
-  claim root_count(first, modulus, order, short) <= root_count(first, modulus, order, long)
-
-  if short < long {
-    longer_runs_have_more_roots(first, modulus, order, short, long - 1)
-  }
 }

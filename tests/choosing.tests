@@ -39,13 +39,23 @@ test "a short block gets a code, even if every cell has to be a check" {
   expect choose(Shape { levels: 8, cells: 32 }, drifts, 1e-9).capacity == 8
 }
 
+test "cells that always slip are mended by a promise for every cell" {
+  choice = choose(Shape { levels: 8, cells: 64 }, Map.of_pairs([(1, 1)]), 0.1)
+  expect choice.design.promise == promise(64, down: 0, up: 1)
+  expect choice.capacity == 16 and choice.risk == 0.0
+
+  code = Code.new(choice.design)
+  expect code.mend(code.encode("bay 12 paid 2.50").map(level => level + 1)).bytes
+    == "bay 12 paid 2.50".bytes
+}
+
 test "a choice that can't be made says why" {
   shape = Shape { levels: 8, cells: 64 }
   drifts: Drifts = Map.of_pairs([(0, 1000), (1, 1)])
   expect choose(shape, drifts, each(0.0, 1.0, -0.5, F64.nan())) fails :bad_target
   expect choose(shape, Map(), 0.1) fails :empty_histogram
   expect choose(shape, Map.of_pairs([(1, 0)]), 0.1) fails :empty_histogram
-  expect choose(shape, Map.of_pairs([(1, 1)]), 0.1) fails :target_out_of_reach
+  expect choose(shape, Map.of_pairs([(-2, 1), (2, 1)]), 0.1) fails :target_out_of_reach
   expect choose(Shape { levels: 8, cells: 2 }, drifts, 0.1) fails :target_out_of_reach
 }
 
@@ -75,7 +85,7 @@ fn plain_risk(design: Design, drifts: Drifts) -> F64 {
 fn most_room(shape: Shape, drifts: Drifts, max_risk: F64) -> Int {
   var most = 0
   for modulus in 2..=shape.levels {
-    for slips in 0..shape.cells {
+    for slips in 0..=shape.cells {
       var design = Design { shape, modulus, promise: promise(u16(slips), down: 0, up: 0) }
       if (Code.new(design).capacity() catch _ { 0 }) <= most { continue }
       for reach in 0..9 {

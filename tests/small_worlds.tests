@@ -32,6 +32,10 @@ test "a reading is mended exactly when it's within the promise of some byte's le
     (7, 5, 3, 1, 0, 2),
     (8, 5, 4, 1, 1, 1),
     (8, 6, 5, 1, 2, 2),
+    // In these, every cell is a check.
+    (4, 8, 2, 2, 1, 0),
+    (8, 4, 2, 4, 0, 1),
+    (13, 4, 3, 2, 1, 1),
   )
   promise = Promise { slips: u16(slips), down: u8(down), up: u8(up) }
   design = Design { shape: Shape { levels, cells }, modulus, promise }
