@@ -85,7 +85,7 @@ for every design. All but the first are about calls that return or fail, and non
 - **That the risks are the true chances,** since they're worked out in floating point. The choice
   is compared with every design for small blocks, with every modulus and reach for some of up to 65,535
   cells, 256 levels or drifts of 12 steps, and with simulated drift.
-- **That the format is stable.** A separate program in tests/format/ worked out the levels for 439
+- **That the format is stable.** A separate program in tests/format/ worked out the levels for 444
   designs, which cover every field, every number of levels and each design on this page.
 - **That `choose` and `Code.new` don't panic.** The tests build every field. `stet add` reports about
   80 guards, which are checked at run time. That includes the ones in `mend`, which are proved never to

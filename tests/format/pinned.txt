@@ -437,3 +437,8 @@
 254 158 2 7 146 9da6b5ca60d6932c
 255 159 2 8 146 c1b73bc885b5d4e5
 256 160 2 9 151 185783a5096a83f7
+16 8 2 2 3 90479eab9d4c0a54
+8 16 2 16 4 2964ea160d2c85cc
+16 12 3 12 3 8255b93564cfc9ae
+12 70 4 70 13 8fc11a482bda12f1
+256 4 5 2 2 21520bbac8ddbd5f

@@ -81,7 +81,7 @@ def groups(base, count):
 def line(levels, cells, modulus, slips):
     field, elements = field_and_remainders(modulus, min(s for s in field_sizes(modulus) if s > cells))
     divisor = generator(field, modulus, slips)
-    check_cells = len(divisor) - 1
+    check_cells = min(len(divisor) - 1, cells)
     data_cells = cells - check_cells
     parts = [(levels, data_cells), (levels // modulus, check_cells)]
     plan = [(base, *group) for base, count in parts for group in groups(base, count)]
@@ -130,6 +130,9 @@ def designs():
     # Every number of levels, and so every base for data cells and for quotients.
     for levels in range(2, 257):
         yield levels, 150 + levels % 41, 2, 5 + levels % 7
+
+    # Blocks whose cells are all checks, with just enough cells for the generator and with fewer.
+    yield from [(16, 8, 2, 2), (8, 16, 2, 16), (16, 12, 3, 12), (12, 70, 4, 70), (256, 4, 5, 2)]
 
 
 for design in designs():
