@@ -1,10 +1,23 @@
 # Notes
 
 ## Open questions
+- **Should `mend`'s counts be used to choose again?** They can be, but they never gain a drift that the
+  code can't mend. One fall of two levels in a million cells was diluted until `choose` dropped it, and
+  stated a risk of 7e-7 for a true 2e-4. The alternative is a separate type that `choose` won't take.
+- **Should the target hold for the worst data?** It holds for data that drifts like the test pattern.
+  With 1% of raised cells falling, blocks of 0xff were lost 2 times as often as stated in 8 levels, and
+  24 times in 2. The alternative is a histogram for each level, and choosing for the worst one.
+- **Should a repair beyond the promise be caught?** No room is spent on that. Under modulus 2 and a
+  promise of falls, a single rise usually gives wrong bytes with no failure, and is counted as a fall.
+  The alternative is a checksum in each block.
+- **Can a cell read above its top level?** It's taken that it can't, so one such reading makes `mend`
+  fail, even if it's within the promised rise. The alternative is to mend it like any other slip.
 - **What is "the target"?** It's taken to be the greatest chance, for one block, that its slips break
   the code's promise. The chance supposes that cells drift independently, as the histogram says.
 - **Which codes are "available"?** Shortened BCH codes on the remainders, with a modulus that's a
   prime or a power of two and no more than the number of levels, in a field of at most 65,536 elements.
+  The field is the smallest that fits the block, and the roots start at the power 0 or 1. Other starts
+  would save a check or two in a few strong codes, but a design would have to record them.
 - **Should a small histogram be doubted?** It isn't. A drift that was never seen gets no protection,
   and a histogram with no slips at all may get a code with no checks.
 
@@ -20,6 +33,8 @@
 
 ## Other rules
 - Of codes that hold the same number of bytes, the one with the lowest risk is chosen.
+- The target is compared with a floating-point risk, so a code whose true risk is exactly the target may
+  be passed over.
 - A promise reaches no further than the drifts that were seen, even if the modulus has room for more.
 - A drift of as many steps as the cell has levels, or more, counts toward every code's risk.
 - The target has to be more than 0 and less than 1, and a histogram that counts no cells is refused.

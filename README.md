@@ -30,7 +30,7 @@ fn main() {
 
 | Call | What it does |
 |-|-|
-| `count_drifts(written, readings)` | Makes a histogram from a test pattern and its readings. |
+| `count_drifts(written, readings)` | Makes a histogram from a test pattern and its readings. It panics if their sizes differ. |
 | `choose(shape, drifts, max_risk)` | Returns the design that holds the most bytes of those that meet the target, with its capacity and risk. |
 | `Code.new(design)` | Builds a design's tables. You can also write a `Design` by hand. |
 | `code.capacity()` | Says how many bytes a block holds. |
@@ -45,9 +45,12 @@ demo/main.stet is a longer example.
 - **The promise** is a number of slips for each block, and how far each may go down or up. The risk is
   the chance that a block breaks it, if cells drift independently and just as the histogram says. A
   drift that the histogram lacks gets no protection, so measure plenty of cells.
+- **Measure with levels like the ones that you'll store.** A cell at level 0 can't fall, so data with
+  many high levels falls more often than an even pattern does, and can run many times the stated risk.
 - **A block that breaks the promise may be mended to the wrong bytes.** A slip by a multiple of the
   modulus can't be seen at all. Put a checksum in your data if you have to know.
-- **`mend` only counts the slips that it mends.** To learn of larger ones, use a test pattern again.
+- **`mend` only counts the slips that it mends.** As its counts grow, other drifts look rarer than they
+  are, and `choose` may drop their protection. So use a test pattern again before you choose again.
 - **The available codes** are shortened BCH codes, for cells of 2 to 256 levels. The modulus is a
   prime or a power of two, and at most the number of levels. A block has to be shorter than a power of
   the modulus that's at most 65,536: up to 65,535 cells for 2 and 4, 59,048 for 3, and 15,624 for 5.
@@ -56,12 +59,12 @@ demo/main.stet is a longer example.
 ## What's proved
 The claims are in slips.stet, and those about `encode` and `mend` together are in proved.stet. They hold
 for every design. All but the first are about calls that return or fail, and none covers time or memory.
-- **No readings make `mend` panic,** and no bytes make the encoding of a block panic.
+- **No readings make `mend` panic,** and no bytes make `encode` panic as it works out a block's levels.
 - **Cells that haven't slipped give back your bytes,** and then zeros.
 - **So do blocks that slipped within the promise, if the BCH decoder finds their true remainders.**
-  That it does is only tested. The steps around it are proved: `mend` refuses no such block, undoes
-  each slip exactly, and unpacks what `encode` packed. It fails then only if a count has no room for
-  as many cells as were read.
+  That it does is only tested. The steps around it are proved: `mend` undoes each slip exactly, and
+  unpacks what `encode` packed. It fails then only if a reading is above the top level, or if a count has
+  no room for as many cells as were read.
 - **`encode` and `mend` return only levels that the cells can hold.**
 - **A repair stays within the promise,** whatever it's given. No cell is moved further than the promised
   size and direction allow, and no block has more cells moved than were promised. The bytes are those
@@ -87,9 +90,10 @@ for every design. All but the first are about calls that return or fail, and non
   cells, 256 levels or drifts of 12 steps, and with simulated drift.
 - **That the format is stable.** A separate program in tests/format/ worked out the levels for 444
   designs, which cover every field, every number of levels and each design on this page.
-- **That `choose` and `Code.new` don't panic.** The tests build every field. `stet add` reports about
-  80 guards, which are checked at run time. That includes the ones in `mend`, which are proved never to
-  fail there.
+- **That the safest of equally roomy codes is chosen.**
+- **That `choose`, `Code.new`, `count_drifts` and the rest of `encode` don't panic.** The tests build
+  every field. `stet add` reports about 80 guards, which are checked at run time. That includes the ones
+  in `mend`, which are proved never to fail there.
 
 ## Speed
 bench/main.stet measures these, in millions of cells a second on one core of a Xeon with AVX-512.
