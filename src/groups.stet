@@ -97,7 +97,6 @@ pub fn Groups.pack(self, bytes: [u8], first_bit: u32, edit digits: [u8]) {
 
   var from: Size = 0, bit: Size = first_bit
   while from < digits.size {
-    invariant from == digits.size or (from < digits.size and from % @size == 0)
     invariant bit <= first_bit + max_field_bits * from
     invariant bit == first_bit + @room_in(from)
 

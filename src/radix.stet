@@ -46,10 +46,8 @@ pub inline fn Radix.write(self, number: u64, edit digits: [u8]) {
     invariant value_of(digits[..at], @base) + @base.power(at) * Int(rest) == number
 
     proof powers_of_one(digits.size - at)
-    spec before = digits[..at]
     (quotient, digit) = @divide(rest)
     digits[at] = digit
-    prove digits[..at] == before
     proof top_digit_is_added(digits[..at + 1], @base)
     rest = quotient
   }

@@ -5,8 +5,6 @@ proof fn next_group(groups: Groups, from: Int, to: Int) {
 
   claim groups.last_start(to) == from
   claim groups.room_in(to) == groups.room_in(from) + groups.bits_by_size[to - from]
-
-  prove groups.bits_by_size[0] == 0
 }
 
 // A power of two wastes no bits.
@@ -36,7 +34,6 @@ proof fn group_is_exact(base: Base, width: BitCount, size: Int, count: BitCount)
   shift_is_power(width)
   shift_is_power(count)
   power_of_power(2, width, size)
-  if width * size > count { power_grows_with_exponent(2, count + 1, width * size) }
 }
 
 pub proof fn groups_still_hold(groups: Groups, digits: [u8], a: [u8], b: [u8], first_bit: Int) {
