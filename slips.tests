@@ -74,6 +74,65 @@ test "a block whose cells are all checks holds data in the rest of each cell" {
   expect Code.new(design(8, 20, 3, 65_535, 1, 1)).capacity() == 2
 }
 
+// Its blocks hold 74 bytes, and if those are all 0xff, cells 0 to 176 are at the top level.
+fn readme_code() -> Code { Code.new(design(8, 240, 4, slips: 11, down: 1, up: 1)) }
+
+test "a promised rise from the top level is mended, and uses one of the block's slips" {
+  code = readme_code()
+  bytes = List.filled(74, u8(0xff))
+  written = code.encode(bytes)
+  expect written[..177].all(level => level == 7)
+
+  var readings = copy written
+  readings[0] = 8
+  expect code.mend(readings)
+    == Mended { bytes, cells: written, drifts: Map.of_pairs([(0, 239), (1, 1)]) }
+
+  readings[..11].fill(8)
+  expect code.mend(readings)
+    == Mended { bytes, cells: written, drifts: Map.of_pairs([(0, 229), (1, 11)]) }
+
+  readings[11] = 8
+  expect code.mend(readings) fails Unreadable.beyond_repair(0)
+}
+
+test "a rise that leaves its cell's remainder as it was is mended, and uses a slip too" {
+  code = Code.new(design(8, 63, 8, slips: 2, down: 0, up: 8))
+  bytes = List.filled(21, u8(0))
+  written = List.filled(63, u8(0))
+  expect code.encode(bytes) == written
+
+  var readings = copy written
+  readings[0] = 8
+  expect code.mend(readings)
+    == Mended { bytes, cells: written, drifts: Map.of_pairs([(0, 62), (8, 1)]) }
+
+  readings[..3].fill(8)
+  expect code.mend(readings) fails Unreadable.beyond_repair(0)
+
+  // The checks see only two of these three slips.
+  readings[1..3].fill(1)
+  expect code.mend(readings) fails Unreadable.beyond_repair(0)
+}
+
+test "a reading is impossible only if it's above the top level by more than the promised rise" {
+  var readings = readme_code().encode([0xff; 148])
+  readings[243] = 8
+  readings[245] = 9
+  expect readme_code().mend(readings) fails Unreadable.impossible_level(245)
+
+  // An earlier block's failure comes first.
+  readings[..12].fill(8)
+  expect readme_code().mend(readings) fails Unreadable.beyond_repair(0)
+}
+
+test "any reading above the top level is impossible if no rise was promised" {
+  code = Code.new(design(8, 240, 2, slips: 11, down: 1, up: 0))
+  var readings = code.encode([0xff; 79])
+  readings[0] = 8
+  expect code.mend(readings) fails Unreadable.impossible_level(0)
+}
+
 // Gives `count` different cells a slip that the promise covers, unless a cell has room for none.
 fn with_slips(design: Design, written: [u8], count: Int, edit rng: random.Rng) -> List<u8> {
   var readings = copy written
