@@ -17,7 +17,6 @@ pub proof fn promised_slips_are_mended(
 
   require code.encode(bytes) returns _, code.encode(bytes) == written
   require code.finds_slips(written, readings, count)
-  require every reading in readings { reading < code.design.shape.levels }
   require has_headroom(drifts, readings.size)
 
   claim if read_back(code, readings, drifts) returns found {

@@ -216,9 +216,7 @@ inline fn Code.encode_block(self, bytes: [u8], edit work: Workspace, edit block:
 // Whether `written` holds some bytes, and its slips are within the promise and found.
 pub spec fn Code.can_restore(self, written: [u8], readings: [u8]) -> Bool {
   count = readings.size / @design.shape.cells
-  @finds_slips(written, readings, count)
-    and are_below(readings, @design.shape.levels)
-    and any stored: List<u8> { @holds(written, stored, count) }
+  @finds_slips(written, readings, count) and any stored: List<u8> { @holds(written, stored, count) }
 }
 
 // Repairs the readings of any number of whole blocks, and adds each cell's drift to `drifts`.
@@ -251,6 +249,18 @@ pub fn Code.mend(self, readings: [u8], take drifts: Drifts = Map()) -> Mended
     if @can_restore(written, readings) {
       not (fails Unreadable) and if succeeds { result.cells == written }
     }
+  }
+
+  // A level is called impossible only if no promised rise reaches it, and then it's the first such.
+  spec highest = @design.shape.levels - 1 + @design.promise.up
+
+  claim if fails Unreadable.impossible_level(cell) {
+    cell < readings.size and readings[cell] > highest and are_below(readings[..cell], highest + 1)
+  }
+
+  // A block that has such a level, or comes after one that does, isn't called beyond repair.
+  claim if fails Unreadable.beyond_repair(number) {
+    are_below(readings.first_items((number + 1) * @design.shape.cells), highest + 1)
   }
 
   // A count overflows only if it was near its limit.

@@ -133,12 +133,13 @@ test "any reading above the top level is impossible if no rise was promised" {
   expect code.mend(readings) fails Unreadable.impossible_level(0)
 }
 
-// Gives `count` different cells a slip that the promise covers, unless a cell has room for none.
+// Gives `count` different cells a slip that the promise covers, unless a cell has room for none. A
+// rise may pass the top level.
 fn with_slips(design: Design, written: [u8], count: Int, edit rng: random.Rng) -> List<u8> {
   var readings = copy written
   for cell in rng.sample(List.filled_by(written.size, cell => cell), count) {
     lowest = max(Int(written[cell]) - Int(design.promise.down), 0)
-    highest = min(Int(written[cell]) + Int(design.promise.up), design.shape.levels - 1)
+    highest = min(Int(written[cell]) + Int(design.promise.up), 255)
     if lowest == highest { continue }
     level = rng.between(lowest, highest - 1)
     readings[cell] = u8(if level < written[cell] { level } else { level + 1 })
@@ -180,6 +181,16 @@ test "a modulus that's the number of levels mends slips of any size" {
   expect_promise_kept(design(levels, 90, levels, 4, 255, 255), edit rng)
 }
 
+test "it mends rises that go round the remainders too, among slips that the checks see" {
+  levels = each(2, 3, 4, 5, 8, 16, 127, 128)
+  tried = design(levels, 120, levels, each(0, 1, 6), each(0, 1), each(levels, levels + 1, 255))
+  var rng = random.new(levels)
+  for _ in 0..5 {
+    expect_promise_kept(tried, edit rng)
+    expect_damage_handled(tried, edit rng)
+  }
+}
+
 type SmallLevels = Int where 2 <= it <= 16
 type Step = Int where 0 <= it <= 3
 
@@ -212,11 +223,12 @@ fn is_mended_soundly(code: Code, readings: [u8]) -> Bool {
   true
 }
 
-type Damage = too_many_slips | wild_cells | stuck_run | noise
+type Damage = too_many_slips | wild_cells | stuck_run | noise | high_cells
 
 fn damaged(code: Code, damage: Damage, edit rng: random.Rng) -> List<u8> {
   Shape { levels, cells } = code.design.shape
   slips = Int(code.design.promise.slips)
+  highest = min(levels - 1 + Int(code.design.promise.up), 255)
   var block = code.encode(rng.bytes(code.capacity()))
   match damage {
     :too_many_slips =>
@@ -226,6 +238,9 @@ fn damaged(code: Code, damage: Damage, edit rng: random.Rng) -> List<u8> {
     }
     :stuck_run => block[rng.below(cells)..].fill(u8(rng.below(levels)))
     :noise => for edit level in block { level = u8(rng.below(levels)) }
+    :high_cells => for _ in 0..rng.between(1, slips + 2) {
+      block[rng.below(cells)] = u8(rng.between(levels - 1, highest))
+    }
   }
 
   block
@@ -245,7 +260,7 @@ test "damage beyond the promise is refused, or mended to bytes that could have s
   )
   code = Code.new(tried)
   var rng = random.new(tried.shape.cells), mended = 0
-  for round in 0..2000 {
+  for round in 0..500 * Damage.all.size {
     damage = Damage.all[round % Damage.all.size]
     if is_mended_soundly(code, damaged(code, damage, edit rng)) and damage is :too_many_slips {
       mended += 1

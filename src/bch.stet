@@ -105,8 +105,8 @@ pub spec fn Bch.is_codeword(self, block: [u8]) -> Bool {
     and every i, check in checks { Int(block[@data_cells + i]) % @field.modulus == check }
 }
 
-// Whether the decoder finds each cell that has changed, and its true remainder. That's proved only
-// for a codeword that hasn't changed. For one with errors up to the code's strength, it's tested.
+// Whether the decoder finds each cell whose remainder has changed, and its true one. That's proved
+// only for a codeword that hasn't changed. With errors up to the code's strength, it's tested.
 pub spec fn Bch.decodes(self, written: [u8], readings: [u8]) -> Bool {
   (written == readings and @is_codeword(written))
     or (readings.size <= u16.max_value()
@@ -116,9 +116,15 @@ pub spec fn Bch.decodes(self, written: [u8], readings: [u8]) -> Bool {
 }
 
 pub spec fn Bch.are_true(self, corrections: [Correction], written: [u8], readings: [u8]) -> Bool {
-  are_the_only_changes(corrections, written, readings) and every correction in corrections {
-    correction.remainder == Int(written[correction.cell]) % @field.modulus
-  }
+  written.size == readings.size
+    and are_in_order(corrections, written.size)
+    and (every correction in corrections {
+      correction.remainder == Int(written[correction.cell]) % @field.modulus
+    })
+    and every cell, level in written {
+      Int(level) % @field.modulus == Int(readings[cell]) % @field.modulus
+        or any correction in corrections { correction.cell == cell }
+    }
 }
 
 // Claims can't make calls that edit, so they use these two. To a claim, a call that panics gives

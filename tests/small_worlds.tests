@@ -7,7 +7,7 @@ fn readings_within(design: Design, written: [u8], from: Int, slips_left: Int) ->
   var found: List<List<u8>> = [copy written]
   if slips_left == 0 { return found }
   for cell in from..written.size {
-    for level in 0..design.shape.levels {
+    for level in 0..design.shape.levels + Int(design.promise.up) {
       drift = level - Int(written[cell])
       if drift == 0 or drift < -Int(design.promise.down) or drift > design.promise.up { continue }
       var slipped = copy written
@@ -22,6 +22,7 @@ fn readings_within(design: Design, written: [u8], from: Int, slips_left: Int) ->
 test "a reading is mended exactly when it's within the promise of some byte's levels" {
   set_time_limit(120s)
   (levels, cells, modulus, slips, down, up) = each(
+    (2, 12, 2, 1, 1, 1),
     (2, 15, 2, 1, 1, 1),
     (4, 7, 2, 1, 0, 1),
     (4, 7, 2, 2, 1, 0),
@@ -36,6 +37,8 @@ test "a reading is mended exactly when it's within the promise of some byte's le
     (4, 8, 2, 2, 1, 0),
     (8, 4, 2, 4, 0, 1),
     (13, 4, 3, 2, 1, 1),
+    // In this, a rise can leave its cell's remainder as it was.
+    (16, 4, 16, 1, 1, 16),
   )
   promise = Promise { slips: u16(slips), down: u8(down), up: u8(up) }
   design = Design { shape: Shape { levels, cells }, modulus, promise }
@@ -49,13 +52,16 @@ test "a reading is mended exactly when it's within the promise of some byte's le
     }
   }
 
-  for number in 0..levels.pow(cells) {
-    readings = List.filled_by(cells, cell => u8(number / levels.pow(cell) % levels))
-    if stored.get(readings) is some(byte) {
-      mended = code.mend(readings)
-      expect mended.bytes == [byte] and mended.cells == code.encode([byte])
-    } else {
-      expect code.mend(readings) fails Unreadable.beyond_repair(0)
-    }
+  for readings, byte in stored {
+    mended = code.mend(readings)
+    expect mended.bytes == [byte] and mended.cells == code.encode([byte])
+  }
+
+  // A cell can read as high as a promised rise from the top level takes it. That would give 15
+  // cells 14 million readings, which is more than a test can run, so those stop at the top level.
+  base = if cells < 15 { levels + up } else { levels }
+  for number in 0..base.pow(cells) {
+    readings = List.filled_by(cells, cell => u8(number / base.pow(cell) % base))
+    if not stored.has(readings) { expect code.mend(readings) fails Unreadable.beyond_repair(0) }
   }
 }
