@@ -10,8 +10,6 @@
 - **Should a repair beyond the promise be caught?** No room is spent on that. Under modulus 2 and a
   promise of falls, a single rise usually gives wrong bytes with no failure, and is counted as a fall.
   The alternative is a checksum in each block.
-- **Can a cell read above its top level?** It's taken that it can't, so one such reading makes `mend`
-  fail, even if it's within the promised rise. The alternative is to mend it like any other slip.
 - **What is "the target"?** It's taken to be the greatest chance, for one block, that its slips break
   the code's promise. The chance supposes that cells drift independently, as the histogram says.
 - **Which codes are "available"?** Shortened BCH codes on the remainders, with a modulus that's a
@@ -23,7 +21,8 @@
 
 ## Rules that must always hold
 1. A block with no more than the promised number of slips, each within the promised size and
-   direction, gives me back exactly the bytes that I stored.
+   direction, gives me back exactly the bytes that I stored, even where a slip carried a cell past its
+   top level.
 2. Neither writing nor repairing ever gives me a level that my cells can't hold.
 3. The chosen code meets my target, and no available code that meets it holds more bytes.
 4. My drift counts grow by just what was repaired, with every cell counted once.
@@ -39,6 +38,5 @@
 - A drift of as many steps as the cell has levels, or more, counts toward every code's risk.
 - The target has to be more than 0 and less than 1, and a histogram that counts no cells is refused.
 - A code has to hold at least one byte a block.
-- A reading above a cell's top level is refused as impossible, and isn't treated as a slip.
 - `mend` is all or nothing: if it fails, it returns no bytes and no counts. It also fails if a count
   would pass 64 bits.

@@ -45,10 +45,14 @@ demo/main.stet is a longer example.
 - **The promise** is a number of slips for each block, and how far each may go down or up. The risk is
   the chance that a block breaks it, if cells drift independently and just as the histogram says. A
   drift that the histogram lacks gets no protection, so measure plenty of cells.
+- **A cell may read above its top level.** If that's by no more than the promised rise, it's a slip like
+  any other, and uses one of the block's. A higher reading is an impossible level, and `mend` names the
+  first such cell of the first block that fails.
 - **Measure with levels like the ones that you'll store.** A cell at level 0 can't fall, so data with
   many high levels falls more often than an even pattern does, and can run many times the stated risk.
 - **A block that breaks the promise may be mended to the wrong bytes.** A slip by a multiple of the
-  modulus can't be seen at all. Put a checksum in your data if you have to know.
+  modulus can't be seen at all, unless it passes the top level. Put a checksum in your data if you have
+  to know.
 - **`mend` only counts the slips that it mends.** As its counts grow, other drifts look rarer than they
   are, and `choose` may drop their protection. So use a test pattern again before you choose again.
 - **The available codes** are shortened BCH codes, for cells of 2 to 256 levels. The modulus is a
@@ -63,8 +67,10 @@ for every design. All but the first are about calls that return or fail, and non
 - **Cells that haven't slipped give back your bytes,** and then zeros.
 - **So do blocks that slipped within the promise, if the BCH decoder finds their true remainders.**
   That it does is only tested. The steps around it are proved: `mend` undoes each slip exactly, and
-  unpacks what `encode` packed. It fails then only if a reading is above the top level, or if a count has
-  no room for as many cells as were read.
+  unpacks what `encode` packed. That includes a rise past the top level, even one that keeps its
+  remainder. It fails then only if a count has no room for as many cells as were read.
+- **A level is called impossible only if it's above the top level plus the promised rise,** and it's the
+  first such. A block that has one is never mended, or called beyond repair.
 - **`encode` and `mend` return only levels that the cells can hold.**
 - **A repair stays within the promise,** whatever it's given. No cell is moved further than the promised
   size and direction allow, and no block has more cells moved than were promised. The bytes are those
@@ -80,11 +86,11 @@ for every design. All but the first are about calls that return or fail, and non
 
 ## What's only tested
 - **That the BCH decoder finds the true remainders.** It's tested in every field of every modulus at its
-  longest block, with up to 150 slips in some, and on every possible reading of 13 small codes.
+  longest block, with up to 150 slips in some, and on every promised reading of 15 small codes.
 - **That a block is refused if no stored bytes could have slipped into it.** The proof stops short of
-  the repaired cells' checks being right. Those 13 codes refuse every such reading. In every field, and
-  in codes of up to 100 slips, blocks with four kinds of damage have to be refused, or else mended to
-  levels that `encode` writes.
+  the repaired cells' checks being right. Those 15 codes refuse every such reading, though the longest
+  isn't tried above its top level. In every field, and in codes of up to 100 slips, blocks with five
+  kinds of damage have to be refused, or else mended to levels that `encode` writes.
 - **That the risks are the true chances,** since they're worked out in floating point. The choice
   is compared with every design for small blocks, with every modulus and reach for some of up to 65,535
   cells, 256 levels or drifts of 12 steps, and with simulated drift.

@@ -221,6 +221,8 @@ pub spec fn Code.can_restore(self, written: [u8], readings: [u8]) -> Bool {
 
 // Repairs the readings of any number of whole blocks, and adds each cell's drift to `drifts`.
 //
+// A reading above the top level is a slip like any other, if the promised rise reaches it.
+//
 // A block that has slipped by more than the promise is refused, unless some other bytes could have
 // slipped into it within the promise. Then it's mended to those.
 pub fn Code.mend(self, readings: [u8], take drifts: Drifts = Map()) -> Mended
@@ -306,7 +308,7 @@ pub fn Code.mend(self, readings: [u8], take drifts: Drifts = Map()) -> Mended
     prove every written: List<u8> {
       if @can_restore(written, readings) {
         written.size == readings.size
-          and @design.explains(written[start..start + size], block)
+          and @design.allows(written[start..start + size], block)
           and @bch.decodes(written[start..start + size], block)
           and @layout.is_packed(written[start..start + size])
       }
@@ -314,12 +316,16 @@ pub fn Code.mend(self, readings: [u8], take drifts: Drifts = Map()) -> Mended
       block_can_be_restored(self, written, readings, number)
     }
 
-    if first_too_high(block, @design.shape.levels) is some(cell) {
+    is_past_top = first_too_high(block, @design.shape.levels) is not none
+    if is_past_top
+        and first_too_high(block, @design.shape.levels + @design.promise.up) is some(cell) {
       fail Unreadable.impossible_level(start + cell)
     }
 
     cells.extend(block)
-    if not @repair(block, edit work, edit cells[start..]) { fail Unreadable.beyond_repair(number) }
+    if not @repair(block, is_past_top, edit work, edit cells[start..]) {
+      fail Unreadable.beyond_repair(number)
+    }
 
     prove every written: List<u8> {
       if @can_restore(written, readings) { cells[start..] == written[start..start + size] }
@@ -354,15 +360,22 @@ pub fn Code.mend(self, readings: [u8], take drifts: Drifts = Map()) -> Mended
   Mended { bytes, cells, drifts: counts }
 }
 
-// Undoes the slips in `cells`, which starts as a copy of one block's readings. Returns false if it
-// can't.
-fn Code.repair(self, readings: [u8], edit work: Workspace, edit cells: [u8]) -> Bool {
+// Undoes the slips in `cells`, which starts as a copy of one block's readings, and lists them in
+// `work.corrections`. Returns false if it can't. `is_past_top` says that some reading is above the
+// top level.
+fn Code.repair(
+  self,
+  readings: [u8],
+  is_past_top: Bool,
+  edit work: Workspace,
+  edit cells: [u8],
+) -> Bool {
   proved require readings.size == @design.shape.cells
-  proved require cells == readings, every reading in readings { reading < @design.shape.levels }
+  proved require cells == readings, is_past_top or are_below(readings, @design.shape.levels)
   claim never panics
   claim if result { @design.allows(cells, readings) }
   claim every written: List<u8> {
-    if @design.explains(written, readings) and @bch.decodes(written, readings) {
+    if @design.allows(written, readings) and @bch.decodes(written, readings) {
       result and cells == written
     }
   }
@@ -371,7 +384,7 @@ fn Code.repair(self, readings: [u8], edit work: Workspace, edit cells: [u8]) -> 
 
   if not @bch.find_corrections(readings, edit work) { return false }
   for done, correction in work.corrections {
-    invariant @design.explains(cells, readings) and slip_count(cells, readings) <= done
+    invariant @design.is_partly_restored(cells, readings) and slip_count(cells, readings) <= done
     invariant are_the_only_changes(work.corrections, cells, readings)
     invariant every written: List<u8> {
       if @design.explains(written, readings)
@@ -395,7 +408,40 @@ fn Code.repair(self, readings: [u8], edit work: Workspace, edit cells: [u8]) -> 
     cells[correction.cell] = level
   }
 
-  true
+  if not is_past_top or first_too_high(cells, @design.shape.levels) is none { return true }
+  @undo_unseen_rises(readings, edit cells, edit work.corrections)
+}
+
+// A rise by a multiple of the modulus keeps its cell's remainder, so the decoder leaves that cell
+// above the top level. This brings such cells down, and lists every cell that has now been moved.
+// Returns false if that breaks the promise.
+fn Code.undo_unseen_rises(
+  self,
+  readings: [u8],
+  edit cells: [u8],
+  edit corrections: List<Correction>,
+) -> Bool {
+  proved require @design.is_partly_restored(cells, readings)
+  claim never panics
+  claim if result { @design.allows(cells, readings) }
+  claim if result { are_the_only_changes(corrections, cells, readings) }
+  claim every written: List<u8> {
+    if @design.allows(written, readings) and @design.lacks_only_unseen_rises(old cells, written) {
+      result and cells == written
+    }
+  }
+
+  corrections.clear()
+  for cell, reading in readings {
+    remainder = u8(Int(cells[cell]) % @design.modulus)
+    if cells[cell] >= @design.shape.levels {
+      cells[cell] = @design.restore(reading, remainder) else return false
+    }
+
+    if cells[cell] != reading { corrections.push(Correction { cell, remainder }) }
+  }
+
+  corrections.size <= @design.promise.slips
 }
 
 // Counts the drifts of one block's corrected cells. The others are left for the caller to count
@@ -434,7 +480,10 @@ fn count_corrected(corrections: [Correction], levels: [u8], readings: [u8], edit
 
 // Taking the maximum first lets the usual case run as vector code.
 simd fn first_too_high(readings: [u8], levels: Int) -> Size? {
-  claim if result is some(cell) { cell < readings.size and readings[cell] >= levels }
+  claim if result is some(cell) {
+    cell < readings.size and readings[cell] >= levels and are_below(readings[..cell], levels)
+  }
+
   claim (result is none) == every reading in readings { reading < levels }
 
   var highest = u8(0)

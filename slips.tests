@@ -36,8 +36,12 @@ test "a failure says where the problem is" {
   code = meter_code()
   var readings = code.encode([0; 10])
   expect code.mend(readings[..39]) fails Unreadable.partial_block
-  readings[23] = 8
+  readings[23] = 9
   expect code.mend(readings) fails Unreadable.impossible_level(23)
+
+  // A cell could rise to 8, but this one's remainder says that it wasn't written as 7.
+  readings[23] = 8
+  expect code.mend(readings) fails Unreadable.beyond_repair(1)
 
   // The cell's remainder should be 0, and the promise doesn't reach a level that has it.
   readings[23] = 2

@@ -26,7 +26,7 @@ proof fn block_can_be_restored(code: Code, written: [u8], readings: [u8], number
     0 <= number < readings.size / size,
     start + size <= readings.size
 
-  claim code.design.explains(written[start..start + size], readings[start..start + size])
+  claim code.design.allows(written[start..start + size], readings[start..start + size])
   claim code.bch.decodes(written[start..start + size], readings[start..start + size])
   claim code.layout.is_packed(written[start..start + size])
 

@@ -44,7 +44,8 @@ pub spec fn are_the_only_changes(corrections: [Correction], levels: [u8], readin
 // Lists that are used again for each block. Its polynomials have their constant terms first.
 pub type Workspace {
   pub readonly checks: List<u8> = [],
-  pub readonly corrections: List<Correction> = [],
+  // The caller may add the slips that changed no remainder.
+  pub corrections: List<Correction> = [],
   register: Register = Register.new(),
   term_logs: List<u32> = [],
   term_degrees: List<u32> = [],

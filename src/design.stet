@@ -36,6 +36,23 @@ pub spec fn Design.allows(self, levels: [u8], readings: [u8]) -> Bool {
   @explains(levels, readings) and slip_count(levels, readings) <= @promise.slips
 }
 
+// Whether each cell is either still its reading, or a level that could have slipped to it.
+pub spec fn Design.is_partly_restored(self, cells: [u8], readings: [u8]) -> Bool {
+  cells.size == readings.size and every i, level in cells {
+    level == readings[i]
+      or (level < @shape.levels
+        and -Int(@promise.down) <= Int(readings[i]) - Int(level) <= @promise.up)
+  }
+}
+
+// Whether each cell is as it was written, or else above the top level with the right remainder.
+pub spec fn Design.lacks_only_unseen_rises(self, cells: [u8], written: [u8]) -> Bool {
+  cells.size == written.size and every i, level in cells {
+    level == written[i]
+      or (level >= @shape.levels and Int(level) % @modulus == Int(written[i]) % @modulus)
+  }
+}
+
 // Returns the level with this remainder that could have slipped to `reading`, if there is one.
 pub fn Design.restore(self, reading: u8, remainder: u8) -> u8? {
   claim if result is some(level) {
