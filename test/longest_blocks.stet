@@ -1,7 +1,7 @@
 // Mends the longest block that each small modulus allows, with as many slips as were promised.
 
 import random
-import slips { Code, Design, Promise, Shape }
+import slips { Code, Design, Mended, Promise, Shape, Unreadable }
 
 fn is_restored(modulus: Int, cells: Int, slip_count: u16) -> Bool {
   promise = Promise { slips: slip_count, down: u8(modulus - 1), up: 0 }
@@ -22,6 +22,29 @@ fn is_restored(modulus: Int, cells: Int, slip_count: u16) -> Bool {
     and mended.drifts == slips.count_drifts(written, readings)
 }
 
+// Half of the rises are by 16, which the checks can't see. One more is beyond repair.
+fn are_rises_restored(slip_count: u16) -> Bool {
+  shape = Shape { levels: 16, cells: 65_535 }
+  promise = Promise { slips: slip_count, down: 0, up: 16 }
+  code = Code.new(Design { shape, modulus: 16, promise })
+  var rng = random.new(1)
+  bytes = rng.bytes(code.capacity())
+  written = code.encode(bytes)
+
+  var readings = copy written
+  risen = rng.sample(List.filled_by(shape.cells, cell => cell), slip_count + 1)
+  for i, cell in risen[1..] {
+    readings[cell] += if i % 2 == 0 { 16 } else { 15 }
+  }
+
+  expected = Mended { bytes, cells: written, drifts: slips.count_drifts(written, readings) }
+  if code.mend(readings) != expected { return false }
+
+  readings[risen[0]] += 16
+  _ = code.mend(readings) catch Unreadable.beyond_repair(0) { return true }
+  false
+}
+
 fn main() -> u8 {
   longest = [(2, 65_535), (3, 59_048), (4, 65_535), (5, 15_624), (7, 16_806), (8, 32_767)]
   for (modulus, cells) in longest {
@@ -32,6 +55,11 @@ fn main() -> u8 {
         return 1
       }
     }
+  }
+
+  if not are_rises_restored(150) {
+    Log.line("rises past the top level weren't held to the promise")
+    return 1
   }
 
   0
