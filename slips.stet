@@ -32,7 +32,7 @@ pub type Drifts = histograms.Drifts
 pub type CountOverflow = histograms.CountOverflow
 pub type Choice = choice.Choice
 
-pub type NoChoice = bad_target | empty_histogram | target_out_of_reach
+pub type NoChoice = bad_target | empty_histogram | target_out_of_reach | too_few_cells
 
 NoChoice is Shown {
   fn text(self) -> Text {
@@ -40,6 +40,7 @@ NoChoice is Shown {
       :bad_target => "the greatest risk has to be more than 0 and less than 1"
       :empty_histogram => "the histogram hasn't counted any cells"
       :target_out_of_reach => "no available code is safe enough and has room for data"
+      :too_few_cells => "no slips were seen, and too few cells were measured for this target"
     }
   }
 }

@@ -1,5 +1,5 @@
 import random
-import slips { Code, Design, Drifts, Promise, Shape, choose }
+import slips { Code, Design, Drifts, NoChoice, Promise, Shape, choose }
 
 fn promise(slips: u16, down: u8, up: u8) -> Promise { Promise { slips, down, up } }
 
@@ -31,6 +31,32 @@ test "strength that costs no bytes is taken" {
 test "memory that never slips is all data" {
   choice = choose(Shape { levels: 8, cells: 64 }, Map.of_pairs([(0, 1000)]), 1e-9)
   expect choice.capacity == 24 and choice.risk == 0.0
+}
+
+const meter = Shape { levels: 8, cells: 240 }
+
+fn steady(count: Int) -> Drifts { Map.of_pairs([(0, u64(count))]) }
+
+test "a few steady cells aren't trusted" {
+  expect choose(meter, steady(each(1, 1000)), 1e-9) fails :too_few_cells
+  expect choose(meter, Map.of_pairs([(0, 1000), (-1, 0)]), 1e-9) fails :too_few_cells
+  expect NoChoice.too_few_cells.text()
+    == "no slips were seen, and too few cells were measured for this target"
+
+  choice = choose(meter, steady(1_000_000_000_000), 1e-9)
+  expect choice.design.promise.slips == 0 and choice.capacity == 90
+}
+
+test "steady cells are enough once they number the block's cells divided by the target" {
+  choice = choose(meter, steady(960), 0.25)
+  expect choice.design.promise.slips == 0 and choice.capacity == 90
+  expect choose(meter, steady(959), 0.25) fails :too_few_cells
+}
+
+test "one slip is enough for a histogram to be taken at its word" {
+  choice = choose(meter, Map.of_pairs([(0, 999), (-1, 1)]), 1e-9)
+  expect choice.design == Design { shape: meter, modulus: 2, promise: promise(7, down: 1, up: 0) }
+  expect choice.capacity == 83
 }
 
 test "a short block gets a code, even if every cell has to be a check" {
