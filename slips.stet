@@ -67,9 +67,15 @@ pub fn count_drifts(written: [u8], readings: [u8]) -> Drifts {
 pub fn choose(shape: Shape, drifts: Drifts, max_risk: F64) -> Choice fails NoChoice {
   claim if succeeds { result.risk <= max_risk and result.is_true(shape, drifts) }
   claim (fails :bad_target) == not (0.0 < max_risk < 1.0)
-  claim if fails :empty_histogram {
-    every _, count in drifts { count == 0 }
-  }
+  claim (fails :empty_histogram)
+    == (0.0 < max_risk < 1.0 and every _, count in drifts { count == 0 })
+
+  // Steady cells alone get a code only if there are enough, and nothing else is refused as too few.
+  spec steady = drifts.get(0) else 0
+  spec is_all_steady = steady > 0 and every drift, count in drifts { drift == 0 or count == 0 }
+
+  claim (fails :too_few_cells)
+    == (0.0 < max_risk < 1.0 and is_all_steady and F64(shape.cells) / F64(steady) > max_risk)
 
   // No modulus and strength that meet the target hold more, and the target is only out of reach if
   // none does.

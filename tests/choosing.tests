@@ -53,6 +53,30 @@ test "steady cells are enough once they number the block's cells divided by the 
   expect choose(meter, steady(959), 0.25) fails :too_few_cells
 }
 
+type Thousandths = Int where 1 <= it <= 999
+type Places = Int where 0 <= it <= 7
+
+// The fewest cells are worked out in whole numbers, from the target as it's written in decimal.
+test "any block and target need just that many steady cells, or else one slip" (
+  cells: ShortBlock,
+  digits: Thousandths,
+  more_places: Places,
+  drift: slips.Drift,
+) {
+  shape = Shape { levels: 256, cells }
+  max_risk = F64.from_decimal(digits, -3 - more_places)
+  fewest = (cells * 10.pow(3 + more_places)).ceil_div(digits)
+  expect choose(shape, steady(fewest), max_risk).capacity == cells
+
+  var drifts = steady(fewest - 1)
+  if drift != 0 { drifts[drift] = 0 }
+  expect choose(shape, drifts, max_risk) fails :too_few_cells
+
+  if drift == 0 { return }
+  drifts[drift] = 1
+  _ = choose(shape, drifts, max_risk) catch :target_out_of_reach { return }
+}
+
 test "one slip is enough for a histogram to be taken at its word" {
   choice = choose(meter, Map.of_pairs([(0, 999), (-1, 1)]), 1e-9)
   expect choice.design == Design { shape: meter, modulus: 2, promise: promise(7, down: 1, up: 0) }
@@ -83,6 +107,15 @@ test "a choice that can't be made says why" {
   expect choose(shape, Map.of_pairs([(1, 0)]), 0.1) fails :empty_histogram
   expect choose(shape, Map.of_pairs([(-2, 1), (2, 1)]), 0.1) fails :target_out_of_reach
   expect choose(Shape { levels: 8, cells: 2 }, drifts, 0.1) fails :target_out_of_reach
+
+  // Too few cells come after a bad target and an empty histogram, and before a lack of room.
+  expect choose(shape, steady(1), 0.0) fails :bad_target
+  expect choose(shape, steady(0), 0.1) fails :empty_histogram
+  expect choose(Shape { levels: 8, cells: 2 }, steady(19), 0.1) fails :too_few_cells
+  expect choose(Shape { levels: 8, cells: 2 }, steady(20), 0.1) fails :target_out_of_reach
+
+  // No count is enough for this target.
+  expect choose(shape, Map.of_pairs([(0, u64.max_value())]), 5e-324) fails :too_few_cells
 }
 
 // Follows a block a cell at a time, keeping the chance of each number of slips so far.
