@@ -16,8 +16,6 @@
   prime or a power of two and no more than the number of levels, in a field of at most 65,536 elements.
   The field is the smallest that fits the block, and the roots start at the power 0 or 1. Other starts
   would save a check or two in a few strong codes, but a design would have to record them.
-- **Should a small histogram be doubted?** It isn't. A drift that was never seen gets no protection,
-  and a histogram with no slips at all may get a code with no checks.
 
 ## Rules that must always hold
 1. A block with no more than the promised number of slips, each within the promised size and
@@ -37,6 +35,8 @@
 - A promise reaches no further than the drifts that were seen, even if the modulus has room for more.
 - A drift of as many steps as the cell has levels, or more, counts toward every code's risk.
 - The target has to be more than 0 and less than 1, and a histogram that counts no cells is refused.
+- A histogram with no slips is refused for too few cells after those two checks, and before the target
+  is called out of reach. A drift that's listed with a count of 0 is no slip.
 - A code has to hold at least one byte a block.
 - `mend` is all or nothing: if it fails, it returns no bytes and no counts. It also fails if a count
   would pass 64 bits.

@@ -45,6 +45,10 @@ demo/main.stet is a longer example.
 - **The promise** is a number of slips for each block, and how far each may go down or up. The risk is
   the chance that a block breaks it, if cells drift independently and just as the histogram says. A
   drift that the histogram lacks gets no protection, so measure plenty of cells.
+- **A histogram with no slips needs at least `cells / max_risk` steady cells,** which is 240 billion in
+  the example. With fewer, `choose` fails with `too_few_cells`. That's all the doubt it has: one slip is
+  enough for a histogram to be taken at its word, however small it is. You can still write a design with
+  no checks by hand.
 - **A cell may read above its top level.** If that's by no more than the promised rise, it's a slip like
   any other, and uses one of the block's. A higher reading is an impossible level, and `mend` names the
   first such cell of the first block that fails.
@@ -83,6 +87,8 @@ for every design. All but the first are about calls that return or fail, and non
   was said. A risk here is the figure that the package works out, for the size and direction that it
   picks for that modulus. The chosen design promises just those, and no other size and direction that
   the modulus can tell apart within a cell cover more of the histogram's slips.
+- **`choose` fails for too few cells just when** the target is valid, the histogram counts steady cells
+  and no slips, and the block's cells divided by that count, in floating point, is above the target.
 
 ## What's only tested
 - **That the BCH decoder finds the true remainders.** It's tested in every field of every modulus at its

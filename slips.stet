@@ -64,6 +64,8 @@ pub fn count_drifts(written: [u8], readings: [u8]) -> Drifts {
 
 // Returns the code that holds the most bytes, of those whose promise a block would break with a
 // chance of at most `max_risk`. Keep its design, since only the same one can read the cells again.
+//
+// A histogram with no slips needs at least `shape.cells / max_risk` steady cells.
 pub fn choose(shape: Shape, drifts: Drifts, max_risk: F64) -> Choice fails NoChoice {
   claim if succeeds { result.risk <= max_risk and result.is_true(shape, drifts) }
   claim (fails :bad_target) == not (0.0 < max_risk < 1.0)
@@ -90,6 +92,13 @@ pub fn choose(shape: Shape, drifts: Drifts, max_risk: F64) -> Choice fails NoCho
 
   if not (0.0 < max_risk < 1.0) { fail :bad_target }
   if drifts.all((_, count) => count == 0) { fail :empty_histogram }
+
+  // Dividing by the count, and not the target, keeps the limit exact for a target such as 0.7.
+  if drifts.all((drift, count) => drift == 0 or count == 0)
+      and F64(shape.cells) / F64(drifts[0]) > max_risk {
+    fail :too_few_cells
+  }
+
   roomiest(available_codes(shape, drifts), max_risk) else fail :target_out_of_reach
 }
 

@@ -28,8 +28,11 @@ test "strength that costs no bytes is taken" {
   expect choice.capacity == 23 and choice.design.promise == promise(1, down: 0, up: 1)
 }
 
-test "memory that never slips is all data" {
-  choice = choose(Shape { levels: 8, cells: 64 }, Map.of_pairs([(0, 1000)]), 1e-9)
+test "memory that never slips is all data, once enough of it has been measured" {
+  shape = Shape { levels: 8, cells: 64 }
+  expect choose(shape, steady(1000), 1e-9) fails :too_few_cells
+
+  choice = choose(shape, steady(64_000_000_000), 1e-9)
   expect choice.capacity == 24 and choice.risk == 0.0
 }
 
@@ -171,6 +174,11 @@ test "no design that meets the target is roomier than the one that's chosen" {
     }
 
     max_risk = 0.1.powi(rng.between(1, 8))
+    if drifts.values().sum() == drifts[0] and F64(drifts[0]) * max_risk < F64(shape.cells) {
+      expect choose(shape, drifts, max_risk) fails :too_few_cells
+      drifts[0] = 1_000_000_000_000
+    }
+
     most = most_room(shape, drifts, max_risk)
     if most == 0 {
       expect choose(shape, drifts, max_risk) fails :target_out_of_reach
@@ -204,6 +212,11 @@ test "no block holds less than it would with its levels spaced apart" (
   shape = Shape { levels, cells }
   var drifts: Drifts = Map.of_pairs([(-down, 1), (up, 1)])
   drifts.get_or_insert(0, 0) += u64(steady)
+  if down + up == 0 {
+    expect choose(shape, drifts, 1e-9) fails :too_few_cells
+    drifts[0] = 1_000_000_000_000
+  }
+
   expect choose(shape, drifts, 1e-9).capacity >= floor
 
   by_hand = Design { shape, modulus: spacing, promise: promise(strength, u8(down), u8(up)) }
