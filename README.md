@@ -51,7 +51,8 @@ demo/main.stet is a longer example.
   no checks by hand.
 - **A cell may read above its top level.** If that's by no more than the promised rise, it's a slip like
   any other, and uses one of the block's. A higher reading is an impossible level, and `mend` names the
-  first such cell of the first block that fails.
+  first such cell of the first block that fails. `choose` never promises a rise of as many steps as the
+  cell has levels, so that takes a design written by hand.
 - **Measure with levels like the ones that you'll store.** A cell at level 0 can't fall, so data with
   many high levels falls more often than an even pattern does, and can run many times the stated risk.
 - **A block that breaks the promise may be mended to the wrong bytes.** A slip by a multiple of the

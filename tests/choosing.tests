@@ -86,6 +86,13 @@ test "one slip is enough for a histogram to be taken at its word" {
   expect choice.capacity == 83
 }
 
+test "choose promises no rise as large as the number of levels, though a design can" {
+  shape = Shape { levels: 8, cells: 63 }
+  expect choose(shape, Map.of_pairs([(0, 999_999), (8, 1)]), 1e-9) fails :target_out_of_reach
+  expect Code.new(Design { shape, modulus: 8, promise: promise(2, down: 0, up: 8) }).capacity()
+    == 21
+}
+
 test "a short block gets a code, even if every cell has to be a check" {
   drifts: Drifts = Map.of_pairs([(-1, 340), (0, 99_660)])
   expect choose(Shape { levels: 8, cells: 16 }, drifts, 1e-9).capacity == 4
