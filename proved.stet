@@ -52,9 +52,6 @@ pub proof fn right_levels_give_right_bytes(
   }
 
   count = bytes.size.ceil_div(code.capacity())
-  prove if readings.size == count * code.design.shape.cells {
-    readings.size / code.design.shape.cells == count
-  }
 
   if code.mend(readings, drifts) returns mended
       and code.holds(mended.cells, mended.bytes, count)
