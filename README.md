@@ -105,7 +105,7 @@ for every design. All but the first are about calls that return or fail, and non
   designs, which cover every field, every number of levels and each design on this page.
 - **That the safest of equally roomy codes is chosen.**
 - **That `choose`, `Code.new`, `count_drifts` and the rest of `encode` don't panic.** The tests build
-  every field. `stet add` reports about 80 guards, which are checked at run time. That includes the ones
+  every field. `stet add` reports about 85 guards, which are checked at run time. That includes the ones
   in `mend`, which are proved never to fail there.
 
 ## Speed
