@@ -18,6 +18,10 @@ test "a design always writes the same levels" {
   expect code.encode("meter 4217").map(level => level.hex(1)).join("") == expected
 }
 
+fn sample_bytes(size: Size) -> List<u8> {
+  List.filled_by(size, i => u8.wrap((i128(i + 1) * (i + 1) * 2_654_435_761) >> 11))
+}
+
 // format/reference.py made these lines, and says what's in them.
 const pinned: [u8] = embed "format/pinned.txt"
 
@@ -28,9 +32,24 @@ test "every field, every number of levels and the README's designs write what th
       line.words().filter_map(word => word.to_int()) else panic("a line starts with a design")
     promise = Promise { slips: u16(slips), down: 0, up: 1 }
     code = Code.new(Design { shape: Shape { levels, cells }, modulus, promise })
-    sample =
-      List.filled_by(code.capacity() * 3 / 2, i => u8.wrap(((i + 1).pow(2) * 2_654_435_761) >> 11))
+    sample = sample_bytes(code.capacity() * 3 / 2)
     digest = codec.hex(sha256.sha256(code.encode(sample))[..8])
     expect "{levels} {cells} {modulus} {slips} {code.capacity()} {digest}" == line
+  }
+}
+
+// format/sealed.py made these lines, and says what's in them.
+const pinned_records: [u8] = embed "format/sealed.txt"
+
+test "the same bytes and spares are always sealed in the same way" {
+  for line in pinned_records.utf8_lossy().lines() {
+    [capacity, length, spares, ..] =
+      line.words().filter_map(word => word.to_int()) else panic("a line starts with a record")
+
+    // Each of this code's cells holds one byte as it is.
+    shape = Shape { levels: 256, cells: capacity }
+    code = Code.new(Design { shape, modulus: 2, promise: Promise { slips: 0, down: 0, up: 0 } })
+    digest = codec.hex(sha256.sha256(code.seal(sample_bytes(length), spares))[..8])
+    expect "{capacity} {length} {spares} {digest}" == line
   }
 }
