@@ -42,3 +42,13 @@ pub fn add_count(edit drifts: Drifts, drift: Drift, more: Size) fails CountOverf
   edit count = drifts.get_or_insert(drift, 0)
   count = count.checked_add(u64(more)) else fail CountOverflow { drift }
 }
+
+// Returns how many cells' readings aren't their levels.
+pub fn count_changed(levels: [u8], readings: [u8]) -> Size {
+  require levels.size == readings.size
+
+  var count = 0
+  for cell, level in levels { count += Int(readings[cell] != level) }
+
+  count
+}

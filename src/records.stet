@@ -43,3 +43,122 @@ pub fn Code.seal(self, bytes: [u8], spares: Int) -> List<u8> fails Unsealable {
 
   cells
 }
+
+pub type Unopenable = partial_block | no_sound_block
+
+Unopenable is Shown {
+  fn text(self) -> Text {
+    match self {
+      :partial_block => "the cells aren't a whole number of blocks"
+      :no_sound_block => "no block has a seal that's right for its contents and position"
+    }
+  }
+}
+
+// The bytes of one data block, and where they are in the record.
+pub data Piece { offset: Size, bytes: List<u8> }
+
+pub type Contents =
+  // `cells` has the levels of all the record's blocks, as they were written.
+  | whole(bytes: List<u8>, cells: List<u8>)
+  // There's a piece for each data block that isn't lost.
+  | partial(length: Size, pieces: List<Piece>)
+
+pub type BlockState = mended(slips: Size) | rebuilt | lost
+
+// `blocks` has a state for each of the record's blocks, with its spares.
+pub data Opened { contents: Contents, blocks: List<BlockState> }
+
+// A block that was mended, and whose seal is right for its contents and position.
+data SoundBlock { label: Label, share: List<u8>, cells: List<u8>, slips: Size }
+
+// What the readings have where one of the record's blocks should be. All but the first are lost.
+type Finding = kept(SoundBlock) | unsound | foreign | missing
+
+// Opens the record that `readings` starts with, which is the one that its first sound block was
+// sealed for. Blocks past that record's end are ignored.
+//
+// The answer is whole if no more blocks are lost than there are spares, and otherwise partial.
+pub fn Code.open(self, readings: [u8]) -> Opened fails Unopenable {
+  if readings.size % @design.shape.cells != 0 { fail Unopenable.partial_block }
+  (label, findings) = @find_record(readings) else fail Unopenable.no_sound_block
+
+  is_whole = findings.count(finding => finding is not :kept(_)) <= label.spares
+  contents = if is_whole { @rebuild(label, findings) } else { @salvage(label, findings) }
+  blocks = findings.map(finding => match finding {
+    :kept(block) => BlockState.mended(block.slips)
+    :unsound | :foreign | :missing => if is_whole { :rebuilt } else { :lost }
+  })
+
+  Opened { contents, blocks }
+}
+
+// Returns the first sound block's label, and a finding for each block of its record.
+fn Code.find_record(self, readings: [u8]) -> (Label, List<Finding>)? {
+  var findings = List<Finding>()
+  for position in 0..min(readings.size / @design.shape.cells, max_blocks) {
+    first = @sound_block(readings, u8(position)) else {
+      findings.push(:unsound)
+      continue
+    }
+
+    label = first.label
+    findings.push(:kept(first))
+    for later in position + 1..label.blocks(@share_size()) {
+      findings.push(@find_block(readings, u8(later), label))
+    }
+
+    return (label, findings)
+  }
+
+  none
+}
+
+fn Code.find_block(self, readings: [u8], position: u8, label: Label) -> Finding {
+  if position >= readings.size / @design.shape.cells { return :missing }
+  block = @sound_block(readings, position) else return :unsound
+  if block.label == label { :kept(block) } else { :foreign }
+}
+
+fn Code.sound_block(self, readings: [u8], position: u8) -> SoundBlock? {
+  block = readings.chunk(position, @design.shape.cells)
+  mended = @mend(block) catch _ { return none }
+  Unsealed { label, share } = try unsealed(mended.bytes, position)
+  SoundBlock { label, share, cells: mended.cells, slips: count_changed(mended.cells, block) }
+}
+
+fn Code.rebuild(self, label: Label, findings: [Finding]) -> Contents {
+  size = @share_size()
+  var shares = List<u8>()
+  for finding in findings {
+    if finding is :kept(block) { shares.extend(block.share) } else { shares.grow_by(size, 0) }
+  }
+
+  is_kept = findings.map(finding => finding is :kept(_))
+  fill_in(edit shares, size, is_kept, data_blocks_for(label.length, size))
+
+  var cells = List<u8>()
+  for position, finding in findings {
+    if finding is :kept(block) {
+      cells.extend(block.cells)
+    } else {
+      cells.extend(@encode(sealed(label, u8(position), shares.chunk(position, size))))
+    }
+  }
+
+  shares.truncate(label.length)
+  :whole(shares, cells)
+}
+
+fn Code.salvage(self, label: Label, findings: [Finding]) -> Contents {
+  size = @share_size()
+  var pieces = List<Piece>()
+  for position, finding in findings[..data_blocks_for(label.length, size)] {
+    if finding is :kept(block) {
+      offset = position * size
+      pieces.push(Piece { offset, bytes: block.share.first_items(label.length - offset) })
+    }
+  }
+
+  :partial(label.length, pieces)
+}

@@ -1,0 +1,154 @@
+import slips { BlockState, Contents, Opened, Piece, Unopenable }
+import ./records { code_for, counting, meter }
+
+const intact = BlockState.mended(0)
+
+fn log_cells() -> List<u8> { meter().seal(counting(200), spares: 2) }
+
+fn whole_log() -> Contents { :whole(counting(200), log_cells()) }
+
+fn piece_of(bytes: [u8], from: Size, to: Size) -> Piece {
+  Piece { offset: from, bytes: bytes[from..to] }
+}
+
+// Lowers the first `count` cells of a block that can fall that far.
+fn fall(edit readings: [u8], block: Size, count: Size, steps: u8 = 1) {
+  var left = count
+  for edit level in readings.chunk(block, 240) {
+    if left > 0 and level >= steps {
+      level -= steps
+      left -= 1
+    }
+  }
+
+  expect left == 0
+}
+
+test "a record opens as it was written" {
+  expect meter().open(log_cells())
+    == Opened { contents: whole_log(), blocks: List.filled(6, intact) }
+}
+
+test "spares that are missing from the readings are rebuilt" {
+  expect meter().open(log_cells()[..960]) == Opened {
+    contents: whole_log(),
+    blocks: [intact, intact, intact, intact, :rebuilt, :rebuilt],
+  }
+}
+
+test "an empty record opens whole, with no bytes" {
+  written = meter().seal([], spares: 1)
+  expect meter().open(written) == Opened { contents: :whole([], written), blocks: [intact, intact] }
+}
+
+// Blocks 0 and 5 are beyond the promise, and block 2 is just within it.
+fn worn_log() -> List<u8> {
+  var readings = log_cells()
+  fall(edit readings, block: 0, count: 12)
+  fall(edit readings, block: 2, count: 11)
+  readings[1200 + (readings[1200..].find(7) else panic("some cell is at the top level"))] = 9
+  readings
+}
+
+test "as many lost blocks as there are spares are rebuilt" {
+  expect meter().open(worn_log()) == Opened {
+    contents: whole_log(),
+    blocks: [:rebuilt, intact, :mended(11), intact, intact, :rebuilt],
+  }
+}
+
+test "one more leaves a partial answer" {
+  var readings = worn_log()
+  readings.chunk(3, 240).fill(0)
+  log = counting(200)
+  expect meter().open(readings) == Opened {
+    contents: :partial(200, [piece_of(log, 62, 124), piece_of(log, 124, 186)]),
+    blocks: [:lost, intact, :mended(11), :lost, intact, :lost],
+  }
+}
+
+test "a partial answer's last piece stops at the record's end, and a spare gives no piece" {
+  var readings = log_cells()
+  readings[..720].fill(0)
+  expect meter().open(readings).contents == :partial(200, [piece_of(counting(200), 186, 200)])
+  readings[..960].fill(0)
+  expect meter().open(readings).contents == :partial(200, [])
+}
+
+test "a slip that the block's checks can't see breaks its seal" {
+  code = code_for(8, 240, 2, slips: 11, down: 1, up: 0)
+  bytes = counting(134)
+  written = code.seal(bytes, spares: 1)
+  var readings = copy written
+  fall(edit readings, block: 1, count: 1, steps: 2)
+  expect code.open(readings)
+    == Opened { contents: :whole(bytes, written), blocks: [intact, :rebuilt, intact] }
+
+  readings = code.seal(bytes, spares: 0)
+  fall(edit readings, block: 1, count: 1, steps: 2)
+  expect code.open(readings)
+    == Opened { contents: :partial(134, [piece_of(bytes, 0, 67)]), blocks: [intact, :lost] }
+}
+
+test "blocks that change places are rebuilt" {
+  written = log_cells()
+  readings = concat([written[..240], written[480..720], written[240..480], written[720..]])
+  expect meter().open(readings) == Opened {
+    contents: whole_log(),
+    blocks: [intact, :rebuilt, :rebuilt, intact, intact, intact],
+  }
+}
+
+test "an old record's blocks are lost to a new one, even those that hold the same bytes" {
+  var bytes = counting(200)
+  bytes[0] = 0xff
+  bytes[199] = 0xff
+  written = meter().seal(bytes, spares: 2)
+  expect meter().open(concat([written[..960], log_cells()[960..]])) == Opened {
+    contents: :whole(bytes, written),
+    blocks: [intact, intact, intact, intact, :rebuilt, :rebuilt],
+  }
+
+  pieces: List<Piece> = [
+    piece_of(bytes, 0, 62),
+    piece_of(bytes, 62, 124),
+    piece_of(bytes, 124, 186),
+  ]
+  expect meter().open(concat([written[..720], log_cells()[720..]])) == Opened {
+    contents: :partial(200, pieces),
+    blocks: [intact, intact, intact, :lost, :lost, :lost],
+  }
+}
+
+test "blocks past a record's end are ignored" {
+  written = meter().seal("hello", spares: 0)
+  expect meter().open(concat([written, log_cells()[240..]]))
+    == Opened { contents: :whole(copy "hello".bytes, written), blocks: [intact] }
+}
+
+test "an older record shows through a newer one that has no sound block" {
+  var readings = concat([meter().seal("hello", spares: 0), log_cells()[240..]])
+  fall(edit readings, block: 0, count: 12)
+  expect meter().open(readings).contents == whole_log()
+}
+
+test "readings with no sound block are refused" {
+  expect meter().open([]) fails Unopenable.no_sound_block
+  expect meter().open([0; 1440]) fails Unopenable.no_sound_block
+  expect meter().open(meter().encode(counting(200))) fails Unopenable.no_sound_block
+
+  // These blocks have no room for a seal.
+  cramped = code_for(8, each(3, 32), 2, slips: 0, down: 0, up: 0)
+  expect cramped.open(cramped.encode(counting(48))) fails Unopenable.no_sound_block
+}
+
+test "a block isn't sound 256 places after its own" {
+  readings = concat([List.filled(256 * 240, u8(0)), log_cells()])
+  expect meter().open(readings) fails Unopenable.no_sound_block
+}
+
+test "readings that aren't whole blocks are refused first, even past the record's end" {
+  expect meter().open(log_cells()[..1439]) fails Unopenable.partial_block
+  expect meter().open([0]) fails Unopenable.partial_block
+  expect meter().open(concat([log_cells(), [0]])) fails Unopenable.partial_block
+}
