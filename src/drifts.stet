@@ -52,3 +52,17 @@ pub fn count_changed(levels: [u8], readings: [u8]) -> Size {
 
   count
 }
+
+// Counts each cell once, under its drift.
+pub fn add_drifts(edit drifts: Drifts, levels: [u8], readings: [u8]) fails CountOverflow {
+  require levels.size == readings.size
+
+  // Most cells are steady, so those are added all at once.
+  var steady: Size = 0
+  for cell, level in levels {
+    drift = Int(readings[cell]) - Int(level)
+    if drift == 0 { steady += 1 } else { add_count(edit drifts, drift, 1) }
+  }
+
+  add_count(edit drifts, 0, steady)
+}

@@ -67,7 +67,7 @@ pub type Contents =
 pub type BlockState = mended(slips: Size) | rebuilt | lost
 
 // `blocks` has a state for each of the record's blocks, with its spares.
-pub data Opened { contents: Contents, blocks: List<BlockState> }
+pub data Opened { contents: Contents, blocks: List<BlockState>, drifts: Drifts }
 
 // A block that was mended, and whose seal is right for its contents and position.
 data SoundBlock { label: Label, share: List<u8>, cells: List<u8>, slips: Size }
@@ -79,7 +79,10 @@ type Finding = kept(SoundBlock) | unsound | foreign | missing
 // sealed for. Blocks past that record's end are ignored.
 //
 // The answer is whole if no more blocks are lost than there are spares, and otherwise partial.
-pub fn Code.open(self, readings: [u8]) -> Opened fails Unopenable {
+// Either adds the drifts of its mended blocks to `drifts`, and those of each rebuilt block that was
+// there to be read and doesn't look overwritten.
+pub fn Code.open(self, readings: [u8], take drifts: Drifts = Map()) -> Opened
+    fails Unopenable | CountOverflow {
   if readings.size % @design.shape.cells != 0 { fail Unopenable.partial_block }
   (label, findings) = @find_record(readings) else fail Unopenable.no_sound_block
 
@@ -90,7 +93,13 @@ pub fn Code.open(self, readings: [u8]) -> Opened fails Unopenable {
     :unsound | :foreign | :missing => if is_whole { :rebuilt } else { :lost }
   })
 
-  Opened { contents, blocks }
+  var counts = drifts
+  for position, finding in findings {
+    written = @counted_levels(readings, contents, finding, position) else continue
+    add_drifts(edit counts, written, readings.chunk(position, @design.shape.cells))
+  }
+
+  Opened { contents, blocks, drifts: counts }
 }
 
 // Returns the first sound block's label, and a finding for each block of its record.
@@ -161,4 +170,28 @@ fn Code.salvage(self, label: Label, findings: [Finding]) -> Contents {
   }
 
   :partial(label.length, pieces)
+}
+
+// Returns the levels that a block was written with, unless its readings say nothing about drift.
+fn Code.counted_levels(
+  self,
+  readings: [u8],
+  contents: Contents,
+  finding: Finding,
+  position: Size,
+) -> [u8]? {
+  match finding {
+    :kept(block) => block.cells
+    :foreign | :missing => none
+    :unsound => {
+      :whole(_, cells) = contents else return none
+      written = cells.chunk(position, @design.shape.cells)
+      if looks_overwritten(written, readings.chunk(position, written.size)) { none } else { written }
+    }
+  }
+}
+
+// The quarter is a guess. Other data differs in half of its cells or more, and drift in far fewer.
+fn looks_overwritten(written: [u8], readings: [u8]) -> Bool {
+  4 * count_changed(written, readings) > written.size
 }

@@ -1,4 +1,4 @@
-import slips { BlockState, Contents, Opened, Piece, Unopenable }
+import slips { BlockState, Contents, CountOverflow, Drifts, Opened, Piece, Unopenable }
 import ./records { code_for, counting, meter }
 
 const intact = BlockState.mended(0)
@@ -6,6 +6,8 @@ const intact = BlockState.mended(0)
 fn log_cells() -> List<u8> { meter().seal(counting(200), spares: 2) }
 
 fn whole_log() -> Contents { :whole(counting(200), log_cells()) }
+
+fn steady(count: u64) -> Drifts { Map.of_pairs([(0, count)]) }
 
 fn piece_of(bytes: [u8], from: Size, to: Size) -> Piece {
   Piece { offset: from, bytes: bytes[from..to] }
@@ -26,19 +28,21 @@ fn fall(edit readings: [u8], block: Size, count: Size, steps: u8 = 1) {
 
 test "a record opens as it was written" {
   expect meter().open(log_cells())
-    == Opened { contents: whole_log(), blocks: List.filled(6, intact) }
+    == Opened { contents: whole_log(), blocks: List.filled(6, intact), drifts: steady(1440) }
 }
 
 test "spares that are missing from the readings are rebuilt" {
   expect meter().open(log_cells()[..960]) == Opened {
     contents: whole_log(),
     blocks: [intact, intact, intact, intact, :rebuilt, :rebuilt],
+    drifts: steady(960),
   }
 }
 
 test "an empty record opens whole, with no bytes" {
   written = meter().seal([], spares: 1)
-  expect meter().open(written) == Opened { contents: :whole([], written), blocks: [intact, intact] }
+  expect meter().open(written)
+    == Opened { contents: :whole([], written), blocks: [intact, intact], drifts: steady(480) }
 }
 
 // Blocks 0 and 5 are beyond the promise, and block 2 is just within it.
@@ -54,6 +58,7 @@ test "as many lost blocks as there are spares are rebuilt" {
   expect meter().open(worn_log()) == Opened {
     contents: whole_log(),
     blocks: [:rebuilt, intact, :mended(11), intact, intact, :rebuilt],
+    drifts: Map.of_pairs([(0, 1416), (-1, 23), (2, 1)]),
   }
 }
 
@@ -64,6 +69,7 @@ test "one more leaves a partial answer" {
   expect meter().open(readings) == Opened {
     contents: :partial(200, [piece_of(log, 62, 124), piece_of(log, 124, 186)]),
     blocks: [:lost, intact, :mended(11), :lost, intact, :lost],
+    drifts: Map.of_pairs([(0, 709), (-1, 11)]),
   }
 }
 
@@ -81,13 +87,19 @@ test "a slip that the block's checks can't see breaks its seal" {
   written = code.seal(bytes, spares: 1)
   var readings = copy written
   fall(edit readings, block: 1, count: 1, steps: 2)
-  expect code.open(readings)
-    == Opened { contents: :whole(bytes, written), blocks: [intact, :rebuilt, intact] }
+  expect code.open(readings) == Opened {
+    contents: :whole(bytes, written),
+    blocks: [intact, :rebuilt, intact],
+    drifts: Map.of_pairs([(0, 719), (-2, 1)]),
+  }
 
   readings = code.seal(bytes, spares: 0)
   fall(edit readings, block: 1, count: 1, steps: 2)
-  expect code.open(readings)
-    == Opened { contents: :partial(134, [piece_of(bytes, 0, 67)]), blocks: [intact, :lost] }
+  expect code.open(readings) == Opened {
+    contents: :partial(134, [piece_of(bytes, 0, 67)]),
+    blocks: [intact, :lost],
+    drifts: steady(240),
+  }
 }
 
 test "blocks that change places are rebuilt" {
@@ -96,6 +108,7 @@ test "blocks that change places are rebuilt" {
   expect meter().open(readings) == Opened {
     contents: whole_log(),
     blocks: [intact, :rebuilt, :rebuilt, intact, intact, intact],
+    drifts: steady(960),
   }
 }
 
@@ -107,6 +120,7 @@ test "an old record's blocks are lost to a new one, even those that hold the sam
   expect meter().open(concat([written[..960], log_cells()[960..]])) == Opened {
     contents: :whole(bytes, written),
     blocks: [intact, intact, intact, intact, :rebuilt, :rebuilt],
+    drifts: steady(960),
   }
 
   pieces: List<Piece> = [
@@ -117,13 +131,17 @@ test "an old record's blocks are lost to a new one, even those that hold the sam
   expect meter().open(concat([written[..720], log_cells()[720..]])) == Opened {
     contents: :partial(200, pieces),
     blocks: [intact, intact, intact, :lost, :lost, :lost],
+    drifts: steady(720),
   }
 }
 
 test "blocks past a record's end are ignored" {
   written = meter().seal("hello", spares: 0)
-  expect meter().open(concat([written, log_cells()[240..]]))
-    == Opened { contents: :whole(copy "hello".bytes, written), blocks: [intact] }
+  expect meter().open(concat([written, log_cells()[240..]])) == Opened {
+    contents: :whole(copy "hello".bytes, written),
+    blocks: [intact],
+    drifts: steady(240),
+  }
 }
 
 test "an older record shows through a newer one that has no sound block" {
@@ -151,4 +169,48 @@ test "readings that aren't whole blocks are refused first, even past the record'
   expect meter().open(log_cells()[..1439]) fails Unopenable.partial_block
   expect meter().open([0]) fails Unopenable.partial_block
   expect meter().open(concat([log_cells(), [0]])) fails Unopenable.partial_block
+}
+
+test "a rebuilt block is counted unless more than a quarter of its cells have changed" {
+  var readings = log_cells()
+  fall(edit readings, block: 1, count: 60)
+  fall(edit readings, block: 2, count: 61)
+  expect meter().open(readings) == Opened {
+    contents: whole_log(),
+    blocks: [intact, :rebuilt, :rebuilt, intact, intact, intact],
+    drifts: Map.of_pairs([(0, 1140), (-1, 60)]),
+  }
+}
+
+test "an old record's block isn't counted when it's too worn to be told by its seal" {
+  var bytes = counting(200)
+  bytes[0] = 0xff
+  var readings = meter().seal(bytes, spares: 2)
+  readings.chunk(1, 240).copy_from(log_cells().chunk(1, 240))
+  fall(edit readings, block: 1, count: 12)
+  expect meter().open(readings).drifts == steady(1200)
+}
+
+test "the counts that I give grow, and let my next choice cover what was rebuilt" {
+  before: Drifts = Map.of_pairs([(0, 99_575), (-1, 340), (1, 85)])
+  after = meter().open(worn_log(), before).drifts
+  expect after == Map.of_pairs([(0, 100_991), (-1, 363), (1, 85), (2, 1)])
+  expect slips.choose(meter().design.shape, before, 1e-9).design.promise.up == 1
+  expect slips.choose(meter().design.shape, after, 1e-9).design.promise.up == 2
+}
+
+test "a count that would overflow is reported, but only for readings that open" {
+  most = u64.max_value()
+  expect meter().open(log_cells(), steady(most - 1440)).drifts == steady(most)
+  expect meter().open(log_cells(), steady(most - 1439)) fails CountOverflow { drift: 0 }
+  expect meter().open(log_cells()[..240], steady(most)) fails CountOverflow { drift: 0 }
+  expect meter().open(worn_log(), Map.of_pairs([(2, most)])) fails CountOverflow { drift: 2 }
+
+  expect meter().open(log_cells()[..1439], steady(most)) fails Unopenable.partial_block
+  expect meter().open([0; 1440], steady(most)) fails Unopenable.no_sound_block
+
+  // A block that stays lost adds nothing, so its drifts can't overflow.
+  var readings = worn_log()
+  readings.chunk(3, 240).fill(0)
+  expect meter().open(readings, Map.of_pairs([(2, most)])).drifts[2] == most
 }
