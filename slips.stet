@@ -11,8 +11,8 @@ import ./src/bch { Bch, Correction, Workspace, are_the_only_changes }
 import ./src/choice { available_codes, is_safe_enough, room_for, roomiest }
 import ./src/design as designs { slip_count }
 import ./src/drifts as histograms {
-  add_count, add_drifts, cells_drifting, count_changed, count_for, drifting_adds_up, has_headroom, one_cell_is_passed,
-  steady_cells_are_passed,
+  add_count, add_drifts, cells_drifting, count_changed, count_for, drifting_adds_up, has_headroom,
+  one_cell_is_passed, steady_cells_are_passed,
 }
 import ./src/field { Field }
 import ./src/generator { Roots }

@@ -1,7 +1,7 @@
 // Sealed records, which know their own length and survive the loss of whole blocks.
 //
-// A record's bytes are cut into one share for each data block, and the spares' shares are worked out
-// from those. Each share is sealed, and then written as an ordinary block.
+// A record's bytes are cut into one share for each data block, and the spares' shares are worked
+// out from those. Each share is sealed, and then written as an ordinary block.
 
 part of slips
 
@@ -19,8 +19,8 @@ Unsealable is Shown {
 // How many bytes a block holds beside its seal, which isn't positive if there's no room.
 fn Code.share_size(self) -> Int { @capacity() - seal_size }
 
-// Returns the levels to write for a record: its data blocks, and then its spares. `open` can rebuild
-// as many lost blocks as there are spares.
+// Returns the levels to write for a record: its data blocks, and then its spares. `open` can
+// rebuild as many lost blocks as there are spares.
 pub fn Code.seal(self, bytes: [u8], spares: Int) -> List<u8> fails Unsealable {
   require spares >= 0
 
@@ -186,7 +186,11 @@ fn Code.counted_levels(
     :unsound => {
       :whole(_, cells) = contents else return none
       written = cells.chunk(position, @design.shape.cells)
-      if looks_overwritten(written, readings.chunk(position, written.size)) { none } else { written }
+      if looks_overwritten(written, readings.chunk(position, written.size)) {
+        none
+      } else {
+        written
+      }
     }
   }
 }

@@ -214,3 +214,14 @@ test "a count that would overflow is reported, but only for readings that open" 
   readings.chunk(3, 240).fill(0)
   expect meter().open(readings, Map.of_pairs([(2, most)])).drifts[2] == most
 }
+
+test "another record's sound block isn't counted, even if it's within a quarter of this one's" {
+  // A search found these two, since such a pair turns up once in millions.
+  code = code_for(2, 104, 2, slips: 0, down: 0, up: 0)
+  written = code.seal(u16(6890).le_bytes(), spares: 1)
+  other = code.seal(u16(3904).le_bytes(), spares: 1)
+  expect slips.count_drifts(written[104..208], other[104..208])[0] == 104 - 25
+
+  opened = code.open(concat([written[..104], other[104..208], written[208..]]))
+  expect opened.blocks == [intact, :rebuilt, intact] and opened.drifts == steady(208)
+}
