@@ -24,6 +24,7 @@ pub data Label { id: u32, length: Length, spares: u8 }
 
 pub fn Label.new(bytes: [u8], spares: u8) -> Label {
   require bytes.size < 1 << 24
+  claim result.length == bytes.size and result.spares == spares
 
   Label { id: hash(bytes), length: bytes.size, spares }
 }
@@ -42,36 +43,90 @@ pub fn Label.blocks(self, share_size: Size) -> Size {
   data_blocks_for(@length, share_size) + Int(@spares)
 }
 
+// Whether a record can have this label, and a block at this position.
+pub fn Label.has(self, position: u8, share_size: Size) -> Bool {
+  share_size > 0 and position < @blocks(share_size) <= max_blocks
+}
+
 pub data Unsealed { label: Label, share: List<u8> }
+
+// Whether `plain` is the block for these, before it has its check.
+spec fn is_laid_out(plain: [u8], label: Label, position: u8, share: [u8]) -> Bool {
+  plain.size >= seal_size
+    and plain.load_le32(0) == position
+    and plain.load_le32(4) == label.id
+    and plain.load_le32(8) == label.length + Int(label.spares) * (1 << 24)
+    and plain[seal_size..] == share
+}
+
+// Whether `block` is `plain` with its check, and scrambled.
+spec fn is_scrambled(block: List<u8>, plain: List<u8>) -> Bool {
+  block.size == plain.size >= check_size
+    and block.load_le32(0) == hash(plain)
+    and every i in 0..block.size - check_size {
+      block[check_size + i]
+        == plain[check_size + i] ^ noise(hash(plain), block.size - check_size)[i]
+    }
+}
+
+pub spec fn is_sealed(block: List<u8>, label: Label, position: u8, share: [u8]) -> Bool {
+  any plain: List<u8> {
+    is_laid_out(plain, label, position, share) and is_scrambled(block, plain)
+  }
+}
 
 // Returns the bytes of the block at this position.
 pub fn sealed(label: Label, position: u8, share: [u8]) -> List<u8> {
+  claim result.size == seal_size + share.size and is_sealed(result, label, position, share)
+
   var block = List.filled(seal_size, u8(0))
   block.store_le32(0, position)
   block.store_le32(4, label.id)
   block.store_le32(8, u32(label.length + (Int(label.spares) << 24)))
   block.extend(share)
 
+  spec plain = block
+  prove is_laid_out(plain, label, position, share)
   check = hash(block)
   block.store_le32(0, check)
   scramble(edit block[check_size..], check)
+  prove is_scrambled(block, plain)
   block
 }
 
 // Returns none unless these bytes were sealed at this position.
 pub fn unsealed(take block: List<u8>, position: u8) -> Unsealed? {
+  claim never panics
+  claim if result is some(found) {
+    found.share.size == (old block).size - seal_size and found.label.has(position, found.share.size)
+  }
+
+  claim if result is some(found) { is_sealed(old block, found.label, position, found.share) }
+  claim every wanted: Unsealed {
+    if wanted.label.has(position, wanted.share.size)
+        and is_sealed(old block, wanted.label, position, wanted.share) {
+      result == wanted
+    }
+  }
+
   if block.size <= seal_size { return none }
 
   check = block.load_le32(0)
   scramble(edit block[check_size..], check)
   block.store_le32(0, position)
+  prove every plain: List<u8> {
+    if is_scrambled(old block, plain) and plain.load_le32(0) == position { block == plain }
+  }
+
   if hash(block) != check { return none }
+  prove is_scrambled(old block, block)
 
   sizes = Int(block.load_le32(8))
   label = Label { id: block.load_le32(4), length: sizes % (1 << 24), spares: u8(sizes >> 24) }
 
   // A check can be right by chance, on a label that no record has.
-  if not (position < label.blocks(block.size - seal_size) <= max_blocks) { return none }
+  if not label.has(position, block.size - seal_size) { return none }
+  prove is_laid_out(block, label, position, block[seal_size..])
   Unsealed { label, share: block[seal_size..] }
 }
 
@@ -80,12 +135,15 @@ fn hash(bytes: [u8]) -> u32 { u32.wrap(xxh.xxh64(bytes)) }
 
 // Doing this twice restores the bytes.
 fn scramble(edit bytes: [u8], check: u32) {
+  claim every i, byte in bytes { byte == (old bytes)[i] ^ noise(check, bytes.size)[i] }
+
   mask = noise(check, bytes.size)
   for i in 0..bytes.size { bytes[i] ^= mask[i] }
 }
 
-// Returns at least `size` bytes.
 fn noise(check: u32, size: Size) -> List<u8> {
+  claim result.size >= size
+
   var bytes = List.filled(size.round_up(8), u8(0)), state = u64(check)
   for word in 0..bytes.size / 8 { bytes.store_le64(8 * word, splitmix.next(edit state)) }
 
