@@ -24,6 +24,16 @@ fn Code.share_size(self) -> Int { @capacity() - seal_size }
 pub fn Code.seal(self, bytes: [u8], spares: Int) -> List<u8> fails Unsealable {
   require spares >= 0
 
+  spec room = @capacity() - 12
+  spec needed = if room > 0 { max(bytes.size.ceil_div(room), 1) + spares } else { 0 }
+
+  claim never panics
+  claim (fails :no_room) == (room <= 0)
+  claim (fails :too_many_blocks) == (needed > 255)
+  claim if succeeds {
+    result.size == needed * @design.shape.cells and are_below(result, @design.shape.levels)
+  }
+
   size = @share_size()
   if size <= 0 { fail :no_room }
   data_blocks = data_blocks_for(bytes.size, size)
@@ -38,6 +48,8 @@ pub fn Code.seal(self, bytes: [u8], spares: Int) -> List<u8> fails Unsealable {
   label = Label.new(bytes, u8(spares))
   var cells = List<u8>()
   for position in 0..blocks {
+    invariant cells.size == position * @design.shape.cells and are_below(cells, @design.shape.levels)
+
     cells.extend(@encode(sealed(label, u8(position), shares.chunk(position, size))))
   }
 

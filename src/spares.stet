@@ -4,7 +4,8 @@
 // elements, each at its block's position. Its degree is less than the number of data blocks, so any
 // that many shares fix the rest. Making spares and rebuilding lost blocks are then the same job.
 
-import ./field { Field }
+import ./field { Element, Field }
+import ./pieces { piece }
 
 // Sealed records depend on which field this is.
 const byte_field = Field.new(256, 255)
@@ -13,7 +14,11 @@ const byte_field = Field.new(256, 255)
 // `size` bytes for each position.
 pub fn fill_in(edit shares: [u8], size: Size, is_known: [Bool], needed: Size) {
   require is_known.size <= 256, shares.size == is_known.size * size
-  require needed <= is_known.count(known => known)
+  proved require needed <= is_known.count(known => known)
+  claim never panics
+  claim every position, known in is_known {
+    if known { piece(shares, size, position) == piece(old shares, size, position) }
+  }
 
   if is_known.all(known => known) { return }
 
@@ -31,7 +36,7 @@ pub fn fill_in(edit shares: [u8], size: Size, is_known: [Bool], needed: Size) {
     dividend = log_of_distances(target, sources)
     sum.fill(0)
     for i, source in sources {
-      weight = dividend - log_of_distance(target, source) - divisors[i]
+      weight = byte_field.power(dividend - log_of_distance(target, source) - divisors[i])
       add_multiple(edit sum, shares.chunk(source, size), multiples_of_bits(weight))
     }
 
@@ -40,19 +45,19 @@ pub fn fill_in(edit shares: [u8], size: Size, is_known: [Bool], needed: Size) {
 }
 
 // Equal positions give 0, which leaves them out of a product.
-fn log_of_distance(a: u8, b: u8) -> Int {
-  if a == b { 0 } else { Int(byte_field.element(a ^ b).log) }
+fn log_of_distance(a: u8, b: u8) -> u16 {
+  if a == b { 0 } else { byte_field.element(a ^ b).log }
 }
 
 fn log_of_distances(position: u8, sources: [u8]) -> Int {
-  sources.sum(source => log_of_distance(position, source))
+  sources.sum(source => Int(log_of_distance(position, source)))
 }
 
-// Returns each of a byte's bits, times the element with this logarithm.
-fn multiples_of_bits(log: Int) -> [u8; 8] {
+// Returns each of a byte's bits, times a weight that isn't zero.
+fn multiples_of_bits(weight: Element) -> [u8; 8] {
   var multiples = [u8(0); 8]
   for bit in 0..8 {
-    multiples[bit] = u8(byte_field.coordinates[byte_field.power(log + bit).log])
+    multiples[bit] = u8(byte_field.coordinates[byte_field.power(Int(weight.log) + bit).log])
   }
 
   multiples
