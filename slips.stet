@@ -5,7 +5,7 @@
 
 pub module
 
-part src/records, proofs/slips
+part src/records, proofs/slips, src/proofs/records
 
 import ./src/bch { Bch, Correction, Workspace, are_the_only_changes }
 import ./src/choice { available_codes, is_safe_enough, room_for, roomiest }
@@ -20,7 +20,9 @@ import ./src/layout { Layout }
 import ./src/packing
 import ./src/pieces { piece, piece_is_added }
 import ./src/radix { are_below }
-import ./src/seal { Label, Unsealed, data_blocks_for, max_blocks, seal_size, sealed, unsealed }
+import ./src/seal {
+  Label, Unsealed, data_blocks_for, is_sealed, max_blocks, seal_size, sealed, unsealed,
+}
 import ./src/spares as rebuilding { fill_in }
 
 pub type Levels = designs.Levels

@@ -2,6 +2,8 @@
 
 part proofs/drifts
 
+import ./design { slip_count }
+
 // A cell's reading, less the level that was written.
 pub type Drift = Int where -255 <= it <= 255
 
@@ -46,6 +48,7 @@ pub fn add_count(edit drifts: Drifts, drift: Drift, more: Size) fails CountOverf
 // Returns how many cells' readings aren't their levels.
 pub fn count_changed(levels: [u8], readings: [u8]) -> Size {
   require levels.size == readings.size
+  claim result == slip_count(levels, readings)
 
   var count = 0
   for cell, level in levels { count += Int(readings[cell] != level) }
@@ -56,10 +59,24 @@ pub fn count_changed(levels: [u8], readings: [u8]) -> Size {
 // Counts each cell once, under its drift.
 pub fn add_drifts(edit drifts: Drifts, levels: [u8], readings: [u8]) fails CountOverflow {
   require levels.size == readings.size
+  claim if has_headroom(old drifts, levels.size) { succeeds }
+  claim if succeeds {
+    every drift: Drift {
+      count_for(drifts, drift)
+        == count_for(old drifts, drift) + cells_drifting(levels, readings, drift)
+    }
+  }
 
   // Most cells are steady, so those are added all at once.
   var steady: Size = 0
   for cell, level in levels {
+    invariant steady <= cell
+    invariant every other: Drift {
+      count_for(drifts, other) + (if other == 0 { steady } else { 0 })
+        == count_for(old drifts, other) + cells_drifting(levels[..cell], readings[..cell], other)
+    }
+
+    proof one_cell_is_passed(levels, readings, cell)
     drift = Int(readings[cell]) - Int(level)
     if drift == 0 { steady += 1 } else { add_count(edit drifts, drift, 1) }
   }

@@ -48,7 +48,8 @@ pub fn Code.seal(self, bytes: [u8], spares: Int) -> List<u8> fails Unsealable {
   label = Label.new(bytes, u8(spares))
   var cells = List<u8>()
   for position in 0..blocks {
-    invariant cells.size == position * @design.shape.cells and are_below(cells, @design.shape.levels)
+    invariant cells.size == position * @design.shape.cells
+      and are_below(cells, @design.shape.levels)
 
     cells.extend(@encode(sealed(label, u8(position), shares.chunk(position, size))))
   }
@@ -95,6 +96,38 @@ type Finding = kept(SoundBlock) | unsound | foreign | missing
 // there to be read and doesn't look overwritten.
 pub fn Code.open(self, readings: [u8], take drifts: Drifts = Map()) -> Opened
     fails Unopenable | CountOverflow {
+  spec size = @design.shape.cells
+  spec record = @first_label(readings, 0)
+
+  claim never panics
+  claim (fails Unopenable.partial_block) == (readings.size % size != 0)
+  claim (fails Unopenable.no_sound_block) == (readings.size % size == 0 and record is none)
+  claim if has_headroom(drifts, readings.size) { never (fails CountOverflow) }
+
+  // A block is called mended just when it's sound for the first sound block's record, and the
+  // answer is whole just when the spares cover the rest.
+  claim if succeeds and record is some(label) {
+    result.blocks.size == label.blocks(@share_size())
+      and (result.contents is :whole(_, _))
+        == (result.blocks.count(state => state is not :mended(_)) <= label.spares)
+      and every position, state in result.blocks {
+        if @kept_at(readings, label, position) is some(block) {
+          state is :mended(slips) and slips == slip_count(block.cells, @block(readings, position))
+        } else {
+          state
+            == if result.contents is :whole(_, _) { BlockState.rebuilt } else { BlockState.lost }
+        }
+      }
+  }
+
+  claim if succeeds and record is some(label) {
+    every drift: Drift {
+      count_for(result.drifts, drift)
+        == count_for(drifts, drift) + range_list(0, result.blocks.size)
+          .sum(position => @counted_at(readings, label, result.contents, position, drift))
+    }
+  }
+
   if readings.size % @design.shape.cells != 0 { fail Unopenable.partial_block }
   (label, findings) = @find_record(readings) else fail Unopenable.no_sound_block
 
@@ -107,6 +140,16 @@ pub fn Code.open(self, readings: [u8], take drifts: Drifts = Map()) -> Opened
 
   var counts = drifts
   for position, finding in findings {
+    invariant every drift: Drift {
+      count_for(counts, drift)
+        == count_for(old drifts, drift)
+          + range_list(0, position).sum(done => @counted_at(readings, label, contents, done, drift))
+    }
+
+    invariant every drift: Drift {
+      count_for(counts, drift) <= count_for(old drifts, drift) + min(position * size, readings.size)
+    }
+
     written = @counted_levels(readings, contents, finding, position) else continue
     add_drifts(edit counts, written, readings.chunk(position, @design.shape.cells))
   }
@@ -116,8 +159,20 @@ pub fn Code.open(self, readings: [u8], take drifts: Drifts = Map()) -> Opened
 
 // Returns the first sound block's label, and a finding for each block of its record.
 fn Code.find_record(self, readings: [u8]) -> (Label, List<Finding>)? {
+  claim never panics
+  claim (result is none) == (@first_label(readings, 0) is none)
+  claim if result is some((label, findings)) {
+    @first_label(readings, 0) == label
+      and @are_possible(label, findings)
+      and every position, finding in findings { @is_found_at(readings, label, position, finding) }
+  }
+
   var findings = List<Finding>()
   for position in 0..min(readings.size / @design.shape.cells, max_blocks) {
+    invariant @first_label(readings, 0) == @first_label(readings, position)
+    invariant findings.size == position
+    invariant every at, finding in findings { finding is :unsound and @is_unsound_at(readings, at) }
+
     first = @sound_block(readings, u8(position)) else {
       findings.push(:unsound)
       continue
@@ -126,6 +181,9 @@ fn Code.find_record(self, readings: [u8]) -> (Label, List<Finding>)? {
     label = first.label
     findings.push(:kept(first))
     for later in position + 1..label.blocks(@share_size()) {
+      invariant findings.size == later
+      invariant every at, finding in findings { @is_found_at(readings, label, at, finding) }
+
       findings.push(@find_block(readings, u8(later), label))
     }
 
@@ -142,16 +200,40 @@ fn Code.find_block(self, readings: [u8], position: u8, label: Label) -> Finding 
 }
 
 fn Code.sound_block(self, readings: [u8], position: u8) -> SoundBlock? {
+  proved require position < readings.size / @design.shape.cells
+  claim never panics
+  claim if result is some(found) {
+    found.share.size == @share_size()
+      and found.label.has(position, found.share.size)
+      and @design.allows(found.cells, @block(readings, position))
+      and found.slips == slip_count(found.cells, @block(readings, position))
+      and any bytes: List<u8> {
+        @holds(found.cells, bytes, 1) and is_sealed(bytes, found.label, position, found.share)
+      }
+  }
+
   block = readings.chunk(position, @design.shape.cells)
   mended = @mend(block) catch _ { return none }
+  prove @block(readings, position) == block and @block(block, 0) == block
+  prove @block(mended.cells, 0) == mended.cells
   Unsealed { label, share } = try unsealed(mended.bytes, position)
   SoundBlock { label, share, cells: mended.cells, slips: count_changed(mended.cells, block) }
 }
 
 fn Code.rebuild(self, label: Label, findings: [Finding]) -> Contents {
+  proved require @are_possible(label, findings)
+  proved require findings.count(finding => finding is not :kept(_)) <= label.spares
+  claim never panics
+  claim result is :whole(bytes, cells)
+    and bytes.size == label.length
+    and cells.size == findings.size * @design.shape.cells
+    and are_below(cells, @design.shape.levels)
+
   size = @share_size()
   var shares = List<u8>()
-  for finding in findings {
+  for position, finding in findings {
+    invariant shares.size == position * size
+
     if finding is :kept(block) { shares.extend(block.share) } else { shares.grow_by(size, 0) }
   }
 
@@ -160,6 +242,9 @@ fn Code.rebuild(self, label: Label, findings: [Finding]) -> Contents {
 
   var cells = List<u8>()
   for position, finding in findings {
+    invariant cells.size == position * @design.shape.cells
+      and are_below(cells, @design.shape.levels)
+
     if finding is :kept(block) {
       cells.extend(block.cells)
     } else {
@@ -172,6 +257,10 @@ fn Code.rebuild(self, label: Label, findings: [Finding]) -> Contents {
 }
 
 fn Code.salvage(self, label: Label, findings: [Finding]) -> Contents {
+  proved require @are_possible(label, findings)
+  claim never panics
+  claim result is :partial(length, _) and length == label.length
+
   size = @share_size()
   var pieces = List<Piece>()
   for position, finding in findings[..data_blocks_for(label.length, size)] {

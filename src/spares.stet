@@ -17,7 +17,9 @@ pub fn fill_in(edit shares: [u8], size: Size, is_known: [Bool], needed: Size) {
   proved require needed <= is_known.count(known => known)
   claim never panics
   claim every position, known in is_known {
-    if known { piece(shares, size, position) == piece(old shares, size, position) }
+    if known {
+      piece(shares, size, position) == piece(old shares, size, position)
+    }
   }
 
   if is_known.all(known => known) { return }

@@ -1,0 +1,87 @@
+// How the claims about `open` speak of the readings.
+
+part of slips
+
+// The block at this position, if the readings have one and it's sound.
+spec fn Code.sound_at(self, readings: [u8], position: Int) -> SoundBlock? {
+  if not (0 <= position < min(readings.size / @design.shape.cells, 255)) { return none }
+  @sound_block(readings, u8(position))
+}
+
+// The label of the first sound block, from this position on.
+spec fn Code.first_label(self, readings: [u8], from: Int) -> Label? {
+  decreases 255 - from
+
+  if from >= 255 { return none }
+  if @sound_at(readings, from) is some(block) {
+    block.label
+  } else {
+    @first_label(readings, from + 1)
+  }
+}
+
+// The block at this position, unless it's lost to the record with this label.
+spec fn Code.kept_at(self, readings: [u8], label: Label, position: Int) -> SoundBlock? {
+  if @sound_at(readings, position) is some(block) and block.label == label { block } else { none }
+}
+
+// Whether a block of the record is in the readings, but isn't sound for any record.
+spec fn Code.is_unsound_at(self, readings: [u8], position: Int) -> Bool {
+  position < readings.size / @design.shape.cells and @sound_at(readings, position) is none
+}
+
+spec fn Code.is_found_at(
+  self,
+  readings: [u8],
+  label: Label,
+  position: Int,
+  finding: Finding,
+) -> Bool {
+  (if finding is :kept(block) {
+    @kept_at(readings, label, position) == block
+  } else {
+    @kept_at(readings, label, position) is none
+  }) and (finding is :unsound) == @is_unsound_at(readings, position)
+}
+
+// Whether there's a finding for each block of a possible record, and the kept blocks fit the code.
+spec fn Code.are_possible(self, label: Label, findings: [Finding]) -> Bool {
+  @share_size() > 0
+    and findings.size == label.blocks(@share_size()) <= max_blocks
+    and every finding in findings {
+      if finding is :kept(block) {
+        block.share.size == @share_size()
+          and block.cells.size == @design.shape.cells
+          and are_below(block.cells, @design.shape.levels)
+      }
+    }
+}
+
+// How many of one block's cells are counted under this drift.
+spec fn Code.counted_at(
+  self,
+  readings: [u8],
+  label: Label,
+  contents: Contents,
+  position: Int,
+  drift: Int,
+) -> Int {
+  found = @block(readings, position)
+  if @kept_at(readings, label, position) is some(block) {
+    return if block.cells.size == found.size {
+      cells_drifting(block.cells, found, drift)
+    } else {
+      0
+    }
+  }
+
+  :whole(_, cells) = contents else return 0
+  written = @block(cells, position)
+  if @is_unsound_at(readings, position)
+      and written.size == found.size
+      and 4 * slip_count(written, found) <= found.size {
+    cells_drifting(written, found, drift)
+  } else {
+    0
+  }
+}
