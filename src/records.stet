@@ -120,6 +120,34 @@ pub fn Code.open(self, readings: [u8], take drifts: Drifts = Map()) -> Opened
       }
   }
 
+  // A whole answer has the record's length, and agrees with each block that isn't lost.
+  claim if succeeds and record is some(label) and result.contents is :whole(bytes, cells) {
+    bytes.size == label.length
+      and cells.size == result.blocks.size * size
+      and are_below(cells, @design.shape.levels)
+      and every position in 0..result.blocks.size {
+        if @kept_at(readings, label, position) is some(block) {
+          block.is_part_of(position, bytes, cells)
+        }
+      }
+  }
+
+  // A partial one has the bytes of each data block that isn't lost, and no others.
+  claim if succeeds and record is some(label) and result.contents is :partial(length, pieces) {
+    data_blocks = result.blocks.size - label.spares
+    length == label.length
+      and (every position in 0..data_blocks {
+        if @kept_at(readings, label, position) is some(block) {
+          any found in pieces { block.has_piece(position, found) }
+        }
+      })
+      and every found in pieces {
+        any position in 0..data_blocks {
+          @kept_at(readings, label, position) is some(block) and block.has_piece(position, found)
+        }
+      }
+  }
+
   claim if succeeds and record is some(label) {
     every drift: Drift {
       count_for(result.drifts, drift)
@@ -228,13 +256,23 @@ fn Code.rebuild(self, label: Label, findings: [Finding]) -> Contents {
     and bytes.size == label.length
     and cells.size == findings.size * @design.shape.cells
     and are_below(cells, @design.shape.levels)
+  claim if result is :whole(bytes, cells) {
+    every position, finding in findings {
+      if finding is :kept(block) { block.is_part_of(position, bytes, cells) }
+    }
+  }
 
   size = @share_size()
   var shares = List<u8>()
   for position, finding in findings {
     invariant shares.size == position * size
+    invariant every done in 0..position {
+      if findings[done] is :kept(block) { piece(shares, size, done) == block.share }
+    }
 
+    spec earlier = shares
     if finding is :kept(block) { shares.extend(block.share) } else { shares.grow_by(size, 0) }
+    proof piece_is_added(earlier, shares, size, position)
   }
 
   is_kept = findings.map(finding => finding is :kept(_))
@@ -244,12 +282,18 @@ fn Code.rebuild(self, label: Label, findings: [Finding]) -> Contents {
   for position, finding in findings {
     invariant cells.size == position * @design.shape.cells
       and are_below(cells, @design.shape.levels)
+    invariant every done in 0..position {
+      if findings[done] is :kept(block) { @block(cells, done) == block.cells }
+    }
 
+    spec earlier = cells
     if finding is :kept(block) {
       cells.extend(block.cells)
     } else {
       cells.extend(@encode(sealed(label, u8(position), shares.chunk(position, size))))
     }
+
+    proof piece_is_added(earlier, cells, @design.shape.cells, position)
   }
 
   shares.truncate(label.length)
@@ -260,10 +304,35 @@ fn Code.salvage(self, label: Label, findings: [Finding]) -> Contents {
   proved require @are_possible(label, findings)
   claim never panics
   claim result is :partial(length, _) and length == label.length
+  claim if result is :partial(_, pieces) {
+    data_blocks = findings.size - label.spares
+    (every position in 0..data_blocks {
+      if findings[position] is :kept(block) {
+        any found in pieces { block.has_piece(position, found) }
+      }
+    })
+      and every found in pieces {
+        any position in 0..data_blocks {
+          findings[position] is :kept(block) and block.has_piece(position, found)
+        }
+      }
+  }
 
   size = @share_size()
   var pieces = List<Piece>()
   for position, finding in findings[..data_blocks_for(label.length, size)] {
+    invariant every done in 0..position {
+      if findings[done] is :kept(block) {
+        any found in pieces { block.has_piece(done, found) }
+      }
+    }
+
+    invariant every found in pieces {
+      any done in 0..position {
+        findings[done] is :kept(block) and block.has_piece(done, found)
+      }
+    }
+
     if finding is :kept(block) {
       offset = position * size
       pieces.push(Piece { offset, bytes: block.share.first_items(label.length - offset) })

@@ -50,7 +50,8 @@ spec fn Code.are_possible(self, label: Label, findings: [Finding]) -> Bool {
     and findings.size == label.blocks(@share_size()) <= max_blocks
     and every finding in findings {
       if finding is :kept(block) {
-        block.share.size == @share_size()
+        block.label == label
+          and block.share.size == @share_size()
           and block.cells.size == @design.shape.cells
           and are_below(block.cells, @design.shape.levels)
       }
@@ -84,4 +85,22 @@ spec fn Code.counted_at(
   } else {
     0
   }
+}
+
+// Whether `bytes` are the part of this data block's share that's within the record's length.
+spec fn SoundBlock.has_bytes(self, position: Int, bytes: [u8]) -> Bool {
+  bytes.size == min(@share.size, @label.length - position * @share.size)
+    and bytes == @share[..bytes.size]
+}
+
+spec fn SoundBlock.has_piece(self, position: Int, found: Piece) -> Bool {
+  found.offset == position * @share.size and @has_bytes(position, found.bytes)
+}
+
+// Whether a whole answer agrees with this block, which holds none of the bytes if it's a spare.
+spec fn SoundBlock.is_part_of(self, position: Int, bytes: [u8], cells: [u8]) -> Bool {
+  piece(cells, @cells.size, position) == @cells
+    and if position * @share.size < bytes.size {
+      @has_bytes(position, piece(bytes, @share.size, position))
+    }
 }
