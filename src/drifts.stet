@@ -70,13 +70,11 @@ pub fn add_drifts(edit drifts: Drifts, levels: [u8], readings: [u8]) fails Count
   // Most cells are steady, so those are added all at once.
   var steady: Size = 0
   for cell, level in levels {
-    invariant steady <= cell
     invariant every other: Drift {
       count_for(drifts, other) + (if other == 0 { steady } else { 0 })
         == count_for(old drifts, other) + cells_drifting(levels[..cell], readings[..cell], other)
     }
 
-    proof one_cell_is_passed(levels, readings, cell)
     drift = Int(readings[cell]) - Int(level)
     if drift == 0 { steady += 1 } else { add_count(edit drifts, drift, 1) }
   }

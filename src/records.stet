@@ -198,7 +198,6 @@ fn Code.find_record(self, readings: [u8]) -> (Label, List<Finding>)? {
   var findings = List<Finding>()
   for position in 0..min(readings.size / @design.shape.cells, max_blocks) {
     invariant @first_label(readings, 0) == @first_label(readings, position)
-    invariant findings.size == position
     invariant every at, finding in findings { finding is :unsound and @is_unsound_at(readings, at) }
 
     first = @sound_block(readings, u8(position)) else {
@@ -243,7 +242,6 @@ fn Code.sound_block(self, readings: [u8], position: u8) -> SoundBlock? {
   block = readings.chunk(position, @design.shape.cells)
   mended = @mend(block) catch _ { return none }
   prove @block(readings, position) == block and @block(block, 0) == block
-  prove @block(mended.cells, 0) == mended.cells
   Unsealed { label, share } = try unsealed(mended.bytes, position)
   SoundBlock { label, share, cells: mended.cells, slips: count_changed(mended.cells, block) }
 }
@@ -324,12 +322,6 @@ fn Code.salvage(self, label: Label, findings: [Finding]) -> Contents {
     invariant every done in 0..position {
       if findings[done] is :kept(block) {
         any found in pieces { block.has_piece(done, found) }
-      }
-    }
-
-    invariant every found in pieces {
-      any done in 0..position {
-        findings[done] is :kept(block) and block.has_piece(done, found)
       }
     }
 

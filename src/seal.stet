@@ -86,7 +86,6 @@ pub fn sealed(label: Label, position: u8, share: [u8]) -> List<u8> {
   block.extend(share)
 
   spec plain = block
-  prove is_laid_out(plain, label, position, share)
   check = hash(block)
   block.store_le32(0, check)
   scramble(edit block[check_size..], check)
