@@ -36,12 +36,73 @@ fn main() {
 | `code.capacity()` | Says how many bytes a block holds. |
 | `code.encode(bytes)` | Returns the levels of as many blocks as are needed. Zeros fill up the last one. |
 | `code.mend(readings, drifts)` | Returns the bytes, the repaired levels and the updated histogram. If a block is beyond repair, it fails and says which. Mend a block at a time to save the others. |
+| `code.seal(bytes, spares)` | Returns the levels of a sealed record: its data blocks, and then its spares. |
+| `code.open(readings, drifts)` | Returns a sealed record, whole or in part, with each block's state and the updated histogram. |
 
 demo/main.stet is a longer example.
 
+## Sealed records
+Memory may do things that your test pattern never showed, and then a plain block can fail, or give wrong
+bytes with no warning. A sealed record notices such blocks, rebuilds as many as it has spares, and knows
+its own length. It costs 12 bytes of each block, and has at most 255 blocks with its spares.
+
+```stet
+import meter/slips { Code, Design, Promise, Shape }
+
+fn main() {
+  promise = Promise { slips: 11, down: 1, up: 1 }
+  code = Code.new(Design { shape: Shape { levels: 8, cells: 240 }, modulus: 4, promise })
+
+  log = "bay 12 paid until 14:30\n".repeat(8)
+  var cells = code.seal(log, spares: 2)  // Four data blocks of 62 bytes, and two spares.
+  cells[5] += 1  // This is within the promise.
+  cells[250] += 2  // This isn't.
+  cells[480..720].fill(0)  // And block 2 is wiped.
+
+  opened = code.open(cells)
+  match opened.contents {
+    :whole(bytes, written) => {
+      Console.print("all {bytes.size} bytes")  // all 192 bytes
+      cells = written  // Write these again, before more blocks are lost.
+    }
+    :partial(length, pieces) => for piece in pieces {
+      Console.print("{piece.bytes.size} of {length} bytes, at {piece.offset}")
+    }
+  }
+
+  Console.print("{opened.blocks[..4]}")  // [mended(1), rebuilt, rebuilt, mended(0)]
+  Console.print("{opened.drifts[2]} rise by two")  // 1 rise by two
+}
+```
+
+- **A block is sound** if it's mended within the promise, and its seal shows that those contents were
+  sealed at that position. The readings have to start at the record's first block.
+- **The first sound block decides which record is opened.** Its blocks that are unsound, missing from
+  the readings or sealed for another record are lost. Blocks past its end are ignored.
+- **The answer is whole** if no more blocks are lost than there are spares. Otherwise it's partial, with
+  the record's length and each data block that's left.
+- **`seal` fails** if a block holds 12 bytes or fewer, or else if there would be over 255 blocks.
+  **`open` fails** only for readings that aren't whole blocks, no sound block, or a count's overflow, in
+  that order.
+- **The counts** gain the drifts of mended blocks, and those of rebuilt ones even beyond the promise. A
+  rebuilt block adds nothing if it was missing, was sound for another record, or differs from what was
+  written in more than a quarter of its cells. Blocks that stay lost add nothing, so the counts can still
+  understate the worst drift.
+- **Sealed bytes are scrambled,** so even all 0xff or all zeros use the levels about as random bytes do.
+
+Their limits are these:
+- **Each damaged or foreign block has a chance of about one in four billion** of passing for one of the
+  record's own, and then the answer may have wrong bytes. A seal is no defense against a forger, and the
+  scrambling keeps nothing secret.
+- **The quarter is a guess** at where drift ends and overwriting begins. A block that drifted in more
+  cells isn't counted, and one that was overwritten in fewer is counted as drift.
+- **An older record can show through a newer one that has no sound block.** If the older one's blocks
+  lie behind, it's opened instead, and may even be whole. Put a sequence number in your bytes if you have
+  to know.
+
 ## Before you rely on it
-- **Keep the design and your data's length.** The cells store neither, and only the same design can
-  read them.
+- **Keep the design.** The cells don't store it, and only the same design can read them. For plain
+  blocks, keep your data's length too.
 - **The promise** is a number of slips for each block, and how far each may go down or up. The risk is
   the chance that a block breaks it, if cells drift independently and just as the histogram says. A
   drift that the histogram lacks gets no protection, so measure plenty of cells.
@@ -55,9 +116,9 @@ demo/main.stet is a longer example.
   cell has levels, so that takes a design written by hand.
 - **Measure with levels like the ones that you'll store.** A cell at level 0 can't fall, so data with
   many high levels falls more often than an even pattern does, and can run many times the stated risk.
-- **A block that breaks the promise may be mended to the wrong bytes.** A slip by a multiple of the
-  modulus can't be seen at all, unless it passes the top level. Put a checksum in your data if you have
-  to know.
+  A sealed record's levels are about those of random bytes, whatever it holds.
+- **A plain block that breaks the promise may be mended to the wrong bytes.** A slip by a multiple of the
+  modulus can't be seen at all, unless it passes the top level. Seal your data if you have to know.
 - **`mend` only counts the slips that it mends.** As its counts grow, other drifts look rarer than they
   are, and `choose` may drop their protection. So use a test pattern again before you choose again.
 - **The available codes** are shortened BCH codes, for cells of 2 to 256 levels. The modulus is a
@@ -66,8 +127,9 @@ demo/main.stet is a longer example.
   In a short block, or with many slips, every cell may be a check. The rest of each still holds data.
 
 ## What's proved
-The claims are in slips.stet, and those about `encode` and `mend` together are in proved.stet. They hold
-for every design. All but the first are about calls that return or fail, and none covers time or memory.
+The claims are in slips.stet and src/records.stet, and those about `encode` and `mend` together are in
+proved.stet. They hold for every design. Those that aren't about panics are about calls that return or
+fail, and none covers time or memory.
 - **No readings make `mend` panic,** and no bytes make `encode` panic as it works out a block's levels.
 - **Cells that haven't slipped give back your bytes,** and then zeros.
 - **So do blocks that slipped within the promise, if the BCH decoder finds their true remainders.**
@@ -90,6 +152,20 @@ for every design. All but the first are about calls that return or fail, and non
   the modulus can tell apart within a cell cover more of the histogram's slips.
 - **`choose` fails for too few cells just when** the target is valid, the histogram counts steady cells
   and no slips, and the block's cells divided by that count, in floating point, is above the target.
+- **`seal` and `open` never panic,** given 0 or more spares, and return only levels that the cells can
+  hold. They fail just when it says above, except that a count's overflow is only proved not to be
+  reported while each count has room for as many cells as were read. `seal` gives the right number of
+  cells.
+- **A block is taken as sound only if** its repair is within the promise, and the repaired cells hold
+  just what sealing its contents at that position gives.
+- **`open` follows the first sound block.** It calls a block mended, with its number of slips, just when
+  it's sound and its seal has the same id, length and spares as that one's. The answer is whole just when
+  the spares cover the rest.
+- **A partial answer has the bytes of each mended data block, at its offset, and no others.** A whole one
+  has the sealed length, and agrees with the bytes and cells of each mended block. That the rebuilt
+  blocks between them are right is only tested.
+- **`open`'s counts grow by just the drifts of the blocks that are counted above,** between the readings
+  and the mended or rebuilt levels.
 
 ## What's only tested
 - **That the BCH decoder finds the true remainders.** It's tested in every field of every modulus at its
@@ -103,10 +179,18 @@ for every design. All but the first are about calls that return or fail, and non
   cells, 256 levels or drifts of 12 steps, and with simulated drift.
 - **That the format is stable.** A separate program in tests/format/ worked out the levels for 444
   designs, which cover every field, every number of levels and each design on this page.
+- **That a sealed record comes back,** which takes the blocks that `seal` wrote being found sound, and
+  the lost ones being rebuilt rightly. Rebuilding is tested on every choice of lost blocks among up to 10,
+  and on some among 255, up to the largest blocks. Whole answers, partial ones and counts are compared
+  with a model, under eight designs, with blocks that are worn, wiped, moved, missing or foreign.
+- **That sealed records use the levels evenly, and keep their format.** Another program in tests/format/
+  worked out the blocks of ten records.
+- **That a seal catches damage.** The one in four billion isn't measured. It supposes that 32 bits of
+  XXH64 behave like random ones, both as a block's check and as a record's id.
 - **That the safest of equally roomy codes is chosen.**
 - **That `choose`, `Code.new`, `count_drifts` and the rest of `encode` don't panic.** The tests build
-  every field. `stet add` reports about 85 guards, which are checked at run time. That includes the ones
-  in `mend`, which are proved never to fail there.
+  every field. `stet add` reports about 105 guards, which are checked at run time. That includes the ones
+  in `mend`, `seal` and `open`, which are proved never to fail there.
 
 ## Speed
 bench/main.stet measures these, in millions of cells a second on one core of a Xeon with AVX-512.
@@ -122,3 +206,7 @@ bench/main.stet measures these, in millions of cells a second on one core of a X
 
 A block with more than 64 slips takes a slower search. The worst case that was tried, 32,000 slips in
 65,535 cells, took 7 seconds to set up and a minute to mend.
+
+Rebuilding takes time in proportion to a record's bytes times its lost blocks, and sealing to its bytes
+times its spares. The worst case, 127 spares among 255 blocks of 65,535 bytes, is sealed and rebuilt in
+under a second by slow/half_lost.stet, under a code with no checks.
