@@ -1,7 +1,10 @@
 # Notes
 
 ## Open questions
-None.
+- **What should a lost block's cell be written back as, if it read above the top level?** The ticket for
+  partial answers' cells asks for a lost block just as it was read, but rule 2 forbids such a level, and
+  the rule wins. For now that cell gets the top level, with the exceptions under "Other rules" that rule
+  11 calls for. To study such a block exactly, keep the readings.
 
 ## Rules that must always hold
 1. A block with no more than the promised number of slips, each within the promised size and
@@ -21,6 +24,9 @@ None.
 8. With that exception, my record comes back whole if no more of its blocks drift beyond the promise
    than it has spares.
 9. A partial answer can't be mistaken for a whole one.
+10. Each mended block's cells come back exactly as they were written, in either answer.
+11. Writing a partial answer's cells back loses nothing: opening them gives the same record, with at
+    least the bytes that I had.
 
 ## Other rules
 - Of codes that hold the same number of bytes, the one with the lowest risk is chosen.
@@ -47,6 +53,12 @@ None.
   the older copy's blocks still count as its own. The same bytes with other spares are another record.
 - A partial answer has a piece for each data block that isn't lost, in order, even where two adjoin. It
   has none if only spares are left.
+- A partial answer has a level for every cell of the record, spares included, and none past its end. A
+  missing block is all level 0. Any other lost block is as it was read, even if it's another record's,
+  except that a cell that read above the top level gets the top level.
+- Lowering those cells can make a block sound again. If it comes before the first mended block and would
+  be sound for another record, that record would be opened next time. So those cells get level 0 instead,
+  and if the block would still be sound for another record, all of its cells do.
 - Under a code whose blocks have no room beside a seal, no block is sound.
 - If opening fails for a count's overflow, it returns no bytes and no counts.
 - A negative number of spares is the caller's mistake, and panics.
