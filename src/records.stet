@@ -74,8 +74,10 @@ pub data Piece { offset: Size, bytes: List<u8> }
 pub type Contents =
   // `cells` has the levels of all the record's blocks, as they were written.
   | whole(bytes: List<u8>, cells: List<u8>)
-  // There's a piece for each data block that isn't lost.
-  | partial(length: Size, pieces: List<Piece>)
+  // There's a piece for each data block that isn't lost. `cells` has levels to write back for all
+  // the record's blocks: mended ones as they were written, missing ones at level 0, and the rest as
+  // they were read, unless they have a reading above the top level.
+  | partial(length: Size, pieces: List<Piece>, cells: List<u8>)
 
 pub type BlockState = mended(slips: Size) | rebuilt | lost
 
@@ -133,7 +135,7 @@ pub fn Code.open(self, readings: [u8], take drifts: Drifts = Map()) -> Opened
   }
 
   // A partial one has the bytes of each data block that isn't lost, and no others.
-  claim if succeeds and record is some(label) and result.contents is :partial(length, pieces) {
+  claim if succeeds and record is some(label) and result.contents is :partial(length, pieces, _) {
     data_blocks = result.blocks.size - label.spares
     length == label.length
       and (every position in 0..data_blocks {
@@ -160,7 +162,7 @@ pub fn Code.open(self, readings: [u8], take drifts: Drifts = Map()) -> Opened
   (label, findings) = @find_record(readings) else fail Unopenable.no_sound_block
 
   is_whole = findings.count(finding => finding is not :kept(_)) <= label.spares
-  contents = if is_whole { @rebuild(label, findings) } else { @salvage(label, findings) }
+  contents = if is_whole { @rebuild(label, findings) } else { @salvage(readings, label, findings) }
   blocks = findings.map(finding => match finding {
     :kept(block) => BlockState.mended(block.slips)
     :unsound | :foreign | :missing => if is_whole { :rebuilt } else { :lost }
@@ -298,11 +300,11 @@ fn Code.rebuild(self, label: Label, findings: [Finding]) -> Contents {
   :whole(shares, cells)
 }
 
-fn Code.salvage(self, label: Label, findings: [Finding]) -> Contents {
+fn Code.salvage(self, readings: [u8], label: Label, findings: [Finding]) -> Contents {
   proved require @are_possible(label, findings)
   claim never panics
-  claim result is :partial(length, _) and length == label.length
-  claim if result is :partial(_, pieces) {
+  claim result is :partial(length, _, _) and length == label.length
+  claim if result is :partial(_, pieces, _) {
     data_blocks = findings.size - label.spares
     (every position in 0..data_blocks {
       if findings[position] is :kept(block) {
@@ -331,7 +333,28 @@ fn Code.salvage(self, label: Label, findings: [Finding]) -> Contents {
     }
   }
 
-  :partial(label.length, pieces)
+  :partial(label.length, pieces, @cells_to_write_back(readings, findings))
+}
+
+fn Code.cells_to_write_back(self, readings: [u8], findings: [Finding]) -> List<u8> {
+  size = @design.shape.cells
+  top = u8(@design.shape.levels - 1)
+  var cells = List<u8>()
+  cells.reserve(findings.size * size)
+  for position, finding in findings {
+    match finding {
+      :kept(block) => cells.extend(block.cells)
+      :missing => cells.grow_by(size, 0)
+      :unsound | :foreign => cells.extend(@within_range(readings.chunk(position, size), top))
+    }
+  }
+
+  cells
+}
+
+// Puts `stand_in` for each reading that's above the top level, since no cell can be written so.
+fn Code.within_range(self, readings: [u8], stand_in: u8) -> List<u8> {
+  readings.map(reading => if reading < @design.shape.levels { reading } else { stand_in })
 }
 
 // Returns the levels that a block was written with, unless its readings say nothing about drift.

@@ -2,7 +2,7 @@
 // say.
 
 import random
-import slips { BlockState, Code, Drifts, Opened, Piece, Unopenable }
+import slips { BlockState, Code, Drifts, Opened, Piece, Shape, Unopenable }
 import ./records { code_for }
 
 type Fate = intact | slipped | too_many_slips | wild_cells | wiped | misplaced | foreign
@@ -78,8 +78,18 @@ fn expected_answer(code: Code, record: Record, other: Record, readings: [u8]) ->
   if is_whole {
     Opened { contents: :whole(record.bytes, record.cells), blocks: states, drifts }
   } else {
-    Opened { contents: :partial(record.bytes.size, pieces), blocks: states, drifts }
+    cells = expected_cells(code, record, readings)
+    Opened { contents: :partial(record.bytes.size, pieces, cells), blocks: states, drifts }
   }
+}
+
+// A partial answer's cells.
+fn expected_cells(code: Code, record: Record, readings: [u8]) -> List<u8> {
+  Shape { levels, cells } = code.design.shape
+  List.filled_by(record.cells.size, cell => {
+    if is_sound_for(code, record, readings, cell / cells) { return record.cells[cell] }
+    if cell >= readings.size { 0 } else { min(readings[cell], u8(levels - 1)) }
+  })
 }
 
 fn is_sound_for(code: Code, record: Record, readings: [u8], position: Int) -> Bool {
@@ -169,7 +179,7 @@ test "a record of 255 blocks survives the loss of as many as it has spares, and 
   if spares == 254 {
     expect code.open(readings) fails Unopenable.no_sound_block
   } else {
-    expect code.open(readings).contents is :partial(_, _)
+    expect code.open(readings).contents is :partial(_, _, cells) and cells == readings
   }
 }
 

@@ -1,30 +1,7 @@
 import slips { BlockState, Contents, CountOverflow, Drifts, Opened, Piece, Unopenable }
-import ./records { code_for, counting, meter }
-
-const intact = BlockState.mended(0)
-
-fn log_cells() -> List<u8> { meter().seal(counting(200), spares: 2) }
+import ./records { code_for, counting, fall, intact, log_cells, meter, piece_of, steady }
 
 fn whole_log() -> Contents { :whole(counting(200), log_cells()) }
-
-fn steady(count: u64) -> Drifts { Map.of_pairs([(0, count)]) }
-
-fn piece_of(bytes: [u8], from: Size, to: Size) -> Piece {
-  Piece { offset: from, bytes: bytes[from..to] }
-}
-
-// Lowers the first `count` cells of a block that can fall that far.
-fn fall(edit readings: [u8], block: Size, count: Size, steps: u8 = 1) {
-  var left = count
-  for edit level in readings.chunk(block, 240) {
-    if left > 0 and level >= steps {
-      level -= steps
-      left -= 1
-    }
-  }
-
-  expect left == 0
-}
 
 test "a record opens as it was written" {
   expect meter().open(log_cells())
@@ -66,8 +43,11 @@ test "one more leaves a partial answer" {
   var readings = worn_log()
   readings.chunk(3, 240).fill(0)
   log = counting(200)
+
+  // Block 5's cell that read 9 is back at the top level.
+  cells = concat([readings[..240], log_cells()[240..720], [0; 240], log_cells()[960..]])
   expect meter().open(readings) == Opened {
-    contents: :partial(200, [piece_of(log, 62, 124), piece_of(log, 124, 186)]),
+    contents: :partial(200, [piece_of(log, 62, 124), piece_of(log, 124, 186)], cells),
     blocks: [:lost, intact, :mended(11), :lost, intact, :lost],
     drifts: Map.of_pairs([(0, 709), (-1, 11)]),
   }
@@ -76,9 +56,10 @@ test "one more leaves a partial answer" {
 test "a partial answer's last piece stops at the record's end, and a spare gives no piece" {
   var readings = log_cells()
   readings[..720].fill(0)
-  expect meter().open(readings).contents == :partial(200, [piece_of(counting(200), 186, 200)])
+  expect meter().open(readings).contents
+    == :partial(200, [piece_of(counting(200), 186, 200)], readings)
   readings[..960].fill(0)
-  expect meter().open(readings).contents == :partial(200, [])
+  expect meter().open(readings).contents == :partial(200, [], readings)
 }
 
 test "a slip that the block's checks can't see breaks its seal" {
@@ -96,7 +77,7 @@ test "a slip that the block's checks can't see breaks its seal" {
   readings = code.seal(bytes, spares: 0)
   fall(edit readings, block: 1, count: 1, steps: 2)
   expect code.open(readings) == Opened {
-    contents: :partial(134, [piece_of(bytes, 0, 67)]),
+    contents: :partial(134, [piece_of(bytes, 0, 67)], readings),
     blocks: [intact, :lost],
     drifts: steady(240),
   }
@@ -128,8 +109,9 @@ test "an old record's blocks are lost to a new one, even those that hold the sam
     piece_of(bytes, 62, 124),
     piece_of(bytes, 124, 186),
   ]
-  expect meter().open(concat([written[..720], log_cells()[720..]])) == Opened {
-    contents: :partial(200, pieces),
+  readings = concat([written[..720], log_cells()[720..]])
+  expect meter().open(readings) == Opened {
+    contents: :partial(200, pieces, readings),
     blocks: [intact, intact, intact, :lost, :lost, :lost],
     drifts: steady(720),
   }

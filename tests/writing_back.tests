@@ -1,0 +1,122 @@
+// The cells that a partial answer gives me to write back.
+
+import slips { Drifts, Opened, Piece }
+import ./records { counting, fall, intact, log_cells, meter, piece_of, steady }
+
+fn with_falls(steady: u64, falls: u64) -> Drifts { Map.of_pairs([(0, steady), (-1, falls)]) }
+
+// The pieces in these of the meter's blocks.
+fn pieces_of(bytes: [u8], blocks: [Size]) -> List<Piece> {
+  blocks.map(block => piece_of(bytes, 62 * block, min(62 * block + 62, bytes.size)))
+}
+
+fn log_with_three_lost() -> List<u8> {
+  var cells = log_cells()
+  fall(edit cells, block: 0, count: 12)
+  cells.chunk(3, 240).fill(0)
+  cells.chunk(5, 240).fill(0)
+  cells
+}
+
+test "mended blocks are as they were written, and lost ones as they were read" {
+  var readings = log_with_three_lost()
+  fall(edit readings, block: 2, count: 11)
+  expect meter().open(readings) == Opened {
+    contents: :partial(200, pieces_of(counting(200), [1, 2]), log_with_three_lost()),
+    blocks: [:lost, intact, :mended(11), :lost, intact, :lost],
+    drifts: with_falls(709, 11),
+  }
+}
+
+test "cells that were written back open the same, with all of their promise to spend again" {
+  var readings = log_with_three_lost()
+  fall(edit readings, block: 2, count: 11)
+  contents = meter().open(readings).contents
+  :partial(_, _, cells) = contents else panic("three blocks are lost")
+  expect meter().open(cells) == Opened {
+    contents,
+    blocks: [:lost, intact, intact, :lost, intact, :lost],
+    drifts: steady(720),
+  }
+
+  // These falls are in the second half of block 2, and the earlier ones in the first.
+  expect readings[600..720] == cells[600..720]
+  readings = copy cells
+  fall(edit readings[120..], block: 2, count: 11)
+  expect meter().open(readings) == Opened {
+    contents,
+    blocks: [:lost, intact, :mended(11), :lost, intact, :lost],
+    drifts: with_falls(709, 11),
+  }
+}
+
+test "missing blocks are at level 0" {
+  var readings = copy log_cells()[..720]
+  fall(edit readings, block: 1, count: 3)
+  cells = concat([log_cells()[..720], [0; 720]])
+  expect meter().open(readings) == Opened {
+    contents: :partial(200, pieces_of(counting(200), [0, 1, 2]), cells),
+    blocks: [intact, :mended(3), intact, :lost, :lost, :lost],
+    drifts: with_falls(717, 3),
+  }
+}
+
+// The log, with 0xff for its first byte.
+fn newer_log() -> List<u8> { concat([[0xff], counting(200)[1..]]) }
+
+test "another record's blocks keep their slips" {
+  var readings = concat([meter().seal(newer_log(), spares: 2)[..720], log_cells()[720..]])
+  fall(edit readings, block: 4, count: 2)
+  expect meter().open(readings) == Opened {
+    contents: :partial(200, pieces_of(newer_log(), [0, 1, 2]), readings),
+    blocks: [intact, intact, intact, :lost, :lost, :lost],
+    drifts: steady(720),
+  }
+}
+
+test "blocks past the record's end aren't included" {
+  var cells = meter().seal(counting(100), spares: 0)
+  fall(edit cells, block: 1, count: 12)
+  var readings = concat([cells, log_cells()[480..]])
+  fall(edit readings, block: 0, count: 1)
+  expect meter().open(readings) == Opened {
+    contents: :partial(100, pieces_of(counting(100), [0]), cells),
+    blocks: [:mended(1), :lost],
+    drifts: with_falls(239, 1),
+  }
+}
+
+test "an answer with no pieces still has cells, and its spare is mended" {
+  cells = concat([[3; 1200], log_cells()[1200..]])
+  var readings = copy cells
+  fall(edit readings, block: 5, count: 5)
+  expect meter().open(readings) == Opened {
+    contents: :partial(200, [], cells),
+    blocks: [:lost, :lost, :lost, :lost, :lost, :mended(5)],
+    drifts: with_falls(235, 5),
+  }
+}
+
+test "a whole answer's lost block is rebuilt, and not left as it was read" {
+  var readings = log_cells()
+  fall(edit readings, block: 0, count: 12)
+  expect meter().open(readings) == Opened {
+    contents: :whole(counting(200), log_cells()),
+    blocks: [:rebuilt, intact, intact, intact, intact, intact],
+    drifts: with_falls(1428, 12),
+  }
+}
+
+// Returns where a block's last cell at the top level is.
+fn top_cell(cells: [u8], block: Size) -> Size {
+  240 * block + (cells.chunk(block, 240).find_last(7) else panic("some cell is at the top level"))
+}
+
+test "a lost block's reading above the top level is written back as the top level" {
+  // Block 0 is beyond the promise, and block 3 is the log's.
+  var cells = concat([meter().seal(newer_log(), spares: 2)[..720], log_cells()[720..]])
+  fall(edit cells, block: 0, count: 12)
+  var readings = copy cells
+  readings[top_cell(cells, block: each(0, 3))] = each(8, 9, 255)
+  expect meter().open(readings).contents == :partial(200, pieces_of(newer_log(), [1, 2]), cells)
+}
