@@ -202,7 +202,7 @@ fn Code.find_record(self, readings: [u8]) -> (Label, List<Finding>)? {
     invariant @first_label(readings, 0) == @first_label(readings, position)
     invariant every at, finding in findings { finding is :unsound and @is_unsound_at(readings, at) }
 
-    first = @sound_block(readings, u8(position)) else {
+    first = @sound_block(readings.chunk(position, @design.shape.cells), u8(position)) else {
       findings.push(:unsound)
       continue
     }
@@ -224,26 +224,25 @@ fn Code.find_record(self, readings: [u8]) -> (Label, List<Finding>)? {
 
 fn Code.find_block(self, readings: [u8], position: u8, label: Label) -> Finding {
   if position >= readings.size / @design.shape.cells { return :missing }
-  block = @sound_block(readings, position) else return :unsound
+  block = @sound_block(readings.chunk(position, @design.shape.cells), position) else return :unsound
   if block.label == label { :kept(block) } else { :foreign }
 }
 
-fn Code.sound_block(self, readings: [u8], position: u8) -> SoundBlock? {
-  proved require position < readings.size / @design.shape.cells
+fn Code.sound_block(self, block: [u8], position: u8) -> SoundBlock? {
+  proved require block.size == @design.shape.cells
   claim never panics
   claim if result is some(found) {
     found.share.size == @share_size()
       and found.label.has(position, found.share.size)
-      and @design.allows(found.cells, @block(readings, position))
-      and found.slips == slip_count(found.cells, @block(readings, position))
+      and @design.allows(found.cells, block)
+      and found.slips == slip_count(found.cells, block)
       and any bytes: List<u8> {
         @holds(found.cells, bytes, 1) and is_sealed(bytes, found.label, position, found.share)
       }
   }
 
-  block = readings.chunk(position, @design.shape.cells)
   mended = @mend(block) catch _ { return none }
-  prove @block(readings, position) == block and @block(block, 0) == block
+  prove @block(block, 0) == block
   Unsealed { label, share } = try unsealed(mended.bytes, position)
   SoundBlock { label, share, cells: mended.cells, slips: count_changed(mended.cells, block) }
 }
@@ -333,24 +332,44 @@ fn Code.salvage(self, readings: [u8], label: Label, findings: [Finding]) -> Cont
     }
   }
 
-  :partial(label.length, pieces, @cells_to_write_back(readings, findings))
+  :partial(label.length, pieces, @cells_to_write_back(readings, label, findings))
 }
 
-fn Code.cells_to_write_back(self, readings: [u8], findings: [Finding]) -> List<u8> {
+fn Code.cells_to_write_back(self, readings: [u8], label: Label, findings: [Finding]) -> List<u8> {
   size = @design.shape.cells
-  top = u8(@design.shape.levels - 1)
+  first_kept = findings.find_where(finding => finding is :kept(_)) else findings.size
   var cells = List<u8>()
   cells.reserve(findings.size * size)
   for position, finding in findings {
     match finding {
       :kept(block) => cells.extend(block.cells)
       :missing => cells.grow_by(size, 0)
-      :unsound | :foreign => cells.extend(@within_range(readings.chunk(position, size), top))
+      :unsound if position < first_kept => {
+        cells.extend(@leading_cells(readings.chunk(position, size), u8(position), label))
+      }
+      :unsound | :foreign => {
+        cells.extend(@within_range(readings.chunk(position, size), @top_level()))
+      }
     }
   }
 
   cells
 }
+
+// Returns the levels for an unsound block that has no sound one before it. Bringing it into range
+// can make it sound, and then it decides which record is opened, so it mustn't be another's.
+fn Code.leading_cells(self, block: [u8], position: u8, label: Label) -> List<u8> {
+  for stand_in in [@top_level(), 0] {
+    cells = @within_range(block, stand_in)
+    if cells == block { return cells }
+    revived = @sound_block(cells, position) else return cells
+    if revived.label == label { return cells }
+  }
+
+  List.filled(block.size, 0)  // This is never sound.
+}
+
+fn Code.top_level(self) -> u8 { u8(@design.shape.levels - 1) }
 
 // Puts `stand_in` for each reading that's above the top level, since no cell can be written so.
 fn Code.within_range(self, readings: [u8], stand_in: u8) -> List<u8> {

@@ -78,18 +78,32 @@ fn expected_answer(code: Code, record: Record, other: Record, readings: [u8]) ->
   if is_whole {
     Opened { contents: :whole(record.bytes, record.cells), blocks: states, drifts }
   } else {
-    cells = expected_cells(code, record, readings)
+    cells = expected_cells(code, record, other, readings)
     Opened { contents: :partial(record.bytes.size, pieces, cells), blocks: states, drifts }
   }
 }
 
 // A partial answer's cells.
-fn expected_cells(code: Code, record: Record, readings: [u8]) -> List<u8> {
-  Shape { levels, cells } = code.design.shape
-  List.filled_by(record.cells.size, cell => {
-    if is_sound_for(code, record, readings, cell / cells) { return record.cells[cell] }
-    if cell >= readings.size { 0 } else { min(readings[cell], u8(levels - 1)) }
-  })
+fn expected_cells(code: Code, record: Record, other: Record, readings: [u8]) -> List<u8> {
+  Shape { levels, cells: size } = code.design.shape
+  var cells = List.filled(record.cells.size, u8(0)), is_behind_mended = false
+  for position in 0..min(cells.size, readings.size) / size {
+    if is_sound_for(code, record, readings, position) {
+      cells.chunk(position, size).copy_from(record.cells.chunk(position, size))
+      is_behind_mended = true
+      continue
+    }
+
+    block = readings.chunk(position, size)
+    at_top = block.map(level => min(level, u8(levels - 1)))
+    at_zero = block.map(level => if level >= levels { 0 } else { level })
+    for tried in [at_top, at_zero, List.filled(size, u8(0))] {
+      cells.chunk(position, size).copy_from(tried)
+      if is_behind_mended or not is_sound_for(code, other, cells, position) { break }
+    }
+  }
+
+  cells
 }
 
 fn is_sound_for(code: Code, record: Record, readings: [u8], position: Int) -> Bool {
@@ -158,6 +172,41 @@ test "opening gives just what its blocks' fates call for" (seed: u32) {
       expect code.open(readings) == expected_answer(code, new, older, readings)
     } else {
       expect code.open(readings) == expected_answer(code, older, new, readings)
+    }
+  }
+}
+
+// This asks only that no harm is done, whatever levels the lost blocks were given.
+test "writing a partial answer's cells back loses nothing" (seed: u32) {
+  var rng = random.new(seed)
+  code = any_code(edit rng)
+  Shape { levels, cells: size } = code.design.shape
+  share = code.capacity() - 12
+  for _ in 0..10 {
+    new = Record.new(code, rng.bytes(rng.between(share, 6 * share)), spares: rng.below(3))
+    older = older_than(code, new, edit rng)
+    var readings = readings_after(code, new, older, edit rng)
+
+    // The likeliest harm is from an old block in front, which is lost for one cell that's too high.
+    if readings.size > 0 and rng.chance(0.5) {
+      readings[..size].copy_from(older.cells[..size])
+      readings[rng.below(size)] = 255
+    }
+
+    before = code.open(readings) catch Unopenable.no_sound_block { continue }
+    :partial(length, pieces, cells) = before.contents else continue
+    expect cells.all(level => level < levels)
+
+    after = code.open(concat([cells, readings[min(cells.size, readings.size)..]]))
+    expect after.blocks.size == before.blocks.size
+    for position, state in before.blocks {
+      if state is :mended(_) { expect after.blocks[position] == :mended(0) }
+    }
+
+    match after.contents {
+      :whole(bytes, _) => expect bytes.size == length
+        and pieces.all(piece => bytes[piece.offset..].starts_with(piece.bytes))
+      :partial(same, more, _) => expect same == length and pieces.all(piece => more.has(piece))
     }
   }
 }

@@ -1,7 +1,7 @@
 // The cells that a partial answer gives me to write back.
 
-import slips { Drifts, Opened, Piece }
-import ./records { counting, fall, intact, log_cells, meter, piece_of, steady }
+import slips { Drifts, Opened, Piece, Unopenable }
+import ./records { code_for, counting, fall, intact, log_cells, meter, piece_of, steady }
 
 fn with_falls(steady: u64, falls: u64) -> Drifts { Map.of_pairs([(0, steady), (-1, falls)]) }
 
@@ -119,4 +119,63 @@ test "a lost block's reading above the top level is written back as the top leve
   var readings = copy cells
   readings[top_cell(cells, block: each(0, 3))] = each(8, 9, 255)
   expect meter().open(readings).contents == :partial(200, pieces_of(newer_log(), [1, 2]), cells)
+}
+
+// One of this block's 12 slips is a rise past the top level, so lowering that cell leaves 11.
+fn wear_out(edit readings: [u8], block: Size) {
+  fall(edit readings, block, count: 11)
+  readings[top_cell(readings, block)] = 8
+}
+
+test "a lost block that's brought into range may be mended the next time" {
+  block = each(0, 2)
+  var readings = copy log_cells()[..960]
+  wear_out(edit readings, block)
+  :partial(_, _, cells) = meter().open(readings).contents else panic("three blocks are lost")
+  expect meter().open(cells).contents == :whole(counting(200), log_cells())
+}
+
+test "an older record's block doesn't take over when it's brought into range" {
+  older = each(log_cells(), meter().seal("hello", spares: 0))
+  var readings = meter().seal(newer_log(), spares: 0)
+  readings[..240].copy_from(older[..240])
+  wear_out(edit readings, block: 0)
+
+  cells = readings.map(level => if level == 8 { 0 } else { level })
+  contents = meter().open(readings).contents
+  expect contents == :partial(200, pieces_of(newer_log(), [1, 2, 3]), cells)
+  expect meter().open(cells).contents == contents
+}
+
+test "behind a mended block it can't take over, so it gets the top level" {
+  var readings = meter().seal(newer_log(), spares: 0)
+  readings[240..480].copy_from(log_cells()[240..480])
+  wear_out(edit readings, block: 1)
+
+  cells = readings.map(level => min(level, 7))
+  contents = meter().open(readings).contents
+  expect contents == :partial(200, pieces_of(newer_log(), [0, 2, 3]), cells)
+  expect meter().open(cells).contents == contents
+}
+
+test "it's wiped if it would take over with either level in that cell" {
+  code = code_for(2, 150, 2, slips: 2, down: 1, up: 1)
+  share = code.capacity() - 12
+  bytes = counting(2 * share)
+  written = code.seal(bytes, spares: 0)
+  var readings = concat([code.seal("old", spares: 0), written[150..]])
+  readings[each(0..150)] = 3
+
+  cells = concat([[0; 150], written[150..]])
+  contents = code.open(readings).contents
+  expect contents == :partial(bytes.size, [piece_of(bytes, share, bytes.size)], cells)
+  expect code.open(cells).contents == contents
+}
+
+// src/seal.tests shows why no zeros pass for a seal, at any size of block.
+test "a wiped block holds only zeros, and isn't sound" {
+  code = each(meter(), code_for(2, 150, 2, 2, 1, 1), code_for(6, 101, 3, 3, 1, 1))
+  wiped = List.filled(255 * code.design.shape.cells, u8(0))
+  expect code.mend(wiped).bytes.all(byte => byte == 0)
+  expect code.open(wiped) fails Unopenable.no_sound_block
 }

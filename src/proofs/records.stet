@@ -5,7 +5,7 @@ part of slips
 // The block at this position, if the readings have one and it's sound.
 spec fn Code.sound_at(self, readings: [u8], position: Int) -> SoundBlock? {
   if not (0 <= position < min(readings.size / @design.shape.cells, 255)) { return none }
-  @sound_block(readings, u8(position))
+  @sound_block(@block(readings, position), u8(position))
 }
 
 // The label of the first sound block, from this position on.
