@@ -1,4 +1,5 @@
-// Seals 255 of the largest blocks, loses as many as there are spares, and opens the record.
+// Seals 255 of the largest blocks, loses as many as there are spares, and opens the record. Then
+// loses more than that, and writes back what's left.
 
 import random
 import slips { BlockState, Code, Contents, Design, Promise, Shape }
@@ -22,12 +23,35 @@ pub fn is_rebuilt(spares: Int) -> Bool {
     and opened.drifts == Map.of_pairs([(0, u64((255 - spares) * cells))])
 }
 
+// A third of the blocks start with a reading that's too high, and the last third are missing.
+fn is_written_back() -> Bool {
+  promise = Promise { slips: 0, down: 0, up: 0 }
+  code = Code.new(Design { shape: Shape { levels: 128, cells }, modulus: 2, promise })
+  var rng = random.new(0)
+  var expected = code.seal(rng.bytes(255 * (code.capacity() - 12)), spares: 0)
+  var readings = copy expected[..170 * cells]
+  for position in 0..85 {
+    readings[position * cells] = 255
+    expected[position * cells] = 127
+  }
+
+  expected[170 * cells..].fill(0)
+  :partial(_, pieces, written) = code.open(readings).contents else return false
+  :partial(_, again, _) = code.open(written).contents else return false
+  written == expected and pieces.size == 85 and pieces.all(piece => again.has(piece))
+}
+
 fn main() -> u8 {
   for spares in [0, 3, 254] {
     if not is_rebuilt(spares) {
       Log.line("the record with {spares} spares didn't come back")
       return 1
     }
+  }
+
+  if not is_written_back() {
+    Log.line("the partial answer's cells weren't right")
+    return 1
   }
 
   0
