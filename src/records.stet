@@ -150,6 +150,15 @@ pub fn Code.open(self, readings: [u8], take drifts: Drifts = Map()) -> Opened
       }
   }
 
+  // It has a level that the cells can hold for each cell of the record.
+  claim if succeeds and record is some(label) and result.contents is :partial(_, _, cells) {
+    cells.size == result.blocks.size * size
+      and are_below(cells, @design.shape.levels)
+      and every position in 0..result.blocks.size {
+        @is_written_back(readings, label, position, @block(cells, position))
+      }
+  }
+
   claim if succeeds and record is some(label) {
     every drift: Drift {
       count_for(result.drifts, drift)
@@ -194,7 +203,7 @@ fn Code.find_record(self, readings: [u8]) -> (Label, List<Finding>)? {
   claim if result is some((label, findings)) {
     @first_label(readings, 0) == label
       and @are_possible(label, findings)
-      and every position, finding in findings { @is_found_at(readings, label, position, finding) }
+      and @are_found(readings, label, findings)
   }
 
   var findings = List<Finding>()
@@ -211,7 +220,7 @@ fn Code.find_record(self, readings: [u8]) -> (Label, List<Finding>)? {
     findings.push(:kept(first))
     for later in position + 1..label.blocks(@share_size()) {
       invariant findings.size == later
-      invariant every at, finding in findings { @is_found_at(readings, label, at, finding) }
+      invariant @are_found(readings, label, findings)
 
       findings.push(@find_block(readings, u8(later), label))
     }
@@ -300,9 +309,17 @@ fn Code.rebuild(self, label: Label, findings: [Finding]) -> Contents {
 }
 
 fn Code.salvage(self, readings: [u8], label: Label, findings: [Finding]) -> Contents {
-  proved require @are_possible(label, findings)
+  proved require @are_possible(label, findings), @are_found(readings, label, findings)
   claim never panics
   claim result is :partial(length, _, _) and length == label.length
+  claim if result is :partial(_, _, cells) {
+    cells.size == findings.size * @design.shape.cells
+      and are_below(cells, @design.shape.levels)
+      and every position in 0..findings.size {
+        @is_written_back(readings, label, position, @block(cells, position))
+      }
+  }
+
   claim if result is :partial(_, pieces, _) {
     data_blocks = findings.size - label.spares
     (every position in 0..data_blocks {
@@ -336,11 +353,25 @@ fn Code.salvage(self, readings: [u8], label: Label, findings: [Finding]) -> Cont
 }
 
 fn Code.cells_to_write_back(self, readings: [u8], label: Label, findings: [Finding]) -> List<u8> {
+  proved require @are_possible(label, findings), @are_found(readings, label, findings)
+  claim never panics
+  claim result.size == findings.size * @design.shape.cells
+    and are_below(result, @design.shape.levels)
+  claim every position in 0..findings.size {
+    @is_written_back(readings, label, position, @block(result, position))
+  }
+
   size = @design.shape.cells
   first_kept = findings.find_where(finding => finding is :kept(_)) else findings.size
   var cells = List<u8>()
   cells.reserve(findings.size * size)
   for position, finding in findings {
+    invariant cells.size == position * size and are_below(cells, @design.shape.levels)
+    invariant every done in 0..position {
+      @is_written_back(readings, label, done, @block(cells, done))
+    }
+
+    spec earlier = cells
     match finding {
       :kept(block) => cells.extend(block.cells)
       :missing => cells.grow_by(size, 0)
@@ -351,6 +382,9 @@ fn Code.cells_to_write_back(self, readings: [u8], label: Label, findings: [Findi
         cells.extend(@within_range(readings.chunk(position, size), @top_level()))
       }
     }
+
+    prove @is_written_back(readings, label, position, cells[earlier.size..])
+    proof piece_is_added(earlier, cells, size, position)
   }
 
   cells
@@ -359,6 +393,11 @@ fn Code.cells_to_write_back(self, readings: [u8], label: Label, findings: [Findi
 // Returns the levels for an unsound block that has no sound one before it. Bringing it into range
 // can make it sound, and then it decides which record is opened, so it mustn't be another's.
 fn Code.leading_cells(self, block: [u8], position: u8, label: Label) -> List<u8> {
+  proved require block.size == @design.shape.cells
+  claim never panics
+  claim result.size == block.size and are_below(result, @design.shape.levels)
+  claim result == @leading_levels(block, position, label)
+
   for stand_in in [@top_level(), 0] {
     cells = @within_range(block, stand_in)
     if cells == block { return cells }
@@ -373,6 +412,8 @@ fn Code.top_level(self) -> u8 { u8(@design.shape.levels - 1) }
 
 // Puts `stand_in` for each reading that's above the top level, since no cell can be written so.
 fn Code.within_range(self, readings: [u8], stand_in: u8) -> List<u8> {
+  claim result == @in_range(readings, stand_in)
+
   readings.map(reading => if reading < @design.shape.levels { reading } else { stand_in })
 }
 

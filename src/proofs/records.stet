@@ -41,7 +41,13 @@ spec fn Code.is_found_at(
     @kept_at(readings, label, position) == block
   } else {
     @kept_at(readings, label, position) is none
-  }) and (finding is :unsound) == @is_unsound_at(readings, position)
+  })
+    and (finding is :unsound) == @is_unsound_at(readings, position)
+    and (finding is :missing) == (position >= readings.size / @design.shape.cells)
+}
+
+spec fn Code.are_found(self, readings: [u8], label: Label, findings: [Finding]) -> Bool {
+  every position, finding in findings { @is_found_at(readings, label, position, finding) }
 }
 
 // Whether there's a finding for each block of a possible record, and the kept blocks fit the code.
@@ -103,4 +109,47 @@ spec fn SoundBlock.is_part_of(self, position: Int, bytes: [u8], cells: [u8]) -> 
     and if position * @share.size < bytes.size {
       @has_bytes(position, piece(bytes, @share.size, position))
     }
+}
+
+// Whether a partial answer has the right levels for the block at this position.
+spec fn Code.is_written_back(
+  self,
+  readings: [u8],
+  label: Label,
+  position: Int,
+  cells: [u8],
+) -> Bool {
+  found = @block(readings, position)
+  if @kept_at(readings, label, position) is some(block) { return cells == block.cells }
+  if position >= readings.size / @design.shape.cells { return are_below(cells, 1) }
+  if are_below(found, @design.shape.levels) { return cells == found }
+
+  is_leading = @is_unsound_at(readings, position)
+    and every earlier in 0..position { @kept_at(readings, label, earlier) is none }
+  if is_leading {
+    cells == @leading_levels(found, position, label)
+  } else {
+    cells == @in_range(found, u8(@design.shape.levels - 1))
+  }
+}
+
+spec fn Code.leading_levels(self, found: [u8], position: Int, label: Label) -> [u8] {
+  if are_below(found, @design.shape.levels) { return found }
+  at_top = @in_range(found, u8(@design.shape.levels - 1))
+  at_zero = @in_range(found, 0)
+  if not @is_foreign(at_top, position, label) { return at_top }
+  if not @is_foreign(at_zero, position, label) { return at_zero }
+  found.map(_ => u8(0))
+}
+
+spec fn Code.in_range(self, found: [u8], stand_in: u8) -> [u8] {
+  found.map(reading => if reading >= @design.shape.levels { stand_in } else { reading })
+}
+
+// Whether a block with these levels is sound at this position, but for another record.
+spec fn Code.is_foreign(self, cells: [u8], position: Int, label: Label) -> Bool {
+  cells.size == @design.shape.cells
+    and 0 <= position < 255
+    and @sound_block(cells, u8(position)) is some(block)
+    and block.label != label
 }
