@@ -5,7 +5,7 @@
 
 pub module
 
-part src/records, proofs/slips, src/proofs/records
+part src/records, proofs/slips, src/proofs/records, src/proofs/writing_back
 
 import ./src/bch { Bch, Correction, Workspace, are_the_only_changes }
 import ./src/choice { available_codes, is_safe_enough, room_for, roomiest }

@@ -250,8 +250,29 @@ fn Code.sound_block(self, block: [u8], position: u8) -> SoundBlock? {
       }
   }
 
-  mended = @mend(block) catch _ { return none }
+  // A sealed block that hasn't slipped is always sound.
+  claim every wanted: Unsealed {
+    if @bch.is_codeword(block) and @holds_sealed(block, wanted.label, position, wanted.share) {
+      result is some(found) and found.label == wanted.label and found.share == wanted.share
+    }
+  }
+
   prove @block(block, 0) == block
+  prove every wanted: Unsealed {
+    if @bch.is_codeword(block) and @holds_sealed(block, wanted.label, position, wanted.share) {
+      @can_restore(block, block)
+    }
+  }
+
+  mended = @mend(block) catch _ { return none }
+  prove every bytes: List<u8> {
+    if mended.cells == block and @holds(block, bytes, 1) and bytes.size == @capacity() {
+      bytes == mended.bytes
+    }
+  } by {
+    cells_fix_bytes(self, block, bytes, mended.bytes, 1)
+  }
+
   Unsealed { label, share } = try unsealed(mended.bytes, position)
   SoundBlock { label, share, cells: mended.cells, slips: count_changed(mended.cells, block) }
 }

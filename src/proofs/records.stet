@@ -153,3 +153,13 @@ spec fn Code.is_foreign(self, cells: [u8], position: Int, label: Label) -> Bool 
     and @sound_block(cells, u8(position)) is some(block)
     and block.label != label
 }
+
+// Whether a block's cells hold just what sealing this share at this position gives.
+spec fn Code.holds_sealed(self, cells: [u8], label: Label, position: u8, share: [u8]) -> Bool {
+  are_below(cells, @design.shape.levels)
+    and share.size == @share_size()
+    and label.has(position, @share_size())
+    and any bytes: List<u8> {
+      @holds(cells, bytes, 1) and is_sealed(bytes, label, position, share)
+    }
+}
