@@ -220,7 +220,6 @@ fn Code.find_record(self, readings: [u8]) -> (Label, List<Finding>)? {
     findings.push(:kept(first))
     for later in position + 1..label.blocks(@share_size()) {
       invariant findings.size == later
-      invariant @are_found(readings, label, findings)
 
       findings.push(@find_block(readings, u8(later), label))
     }

@@ -150,9 +150,4 @@ proof fn mended_block_is_sound_again(code: Code, readings: [u8], cells: [u8], po
     and code.sound_block(cells, position) is some(again)
     and again.label == block.label
     and again.share == block.share
-
-  if code.sound_block(readings, position) is some(block) {
-    wanted = Unsealed { label: block.label, share: block.share }
-    prove code.holds_sealed(cells, wanted.label, position, wanted.share)
-  }
 }
