@@ -1,5 +1,6 @@
 // The cells that a partial answer gives me to write back.
 
+import random
 import slips { Drifts, Opened, Piece, Unopenable }
 import ./records { code_for, counting, fall, intact, log_cells, meter, piece_of, steady }
 
@@ -178,4 +179,26 @@ test "a wiped block holds only zeros, and isn't sound" {
   wiped = List.filled(255 * code.design.shape.cells, u8(0))
   expect code.mend(wiped).bytes.all(byte => byte == 0)
   expect code.open(wiped) fails Unopenable.no_sound_block
+}
+
+// In a summer, 3% of cells fall and 0.8% rise.
+fn after_summer(cells: [u8], edit rng: random.Rng) -> List<u8> {
+  cells.map(level => match rng.below(1000) {
+    0..=29 if level > 0 => level - 1
+    30..=37 if level < 7 => level + 1
+    else => level
+  })
+}
+
+fn pieces_left(readings: [u8]) -> Size {
+  :partial(_, pieces, _) = meter().open(readings).contents else panic("over 4 blocks are lost")
+  pieces.size
+}
+
+test "most of a log survives a second summer, but only if it's written back after the first" {
+  var rng = random.new(2027)
+  worn = after_summer(meter().seal(counting(6200), spares: 4), edit rng)
+  :partial(_, _, cells) = meter().open(worn).contents else panic("over 4 blocks are lost")
+  expect pieces_left(after_summer(cells, edit rng)) >= 70
+  expect pieces_left(after_summer(worn, edit rng)) <= 25
 }
