@@ -37,7 +37,7 @@ fn main() {
 | `code.encode(bytes)` | Returns the levels of as many blocks as are needed. Zeros fill up the last one. |
 | `code.mend(readings, drifts)` | Returns the bytes, the repaired levels and the updated histogram. If a block is beyond repair, it fails and says which. Mend a block at a time to save the others. |
 | `code.seal(bytes, spares)` | Returns the levels of a sealed record: its data blocks, and then its spares. |
-| `code.open(readings, drifts)` | Returns a sealed record, whole or in part, with each block's state and the updated histogram. |
+| `code.open(readings, drifts)` | Returns a sealed record, whole or in part, with levels to write back, each block's state and the updated histogram. |
 
 demo/main.stet is a longer example.
 
@@ -65,13 +65,17 @@ fn main() {
       Console.print("all {bytes.size} bytes")  // all 192 bytes
       cells = written  // Write these again, before more blocks are lost.
     }
-    :partial(length, pieces) => for piece in pieces {
-      Console.print("{piece.bytes.size} of {length} bytes, at {piece.offset}")
+    :partial(length, pieces, left) => {
+      for piece in pieces {
+        Console.print("{piece.bytes.size} of {length} bytes, at {piece.offset}")
+      }
+
+      cells = left  // Write these again too, so that slips don't pile up in the survivors.
     }
   }
 
   Console.print("{opened.blocks[..4]}")  // [mended(1), rebuilt, rebuilt, mended(0)]
-  Console.print("{opened.drifts[2]} rise by two")  // 1 rise by two
+  Console.print("{opened.drifts.get(2) else 0} rise by two")  // 1 rise by two
 }
 ```
 
@@ -81,6 +85,12 @@ fn main() {
   the readings or sealed for another record are lost. Blocks past its end are ignored.
 - **The answer is whole** if no more blocks are lost than there are spares. Otherwise it's partial, with
   the record's length and each data block that's left.
+- **Either answer has cells to write back,** for all of the record's blocks and no others. In a partial
+  one, mended blocks are as they were written, missing ones are at level 0, and other lost ones are as
+  they were read. Opening those cells gives the same record, with at least the same bytes.
+- **A lost block's reading above the top level comes back as the top level,** since no cell can be
+  written higher. If that would let another record's block decide which record is opened, those cells get
+  level 0, or failing that the whole block does. So keep the readings if you want to study such a block.
 - **`seal` fails** if a block holds 12 bytes or fewer, or else if there would be over 255 blocks.
   **`open` fails** only for readings that aren't whole blocks, no sound block, or a count's overflow, in
   that order.
@@ -128,8 +138,8 @@ Their limits are these:
 
 ## What's proved
 The claims are in slips.stet and src/records.stet, and those about `encode` and `mend` together are in
-proved.stet. They hold for every design. Those that aren't about panics are about calls that return or
-fail, and none covers time or memory.
+proved.stet. The one about writing back is in src/proofs/writing_back.stet. They hold for every design.
+Those that aren't about panics are about calls that return or fail, and none covers time or memory.
 - **No readings make `mend` panic,** and no bytes make `encode` panic as it works out a block's levels.
 - **Cells that haven't slipped give back your bytes,** and then zeros.
 - **So do blocks that slipped within the promise, if the BCH decoder finds their true remainders.**
@@ -164,6 +174,11 @@ fail, and none covers time or memory.
 - **A partial answer has the bytes of each mended data block, at its offset, and no others.** A whole one
   has the sealed length, and agrees with the bytes and cells of each mended block. That the rebuilt
   blocks between them are right is only tested.
+- **A partial answer's cells are as it says above,** block by block. A mended block has its repaired
+  levels. That those are the ones that were written rests on the decoder and the seal, which are only
+  tested.
+- **Opening those cells again follows the same record, and keeps every mended block and every byte,** if
+  the mended blocks have the right checks and no block at level 0 is sound. Those two are only tested.
 - **`open`'s counts grow by just the drifts of the blocks that are counted above,** between the readings
   and the mended or rebuilt levels.
 
@@ -182,14 +197,17 @@ fail, and none covers time or memory.
 - **That a sealed record comes back,** which takes the blocks that `seal` wrote being found sound, and
   the lost ones being rebuilt rightly. Rebuilding is tested on every choice of lost blocks among up to 10,
   and on some among 255, up to the largest blocks. Whole answers, partial ones and counts are compared
-  with a model, under eight designs, with blocks that are worn, wiped, moved, missing or foreign.
+  with a model, under eight designs, with blocks that are worn, wiped, moved, missing or foreign. Under
+  the same designs and damage, partial answers' cells are written back and opened again.
+- **That no block at level 0 is sound.** Under three designs it's mended to bytes that are all zeros, and
+  those unscramble to a length and spares that no record can have.
 - **That sealed records use the levels evenly, and keep their format.** Another program in tests/format/
   worked out the blocks of ten records.
 - **That a seal catches damage.** The one in four billion isn't measured. It supposes that 32 bits of
   XXH64 behave like random ones, both as a block's check and as a record's id.
 - **That the safest of equally roomy codes is chosen.**
 - **That `choose`, `Code.new`, `count_drifts` and the rest of `encode` don't panic.** The tests build
-  every field. `stet add` reports about 105 guards, which are checked at run time. That includes the ones
+  every field. `stet add` reports about 110 guards, which are checked at run time. That includes the ones
   in `mend`, `seal` and `open`, which are proved never to fail there.
 
 ## Speed
