@@ -137,9 +137,10 @@ Their limits are these:
   In a short block, or with many slips, every cell may be a check. The rest of each still holds data.
 
 ## What's proved
-The claims are in slips.stet and src/records.stet, and those about `encode` and `mend` together are in
-proved.stet. The one about writing back is in src/proofs/writing_back.stet. They hold for every design.
-Those that aren't about panics are about calls that return or fail, and none covers time or memory.
+These hold for every design. None covers time or memory, and only those that mention panics rule them
+out. The claims are in slips.stet, proved.stet, src/records.stet and src/proofs/writing_back.stet.
+
+### Plain blocks
 - **No readings make `mend` panic,** and no bytes make `encode` panic as it works out a block's levels.
 - **Cells that haven't slipped give back your bytes,** and then zeros.
 - **So do blocks that slipped within the promise, if the BCH decoder finds their true remainders.**
@@ -154,29 +155,36 @@ Those that aren't about panics are about calls that return or fail, and none cov
   that are packed in the repaired cells.
 - **Each drift's count grows by just the number of cells that drifted that far,** between the readings
   and the levels that `mend` returns or `count_drifts` is given.
-- **`choose` compares every modulus and strength that `Code.new` accepts,** up to a slip in every cell.
-  None whose risk is within the target holds more bytes than the chosen one, and the target is called
-  out of reach only if there's none. `Code.new` accepts the chosen design, which holds as many bytes as
-  was said. A risk here is the figure that the package works out, for the size and direction that it
-  picks for that modulus. The chosen design promises just those, and no other size and direction that
-  the modulus can tell apart within a cell cover more of the histogram's slips.
+
+### Choosing a code
+A risk here is the figure that the package works out. That it's the true chance is only tested.
+- **The chosen code meets the target, and no other that meets it holds more bytes.** That covers every
+  modulus and strength that `Code.new` accepts, up to a slip in every cell. The target is called out of
+  reach only if none meets it.
+- **Each modulus is judged with the size and direction that cover the most of the histogram's slips,** of
+  those that it can tell apart within a cell. The chosen design promises just those.
+- **`Code.new` accepts the chosen design,** which holds as many bytes as was said.
 - **`choose` fails for too few cells just when** the target is valid, the histogram counts steady cells
   and no slips, and the block's cells divided by that count, in floating point, is above the target.
+
+### Sealed records
+**That you get back the bytes that you sealed is only tested.** The proofs cover what `open` does with the
+blocks that it finds sound. They don't show that `seal` puts the right bytes, length and id in its blocks,
+that a block which slipped within the promise is found sound, or that a lost block is rebuilt rightly.
 - **`seal` and `open` never panic,** given 0 or more spares, and return only levels that the cells can
-  hold. They fail just when it says above, except that a count's overflow is only proved not to be
-  reported while each count has room for as many cells as were read. `seal` gives the right number of
-  cells.
-- **A block is taken as sound only if** its repair is within the promise, and the repaired cells hold
-  just what sealing its contents at that position gives.
+  hold.
+- **`seal` fails just when it says above,** and otherwise gives the right number of cells.
+- **`open` fails just when** the readings aren't whole blocks or it finds no sound block, apart from a
+  count's overflow. It never reports that while each count has room for as many cells as were read.
+- **A block is found sound only if** its repair is within the promise, and the repaired cells hold a seal
+  that's right for their contents and position.
 - **`open` follows the first sound block.** It calls a block mended, with its number of slips, just when
   it's sound and its seal has the same id, length and spares as that one's. The answer is whole just when
   the spares cover the rest.
 - **A partial answer has the bytes of each mended data block, at its offset, and no others.** A whole one
-  has the sealed length, and agrees with the bytes and cells of each mended block. That the rebuilt
-  blocks between them are right is only tested.
+  agrees with the bytes and cells of each mended block. Both have the length that's in the seal.
 - **A partial answer's cells are as it says above,** block by block. A mended block has its repaired
-  levels. That those are the ones that were written rests on the decoder and the seal, which are only
-  tested.
+  levels. That those are the ones that were written is only tested.
 - **Opening those cells again follows the same record, and keeps every mended block and every byte,** if
   the mended blocks have the right checks and no block at level 0 is sound. Those two are only tested.
 - **`open`'s counts grow by just the drifts of the blocks that are counted above,** between the readings
@@ -194,8 +202,7 @@ Those that aren't about panics are about calls that return or fail, and none cov
   cells, 256 levels or drifts of 12 steps, and with simulated drift.
 - **That the format is stable.** A separate program in tests/format/ worked out the levels for 444
   designs, which cover every field, every number of levels and each design on this page.
-- **That a sealed record comes back,** which takes the blocks that `seal` wrote being found sound, and
-  the lost ones being rebuilt rightly. Rebuilding is tested on every choice of lost blocks among up to 10,
+- **That a sealed record comes back.** Rebuilding is tested on every choice of lost blocks among up to 10,
   and on some among 255, up to the largest blocks. Whole answers, partial ones and counts are compared
   with a model, under eight designs, with blocks that are worn, wiped, moved, missing or foreign. Under
   the same designs and damage, partial answers' cells are written back and opened again.
