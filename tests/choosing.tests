@@ -337,3 +337,40 @@ test "nor is one roomier in long blocks, with many levels and wide drifts" {
     expect (choice.risk - risk).abs() <= 1e-7 * risk
   }
 }
+
+// The histogram is of 100,000 cells, and the target is one block in 1,000.
+fn choice_for(levels: Int, cells: Int, slipped: [(slips.Drift, u64)]) -> slips.Choice {
+  var drifts: Drifts = Map.of_pairs(slipped)
+  drifts[0] = u64(100_000 - drifts.values().sum())
+  choose(Shape { levels, cells }, drifts, 1e-3)
+}
+
+fn rounds_to(risk: F64, three_figures: F64) -> Bool {
+  (risk - three_figures).abs() <= 0.005 * 10.0.pow(three_figures.log10().floor())
+}
+
+test "cells that rise get a modulus that divides their levels, if that's the roomiest" {
+  four = choice_for(4, 2000, [(1, 3250), (2, 500)])
+  expect four.design.modulus == 4 and four.design.promise == promise(103, down: 0, up: 2)
+  expect four.capacity == 275 and rounds_to(four.risk, 7.01e-4)
+
+  eight = choice_for(8, 2000, [(1, 3625), (2, 750)])
+  expect eight.design.modulus == 4 and eight.design.promise == promise(117, down: 0, up: 2)
+  expect eight.capacity == 494 and rounds_to(eight.risk, 8.49e-4)
+}
+
+test "a modulus that doesn't divide the levels is judged on more rises" {
+  five = choice_for(5, 1000, [(1, 4000)])
+  expect five.design.modulus == 2 and five.design.promise == promise(73, down: 0, up: 1)
+  expect five.capacity == 193 and rounds_to(five.risk, 6.48e-4)
+}
+
+test "falls are taken as they were counted, and so are rises if the modulus divides the levels" {
+  falling = choice_for(8, 2000, [(-1, 3625), (-2, 750)])
+  expect falling.design.modulus == 3 and falling.design.promise == promise(117, down: 2, up: 0)
+  expect falling.capacity == 498 and rounds_to(falling.risk, 8.49e-4)
+
+  first = choose(meter, Map.of_pairs([(-1, 340), (0, 99_575), (1, 85)]), 1e-9)
+  expect first.design == Design { shape: meter, modulus: 4, promise: promise(11, down: 1, up: 1) }
+  expect first.capacity == 74 and rounds_to(first.risk, 8.19e-10)
+}
