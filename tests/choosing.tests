@@ -374,3 +374,41 @@ test "falls are taken as they were counted, and so are rises if the modulus divi
   expect first.design == Design { shape: meter, modulus: 4, promise: promise(11, down: 1, up: 1) }
   expect first.capacity == 74 and rounds_to(first.risk, 8.19e-10)
 }
+
+type FewLevels = Int where 2 <= it <= 16
+type MiddlingBlock = Int where 200 <= it <= 1200
+
+// How many of 10,000 cells are pushed by each number of steps, from -2 to 2.
+type Push = Int where 0 <= it <= 200
+data Heat { falls: [Push; 2], rises: [Push; 2] }
+
+// The drifts of 10,000 copies of these cells, none of which can be pushed past either end.
+fn drifts_in(heat: Heat, cells: [u8], levels: Int) -> Drifts {
+  steady = 10_000 - heat.falls.sum() - heat.rises.sum()
+  pushes = [heat.falls[1], heat.falls[0], steady, heat.rises[0], heat.rises[1]]
+  var drifts: Drifts = Map()
+  for level in 0..levels {
+    count = cells.count(cell => cell == level)
+    for i, pushed in pushes {
+      drifts.get_or_insert((level + i - 2).clamp(0, levels - 1) - level, 0) += u64(count * pushed)
+    }
+  }
+
+  drifts
+}
+
+// This knows nothing of how a code is judged. It heats the levels that are really stored. The risk
+// is an estimate, so it allows for twice the target.
+test "in any heat, a code that's chosen from an even pattern keeps sealed blocks near its target" (
+  levels: FewLevels,
+  cells: MiddlingBlock,
+  heat: Heat,
+) {
+  measured = drifts_in(heat, List.filled_by(1000 * levels, cell => u8(cell % levels)), levels)
+  choice = choose(Shape { levels, cells }, measured, 1e-3) catch :target_out_of_reach { return }
+  if choice.capacity <= 12 { return }
+  sealed = Code.new(choice.design).seal(List.filled(choice.capacity - 12, u8(0xff)), spares: 49)
+
+  Promise { slips, down, up } = choice.design.promise
+  expect plain_risks(drifts_in(heat, sealed, levels), down, up, cells, slips)[slips] <= 2e-3
+}
