@@ -11,7 +11,8 @@
    direction, gives me back exactly the bytes that I stored, even where a slip carried a cell past its
    top level.
 2. Neither writing nor repairing ever gives me a level that my cells can't hold.
-3. The chosen code meets my target, and no available code that meets it holds more bytes.
+3. The chosen code meets my target, judged with the extra rises that README.md gives for its modulus, and
+   no available code that does so holds more bytes.
 4. My drift counts grow by just what was mended or rebuilt, with every cell counted once. A rebuilt
    block adds nothing if it was missing, was sound for another record, or differs from what was written
    in more than a quarter of its cells.

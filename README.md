@@ -99,6 +99,7 @@ fn main() {
   written in more than a quarter of its cells. Blocks that stay lost add nothing, so the counts can still
   understate the worst drift.
 - **Sealed bytes are scrambled,** so even all 0xff or all zeros use the levels about as random bytes do.
+  That's evenly only if the number of levels and the modulus are both powers of two.
 
 Their limits are these:
 - **Each damaged or foreign block has a chance of about one in four billion** of passing for one of the
@@ -114,8 +115,17 @@ Their limits are these:
 - **Keep the design.** The cells don't store it, and only the same design can read them. For plain
   blocks, keep your data's length too.
 - **The promise** is a number of slips for each block, and how far each may go down or up. The risk is
-  the chance that a block breaks it, if cells drift independently and just as the histogram says. A
-  drift that the histogram lacks gets no protection, so measure plenty of cells.
+  the chance that a block breaks it, if cells drift independently and as the histogram says, with the
+  extra rises below. A drift that the histogram lacks gets no protection, so measure plenty of cells.
+- **A modulus that doesn't divide the levels is judged on extra rises.** Let U be the largest multiple of
+  the modulus that's at most the number of levels. A check cell only takes the lowest U levels, so it has
+  more room to rise than an even pattern's cells do. Such a code is judged as if each rise had been
+  counted levels / U times, unrounded, with the extra taken from the steady cells while any are left. Its
+  promise, its risk and whether it meets the target follow from those counts. With 5 levels and modulus
+  2, 96,000 steady cells and 4,000 rises count as 95,000 and 5,000.
+- **That rule is an estimate,** since a histogram can't say which levels drift. It also leaves out that
+  data leans a little toward the low levels, under any modulus, unless their number is a power of two.
+  With 5 levels and no checks, the top one gets 19% of the cells.
 - **A histogram with no slips needs at least `cells / max_risk` steady cells,** which is 240 billion in
   the example. With fewer, `choose` fails with `too_few_cells`. That's all the doubt it has: one slip is
   enough for a histogram to be taken at its word, however small it is. You can still write a design with
@@ -126,7 +136,7 @@ Their limits are these:
   cell has levels, so that takes a design written by hand.
 - **Measure with levels like the ones that you'll store.** A cell at level 0 can't fall, so data with
   many high levels falls more often than an even pattern does, and can run many times the stated risk.
-  A sealed record's levels are about those of random bytes, whatever it holds.
+  For sealed records, measure with an even pattern, whatever they'll hold.
 - **A plain block that breaks the promise may be mended to the wrong bytes.** A slip by a multiple of the
   modulus can't be seen at all, unless it passes the top level. Seal your data if you have to know.
 - **`mend` only counts the slips that it mends.** As its counts grow, other drifts look rarer than they
@@ -157,12 +167,14 @@ out. The claims are in slips.stet, proved.stet, src/records.stet and src/proofs/
   and the levels that `mend` returns or `count_drifts` is given.
 
 ### Choosing a code
-A risk here is the figure that the package works out. That it's the true chance is only tested.
+A risk here is the figure that the package works out. That it follows from the counts with their extra
+rises, and is near the true chance, is only tested.
 - **The chosen code meets the target, and no other that meets it holds more bytes.** That covers every
   modulus and strength that `Code.new` accepts, up to a slip in every cell. The target is called out of
   reach only if none meets it.
 - **Each modulus is judged with the size and direction that cover the most of the histogram's slips,** of
-  those that it can tell apart within a cell. The chosen design promises just those.
+  those that it can tell apart within a cell, with each rise counted levels / U times. The chosen design
+  promises just those.
 - **`Code.new` accepts the chosen design,** which holds as many bytes as was said.
 - **`choose` fails for too few cells just when** the target is valid, the histogram counts steady cells
   and no slips, and the block's cells divided by that count, in floating point, is above the target.
@@ -197,9 +209,12 @@ that a block which slipped within the promise is found sound, or that a lost blo
   the repaired cells' checks being right. Those 15 codes refuse every such reading, though the longest
   isn't tried above its top level. In every field, and in codes of up to 100 slips, blocks with five
   kinds of damage have to be refused, or else mended to levels that `encode` writes.
-- **That the risks are the true chances,** since they're worked out in floating point. The choice
+- **That the risks follow from the counts,** since they're worked out in floating point. The choice
   is compared with every design for small blocks, with every modulus and reach for some of up to 65,535
   cells, 256 levels or drifts of 12 steps, and with simulated drift.
+- **That the estimate suits sealed records.** With 2 to 16 levels, and heat that pushes every level alike
+  by up to two steps, the chance for a sealed record's own cells has to be within twice a target of 1e-3.
+  With 4 and 8 levels, slow/long_heat.stet heats and opens 20,000 blocks.
 - **That the format is stable.** A separate program in tests/format/ worked out the levels for 444
   designs, which cover every field, every number of levels and each design on this page.
 - **That a sealed record comes back.** Rebuilding is tested on every choice of lost blocks among up to 10,
@@ -208,8 +223,8 @@ that a block which slipped within the promise is found sound, or that a lost blo
   the same designs and damage, partial answers' cells are written back and opened again.
 - **That no block at level 0 is sound.** Under three designs it's mended to bytes that are all zeros, and
   those unscramble to a length and spares that no record can have.
-- **That sealed records use the levels evenly, and keep their format.** Another program in tests/format/
-  worked out the blocks of ten records.
+- **That sealed records use 8 levels evenly under modulus 4.**
+- **That they keep their format.** Another program in tests/format/ worked out the blocks of ten records.
 - **That a seal catches damage.** The one in four billion isn't measured. It supposes that 32 bits of
   XXH64 behave like random ones, both as a block's check and as a record's id.
 - **That the safest of equally roomy codes is chosen.**

@@ -69,6 +69,9 @@ pub fn count_drifts(written: [u8], readings: [u8]) -> Drifts {
 // Returns the code that holds the most bytes, of those whose promise a block would break with a
 // chance of at most `max_risk`. Keep its design, since only the same one can read the cells again.
 //
+// If a modulus doesn't divide the levels, its codes are judged as if each rise had been counted
+// levels / U times, where U is the largest multiple of the modulus that's at most the levels.
+//
 // A histogram with no slips needs at least `shape.cells / max_risk` steady cells.
 pub fn choose(shape: Shape, drifts: Drifts, max_risk: F64) -> Choice fails NoChoice {
   claim if succeeds { result.risk <= max_risk and result.is_true(shape, drifts) }

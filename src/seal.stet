@@ -6,8 +6,8 @@
 // - the block's share of the record
 //
 // All that follows the check is scrambled by noise that the check picks. So any bytes use the
-// levels evenly, and a block of another record looks nothing like this one's, even if its share is
-// the same.
+// levels as random ones do, and a block of another record looks nothing like this one's, even if
+// its share is the same.
 
 import splitmix
 import xxh

@@ -128,18 +128,40 @@ test "a choice that can't be made says why" {
   expect choose(shape, Map.of_pairs([(0, u64.max_value())]), 5e-324) fails :too_few_cells
 }
 
+type Counts = Map<Int, F64>
+
+fn as_counted(drifts: Drifts) -> Counts {
+  Map.of_pairs(drifts.map((drift, count) => (Int(drift), F64(count))))
+}
+
+// The counts that the codes of one modulus are judged on.
+fn as_judged(drifts: Drifts, levels: Int, modulus: Int) -> Counts {
+  var largest = modulus
+  while largest + modulus <= levels { largest += modulus }
+
+  var counts = as_counted(drifts)
+  for drift, count in drifts {
+    if drift <= 0 { continue }
+    counts[drift] = F64(count) * F64(levels) / F64(largest)
+    counts[0] = max(counts[0] - (counts[drift] - F64(count)), 0.0)
+  }
+
+  counts
+}
+
 // Follows a block a cell at a time, keeping the chance of each number of slips so far.
 fn plain_risk(design: Design, drifts: Drifts) -> F64 {
-  total = F64(drifts.values().sum())
+  counts = as_judged(drifts, design.shape.levels, design.modulus)
+  total = counts.values().sum()
   var chances = List.filled(Int(design.promise.slips) + 1, 0.0), broken = 0.0
   chances[0] = 1.0
   for _ in 0..design.shape.cells {
     var next = List.filled(chances.size, 0.0)
-    for drift, count in drifts {
+    for drift, count in counts {
       is_promised = -Int(design.promise.down) <= drift <= design.promise.up
       for so_far, chance in chances {
         after = so_far + Int(drift != 0)
-        share = chance * F64(count) / total
+        share = chance * count / total
         if is_promised and after < next.size { next[after] += share } else { broken += share }
       }
     }
@@ -251,18 +273,18 @@ test "the chosen code loses no more blocks than it says" {
 
 // The risk for each number of promised slips up to `most`, if only the drifts from `-down` to `up`
 // are covered.
-fn plain_risks(drifts: Drifts, down: Int, up: Int, cells: Int, most: Int) -> List<F64> {
-  total = F64(drifts.values().sum())
+fn plain_risks(counts: Counts, down: Int, up: Int, cells: Int, most: Int) -> List<F64> {
+  total = counts.values().sum()
   var within = 0.0, beyond = 0.0
-  for drift, count in drifts {
+  for drift, count in counts {
     if drift < -down or drift > up {
-      beyond += F64(count) / total
+      beyond += count / total
     } else if drift != 0 {
-      within += F64(count) / total
+      within += count / total
     }
   }
 
-  steady = F64(drifts[0]) / total
+  steady = counts[0] / total
   var by_slips = List.filled(most + 1, 0.0)
   for _ in 0..cells {
     for slips in reverse 0..most + 1 {
@@ -277,20 +299,20 @@ fn plain_risks(drifts: Drifts, down: Int, up: Int, cells: Int, most: Int) -> Lis
 // Tries every modulus and every reach up to `widest`, each with the fewest slips that meet the
 // target. The test of small blocks doesn't suppose that more slips never make more room.
 fn most_room_at_fewest_slips(shape: Shape, drifts: Drifts, widest: Int, max_risk: F64) -> Int {
-  var promises = List<Promise>()
-  for down in 0..=widest {
-    for up in 0..=widest {
-      by_slips = plain_risks(drifts, down, up, shape.cells, 40)
-      if by_slips.find_where(risk => risk <= max_risk) is some(slips) {
-        promises.push(promise(u16(slips), u8(down), u8(up)))
-      }
-    }
-  }
-
-  promises.sort_by(tried => tried.slips)
   var most = 0
   for modulus in 2..=shape.levels {
-    for tried in promises {
+    counts = as_judged(drifts, shape.levels, modulus)
+    var promises = List<Promise>()
+    for down in 0..=widest {
+      for up in 0..=widest {
+        by_slips = plain_risks(counts, down, up, shape.cells, 40)
+        if by_slips.find_where(risk => risk <= max_risk) is some(slips) {
+          promises.push(promise(u16(slips), u8(down), u8(up)))
+        }
+      }
+    }
+
+    for tried in promises.sorted_by(safe => safe.slips) {
       code = Code.new(Design { shape, modulus, promise: tried }) catch _ { continue }
       most = max(most, code.capacity())
       break
@@ -333,7 +355,8 @@ test "nor is one roomier in long blocks, with many levels and wide drifts" {
     expect Code.new(choice.design).capacity() == choice.capacity
 
     Promise { slips, down, up } = choice.design.promise
-    risk = plain_risks(drifts, down, up, cells, slips)[slips]
+    counts = as_judged(drifts, levels, choice.design.modulus)
+    risk = plain_risks(counts, down, up, cells, slips)[slips]
     expect (choice.risk - risk).abs() <= 1e-7 * risk
   }
 }
@@ -410,5 +433,6 @@ test "in any heat, a code that's chosen from an even pattern keeps sealed blocks
   sealed = Code.new(choice.design).seal(List.filled(choice.capacity - 12, u8(0xff)), spares: 49)
 
   Promise { slips, down, up } = choice.design.promise
-  expect plain_risks(drifts_in(heat, sealed, levels), down, up, cells, slips)[slips] <= 2e-3
+  counts = as_counted(drifts_in(heat, sealed, levels))
+  expect plain_risks(counts, down, up, cells, slips)[slips] <= 2e-3
 }
