@@ -81,8 +81,21 @@ pub type Contents =
 
 pub type BlockState = mended(slips: Size) | rebuilt | lost
 
-// `blocks` has a state for each of the record's blocks, with its spares.
-pub data Opened { contents: Contents, blocks: List<BlockState>, drifts: Drifts }
+pub type WarningReason =
+  // The readings end before this block.
+  | missing
+
+// One of the record's blocks, counted from 0, where writing back may erase something good.
+pub data Warning { block: Size, reason: WarningReason }
+
+pub data Opened {
+  contents: Contents,
+  // A state for each of the record's blocks, with its spares.
+  blocks: List<BlockState>,
+  drifts: Drifts,
+  // The blocks to look at before writing back, in order.
+  warnings: List<Warning> = [],
+}
 
 // A block that was mended, and whose seal is right for its contents and position.
 data SoundBlock { label: Label, share: List<u8>, cells: List<u8>, slips: Size }
@@ -165,6 +178,11 @@ pub fn Code.open(self, readings: [u8], take drifts: Drifts = Map()) -> Opened
         == count_for(drifts, drift) + range_list(0, result.blocks.size)
           .sum(position => @counted_at(readings, label, result.contents, position, drift))
     }
+  }
+
+  // If there's no warning, writing back touches only cells that were read.
+  claim if succeeds and result.warnings.is_empty() {
+    result.contents.levels().size <= readings.size
   }
 
   if readings.size % @design.shape.cells != 0 { fail Unopenable.partial_block }

@@ -6,6 +6,7 @@ import ./records { log_cells, meter }
 // Opens the first `count` cells of the memory, and writes back as README.md shows.
 fn after_writing_back(code: Code, memory: [u8], count: Size) -> List<u8> {
   opened = code.open(memory[..count])
+  if not opened.warnings.is_empty() { return memory }
   cells = match opened.contents {
     :whole(_, written) | :partial(_, _, written) => written
   }

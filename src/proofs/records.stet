@@ -111,6 +111,13 @@ spec fn SoundBlock.is_part_of(self, position: Int, bytes: [u8], cells: [u8]) -> 
     }
 }
 
+// The levels that either answer gives to write back.
+spec fn Contents.levels(self) -> [u8] {
+  match self {
+    :whole(_, cells) | :partial(_, _, cells) => cells
+  }
+}
+
 // Whether a partial answer has the right levels for the block at this position.
 spec fn Code.is_written_back(
   self,
