@@ -28,6 +28,7 @@
 10. Each mended block's cells come back exactly as they were written, in either answer.
 11. Writing a partial answer's cells back loses nothing: opening them gives the same record, with at
     least the bytes that I had.
+12. If an answer lists no block, writing its cells back touches only cells that I read.
 
 ## Other rules
 - Of codes that hold the same number of bytes, the one with the lowest risk is chosen.

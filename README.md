@@ -37,7 +37,7 @@ fn main() {
 | `code.encode(bytes)` | Returns the levels of as many blocks as are needed. Zeros fill up the last one. |
 | `code.mend(readings, drifts)` | Returns the bytes, the repaired levels and the updated histogram. If a block is beyond repair, it fails and says which. Mend a block at a time to save the others. |
 | `code.seal(bytes, spares)` | Returns the levels of a sealed record: its data blocks, and then its spares. |
-| `code.open(readings, drifts)` | Returns a sealed record, whole or in part, with levels to write back, each block's state and the updated histogram. |
+| `code.open(readings, drifts)` | Returns a sealed record, whole or in part, with levels to write back, warnings about doing so, each block's state and the updated histogram. |
 
 demo/main.stet is a longer example.
 
@@ -60,19 +60,23 @@ fn main() {
   cells[480..720].fill(0)  // And block 2 is wiped.
 
   opened = code.open(cells)
-  match opened.contents {
+  fresh = match opened.contents {
     :whole(bytes, written) => {
       Console.print("all {bytes.size} bytes")  // all 192 bytes
-      cells = written  // Write these again, before more blocks are lost.
+      written
     }
     :partial(length, pieces, left) => {
       for piece in pieces {
         Console.print("{piece.bytes.size} of {length} bytes, at {piece.offset}")
       }
 
-      cells = left  // Write these again too, so that slips don't pile up in the survivors.
+      left
     }
   }
+
+  // Write either answer's cells back, so that slips don't pile up, unless that may erase something.
+  if opened.warnings.is_empty() { cells[..fresh.size].copy_from(fresh) }
+  for warning in opened.warnings { Console.print("look at block {warning.block}: {warning.reason}") }
 
   Console.print("{opened.blocks[..4]}")  // [mended(1), rebuilt, rebuilt, mended(0)]
   Console.print("{opened.drifts.get(2) else 0} rise by two")  // 1 rise by two
@@ -110,6 +114,12 @@ Their limits are these:
 - **An older record can show through a newer one that has no sound block.** If the older one's blocks
   lie behind, it's opened instead, and may even be whole. Put a sequence number in your bytes if you have
   to know.
+
+### Before you write back
+Either answer's `warnings` list the record's blocks that you should look at first, in order, each with its
+reason. Write back only if the list is empty. Otherwise keep the answer's bytes, and go by the reason:
+- **`missing`: the readings end before this block,** so it may be healthy. Read as many blocks as
+  `opened.blocks` has, and open them again. If the memory ends there, seal the bytes again where they fit.
 
 ## Before you rely on it
 - **Keep the design.** The cells don't store it, and only the same design can read them. For plain
@@ -199,6 +209,8 @@ that a block which slipped within the promise is found sound, or that a lost blo
   levels. That those are the ones that were written is only tested.
 - **Opening those cells again follows the same record, and keeps every mended block and every byte,** if
   the mended blocks have the right checks and no block at level 0 is sound. Those two are only tested.
+- **The warnings list just the blocks that it says above, in order.** If there are none, the answer has no
+  more cells than were read.
 - **`open`'s counts grow by just the drifts of the blocks that are counted above,** between the readings
   and the mended or rebuilt levels.
 

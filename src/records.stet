@@ -109,6 +109,8 @@ type Finding = kept(SoundBlock) | unsound | foreign | missing
 // The answer is whole if no more blocks are lost than there are spares, and otherwise partial.
 // Either adds the drifts of its mended blocks to `drifts`, and those of each rebuilt block that was
 // there to be read and doesn't look overwritten.
+//
+// Write the answer's cells back only if it has no warnings.
 pub fn Code.open(self, readings: [u8], take drifts: Drifts = Map()) -> Opened
     fails Unopenable | CountOverflow {
   spec size = @design.shape.cells
@@ -180,6 +182,10 @@ pub fn Code.open(self, readings: [u8], take drifts: Drifts = Map()) -> Opened
     }
   }
 
+  claim if succeeds {
+    @are_warnings_for(readings, result.blocks.size, result.warnings)
+  }
+
   // If there's no warning, writing back touches only cells that were read.
   claim if succeeds and result.warnings.is_empty() {
     result.contents.levels().size <= readings.size
@@ -211,7 +217,27 @@ pub fn Code.open(self, readings: [u8], take drifts: Drifts = Map()) -> Opened
     add_drifts(edit counts, written, readings.chunk(position, @design.shape.cells))
   }
 
-  Opened { contents, blocks, drifts: counts }
+  Opened { contents, blocks, drifts: counts, warnings: @warnings_for(readings, findings) }
+}
+
+fn Code.warnings_for(self, readings: [u8], findings: [Finding]) -> List<Warning> {
+  proved require every block, finding in findings {
+    (finding is :missing) == @is_due(readings, block, :missing)
+  }
+
+  claim never panics
+  claim @are_warnings_for(readings, findings.size, result)
+  claim if result.is_empty() { findings.size * @design.shape.cells <= readings.size }
+
+  var warnings = List<Warning>()
+  for block, finding in findings {
+    invariant @are_warnings_for(readings, block, warnings)
+    invariant if warnings.is_empty() { block <= readings.size / @design.shape.cells }
+
+    if finding is :missing { warnings.push(Warning { block, reason: :missing }) }
+  }
+
+  warnings
 }
 
 // Returns the first sound block's label, and a finding for each block of its record.

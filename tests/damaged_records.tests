@@ -2,7 +2,7 @@
 // say.
 
 import random
-import slips { BlockState, Code, Drifts, Opened, Piece, Shape, Unopenable }
+import slips { BlockState, Code, Drifts, Opened, Piece, Shape, Unopenable, Warning }
 import ./records { code_for }
 
 type Fate = intact | slipped | too_many_slips | wild_cells | wiped | misplaced | foreign
@@ -75,12 +75,28 @@ fn expected_answer(code: Code, record: Record, other: Record, readings: [u8]) ->
     }
   }
 
+  warnings = expected_warnings(code, record, readings)
   if is_whole {
-    Opened { contents: :whole(record.bytes, record.cells), blocks: states, drifts }
+    Opened { contents: :whole(record.bytes, record.cells), blocks: states, drifts, warnings }
   } else {
     cells = expected_cells(code, record, other, readings)
-    Opened { contents: :partial(record.bytes.size, pieces, cells), blocks: states, drifts }
+    Opened {
+      contents: :partial(record.bytes.size, pieces, cells),
+      blocks: states,
+      drifts,
+      warnings,
+    }
   }
+}
+
+fn expected_warnings(code: Code, record: Record, readings: [u8]) -> List<Warning> {
+  size = code.design.shape.cells
+  var warnings = List<Warning>()
+  for block in 0..record.cells.size / size {
+    if block * size >= readings.size { warnings.push(Warning { block, reason: :missing }) }
+  }
+
+  warnings
 }
 
 // A partial answer's cells.

@@ -1,5 +1,5 @@
 import slips { BlockState, Contents, CountOverflow, Drifts, Opened, Piece, Unopenable }
-import ./records { code_for, counting, fall, intact, log_cells, meter, piece_of, steady }
+import ./records { code_for, counting, fall, intact, log_cells, meter, missing, piece_of, steady }
 
 fn whole_log() -> Contents { :whole(counting(200), log_cells()) }
 
@@ -13,6 +13,7 @@ test "spares that are missing from the readings are rebuilt" {
     contents: whole_log(),
     blocks: [intact, intact, intact, intact, :rebuilt, :rebuilt],
     drifts: steady(960),
+    warnings: missing([4, 5]),
   }
 }
 

@@ -1,6 +1,6 @@
 // What the tests of sealed records share.
 
-import slips { BlockState, Code, Design, Drifts, Piece, Promise, Shape }
+import slips { BlockState, Code, Design, Drifts, Piece, Promise, Shape, Warning }
 
 pub fn code_for(levels: Int, cells: Int, modulus: Int, slips: Int, down: Int, up: Int) -> Code {
   promise = Promise { slips: u16(slips), down: u8(down), up: u8(up) }
@@ -21,6 +21,10 @@ pub fn steady(count: u64) -> Drifts { Map.of_pairs([(0, count)]) }
 
 pub fn piece_of(bytes: [u8], from: Size, to: Size) -> Piece {
   Piece { offset: from, bytes: bytes[from..to] }
+}
+
+pub fn missing(blocks: [Size]) -> List<Warning> {
+  blocks.map(block => Warning { block, reason: :missing })
 }
 
 // Lowers the first `count` cells of a block that can fall that far.

@@ -1,7 +1,7 @@
 // The blocks that I should look at before writing back.
 
 import slips { Code }
-import ./records { log_cells, meter }
+import ./records { log_cells, meter, missing }
 
 // Opens the first `count` cells of the memory, and writes back as README.md shows.
 fn after_writing_back(code: Code, memory: [u8], count: Size) -> List<u8> {
@@ -16,4 +16,19 @@ fn after_writing_back(code: Code, memory: [u8], count: Size) -> List<u8> {
 
 test "a short read doesn't cost me the rest of a healthy record" {
   expect after_writing_back(meter(), log_cells(), count: 720) == log_cells()
+}
+
+test "either answer lists the blocks that are missing from the readings" {
+  partial = meter().open(log_cells()[..720])
+  expect partial.contents is :partial(_, _, _) and partial.warnings == missing([3, 4, 5])
+
+  whole = meter().open(log_cells()[..960])
+  expect whole.contents is :whole(_, _) and whole.warnings == missing([4, 5])
+}
+
+test "blocks that were read aren't listed, even if they're wiped" {
+  expect meter().open(log_cells()).warnings == []
+
+  wiped = meter().open(concat([log_cells()[..720], [0; 720]]))
+  expect wiped.contents is :partial(_, _, _) and wiped.warnings == []
 }

@@ -2,7 +2,7 @@
 
 import random
 import slips { Drifts, Opened, Piece, Unopenable }
-import ./records { code_for, counting, fall, intact, log_cells, meter, piece_of, steady }
+import ./records { code_for, counting, fall, intact, log_cells, meter, missing, piece_of, steady }
 
 fn with_falls(steady: u64, falls: u64) -> Drifts { Map.of_pairs([(0, steady), (-1, falls)]) }
 
@@ -59,6 +59,7 @@ test "missing blocks are at level 0" {
     contents: :partial(200, pieces_of(counting(200), [0, 1, 2]), cells),
     blocks: [intact, :mended(3), intact, :lost, :lost, :lost],
     drifts: with_falls(717, 3),
+    warnings: missing([3, 4, 5]),
   }
 }
 

@@ -111,6 +111,30 @@ spec fn SoundBlock.is_part_of(self, position: Int, bytes: [u8], cells: [u8]) -> 
     }
 }
 
+// Whether this is a reason to look at a block before writing back.
+spec fn Code.is_due(self, readings: [u8], block: Int, reason: WarningReason) -> Bool {
+  match reason {
+    :missing => block >= readings.size / @design.shape.cells
+  }
+}
+
+// Whether these are all the warnings that are due for the first `count` blocks, and no others, in
+// order.
+spec fn Code.are_warnings_for(self, readings: [u8], count: Int, warnings: [Warning]) -> Bool {
+  (every j, warning in warnings {
+    warning.block < count
+      and @is_due(readings, warning.block, warning.reason)
+      and every i in 0..j { warnings[i].block < warning.block }
+  })
+    and every block in 0..count {
+      every reason: WarningReason {
+        if @is_due(readings, block, reason) {
+          any warning in warnings { warning.block == block and warning.reason == reason }
+        }
+      }
+    }
+}
+
 // The levels that either answer gives to write back.
 spec fn Contents.levels(self) -> [u8] {
   match self {
