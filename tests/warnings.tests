@@ -1,7 +1,7 @@
 // The blocks that I should look at before writing back.
 
 import slips { Code }
-import ./records { log_cells, meter, missing }
+import ./records { fall, log_cells, meter, missing }
 
 // Opens the first `count` cells of the memory, and writes back as README.md shows.
 fn after_writing_back(code: Code, memory: [u8], count: Size) -> List<u8> {
@@ -31,4 +31,17 @@ test "blocks that were read aren't listed, even if they're wiped" {
 
   wiped = meter().open(concat([log_cells()[..720], [0; 720]]))
   expect wiped.contents is :partial(_, _, _) and wiped.warnings == []
+}
+
+// Two small records side by side, over the start of the log.
+fn reused_log(world_spares: Int) -> List<u8> {
+  small = concat([meter().seal("hello", spares: 0), meter().seal("world", world_spares)])
+  concat([small, log_cells()[small.size..]])
+}
+
+test "an old record that shows through doesn't cost me a healthy neighbor" {
+  var memory = reused_log(world_spares: 0)
+  fall(edit memory, block: 0, count: 12)
+  after = after_writing_back(meter(), memory, count: 1440)
+  expect after[240..480] == meter().seal("world", spares: 0)
 }
