@@ -191,6 +191,17 @@ pub fn Code.open(self, readings: [u8], take drifts: Drifts = Map()) -> Opened
     result.contents.levels().size <= readings.size
   }
 
+  // Nor does it cover a sound block of a record that starts further on, unless that block's seal
+  // happens to be right where it lies too.
+  claim if succeeds and result.warnings.is_empty() {
+    every position in 0..result.blocks.size {
+      every start in 1..=position {
+        @sound_block(@block(readings, position), u8(position - start)) is none
+          or @sound_at(readings, position) is not none
+      }
+    }
+  }
+
   if readings.size % @design.shape.cells != 0 { fail Unopenable.partial_block }
   (label, findings) = @find_record(readings) else fail Unopenable.no_sound_block
 

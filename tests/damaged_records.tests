@@ -227,6 +227,49 @@ test "writing a partial answer's cells back loses nothing" (seed: u32) {
   }
 }
 
+// This asks only that no harm is done, however the records lie and however much of them is read.
+test "writing back with no warning spares unread cells, and records that start further on" (
+  seed: u32,
+) {
+  var rng = random.new(seed)
+  code = any_code(edit rng)
+  size = code.design.shape.cells
+  promise = code.design.promise
+  share = code.capacity() - 12
+  for _ in 0..10 {
+    // Each record is written over the earlier ones, and the first starts at block 0.
+    var memory = List.filled(12 * size, u8(0)), placed = List<(Int, Record)>()
+    for i in 0..rng.between(2, 4) {
+      start = if i == 0 { 0 } else { rng.below(6) * size }
+      record = Record.new(code, rng.bytes(rng.below(3 * share)), spares: rng.below(4))
+      memory[start..start + record.cells.size].copy_from(record.cells)
+      placed.push((start, record))
+    }
+
+    for position in 0..12 {
+      count = if rng.chance(0.2) { size } else { rng.below(Int(promise.slips) + 1) }
+      move_cells(edit memory.chunk(position, size), count, promise.down, promise.up, edit rng)
+    }
+
+    readings = memory[..rng.between(1, 12) * size]
+    opened = code.open(readings) catch Unopenable.no_sound_block { continue }
+    if not opened.warnings.is_empty() { continue }
+    cells = match opened.contents {
+      :whole(_, written) | :partial(_, _, written) => written
+    }
+
+    expect cells.size <= readings.size
+    after = concat([cells, memory[cells.size..]])
+    for (start, record) in placed.filter(((start, _)) => start > 0) {
+      for position in 0..record.cells.size / size {
+        if is_sound_for(code, record, memory[start..], position) {
+          expect is_sound_for(code, record, after[start..], position)
+        }
+      }
+    }
+  }
+}
+
 test "a record of 255 blocks survives the loss of as many as it has spares, and no more" {
   spares = each(1, 2, 127, 253, 254)
   code = code_for(8, 60, 2, slips: 1, down: 1, up: 0)
