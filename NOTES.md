@@ -28,7 +28,9 @@
 10. Each mended block's cells come back exactly as they were written, in either answer.
 11. Writing a partial answer's cells back loses nothing: opening them gives the same record, with at
     least the bytes that I had.
-12. If an answer lists no block, writing its cells back touches only cells that I read.
+12. If an answer lists no block, writing its cells back touches only cells that I read, and erases no
+    sound block of a record that starts further on. Rule 7's exception applies, since a block isn't
+    listed if its seal happens to be right where it lies too.
 
 ## Other rules
 - Of codes that hold the same number of bytes, the one with the lowest risk is chosen.

@@ -117,9 +117,19 @@ Their limits are these:
 
 ### Before you write back
 Either answer's `warnings` list the record's blocks that you should look at first, in order, each with its
-reason. Write back only if the list is empty. Otherwise keep the answer's bytes, and go by the reason:
+reason. If the list is empty, writing back touches only cells that you read, and erases no sound block of
+a record that starts further on. Otherwise write back at most the blocks that are `mended`, and go by the
+reason:
 - **`missing`: the readings end before this block,** so it may be healthy. Read as many blocks as
   `opened.blocks` has, and open them again. If the memory ends there, seal the bytes again where they fit.
+- **`sound_earlier`: the block is unsound where it lies, but would be sound at an earlier position,** as
+  a block of a record that starts further on would be. The record that was opened may be an old one that
+  shows through. Open the readings from block 1, then from block 2, and so on up to this one. If that
+  finds a record that you want, move one of the two before you write back. If not, go ahead.
+
+**A worn block, a plain block or other data isn't noticed, and writing back erases it.** Other data includes
+a record under another design, or one that starts partway through a block. Nor is a block listed if it's
+sound where it lies, as an older record's is, and as a neighbor's is by a chance of one in four billion.
 
 ## Before you rely on it
 - **Keep the design.** The cells don't store it, and only the same design can read them. For plain
@@ -210,7 +220,8 @@ that a block which slipped within the promise is found sound, or that a lost blo
 - **Opening those cells again follows the same record, and keeps every mended block and every byte,** if
   the mended blocks have the right checks and no block at level 0 is sound. Those two are only tested.
 - **The warnings list just the blocks that it says above, in order.** If there are none, the answer has no
-  more cells than were read.
+  more cells than were read, and each of its blocks that would be found sound for a record that starts
+  further on is found sound where it lies too.
 - **`open`'s counts grow by just the drifts of the blocks that are counted above,** between the readings
   and the mended or rebuilt levels.
 
@@ -230,9 +241,11 @@ that a block which slipped within the promise is found sound, or that a lost blo
 - **That the format is stable.** A separate program in tests/format/ worked out the levels for 444
   designs, which cover every field, every number of levels and each design on this page.
 - **That a sealed record comes back.** Rebuilding is tested on every choice of lost blocks among up to 10,
-  and on some among 255, up to the largest blocks. Whole answers, partial ones and counts are compared
-  with a model, under eight designs, with blocks that are worn, wiped, moved, missing or foreign. Under
-  the same designs and damage, partial answers' cells are written back and opened again.
+  and on some among 255, up to the largest blocks. Whole answers, partial ones, warnings and counts are
+  compared with a model, under eight designs, with blocks that are worn, wiped, moved, missing or foreign.
+  Under the same designs and damage, partial answers' cells are written back and opened again.
+- **That a neighbor's block is found sound if it slipped within the promise,** and so is listed. Under
+  those designs, overlapping records are opened and written back, and have to keep every such block.
 - **That no block at level 0 is sound.** Under three designs it's mended to bytes that are all zeros, and
   those unscramble to a length and spares that no record can have.
 - **That sealed records use 8 levels evenly under modulus 4.**
@@ -262,3 +275,6 @@ A block with more than 64 slips takes a slower search. The worst case that was t
 Rebuilding takes time in proportion to a record's bytes times its lost blocks, and sealing to its bytes
 times its spares. The worst case, 127 spares among 255 blocks of 65,535 bytes, is sealed and rebuilt in
 under a second by slow/half_lost.stet, under a code with no checks.
+
+An unsound block that could be mended is hashed once for each earlier position, to see if it needs a
+warning. With 254 such blocks of 65,535 bytes, that adds about a tenth of a second.

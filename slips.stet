@@ -21,7 +21,8 @@ import ./src/packing
 import ./src/pieces { piece, piece_is_added }
 import ./src/radix { are_below }
 import ./src/seal {
-  Label, Unsealed, data_blocks_for, is_sealed, max_blocks, seal_size, sealed, unsealed,
+  Label, Unsealed, data_blocks_for, is_sealed, is_sealed_before, max_blocks, seal_size, sealed,
+  unsealed,
 }
 import ./src/spares as rebuilding { fill_in }
 

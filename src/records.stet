@@ -84,6 +84,9 @@ pub type BlockState = mended(slips: Size) | rebuilt | lost
 pub type WarningReason =
   // The readings end before this block.
   | missing
+  // The block is unsound where it lies, but would be sound at an earlier position, as a block of a
+  // record that starts further on would be.
+  | sound_earlier
 
 // One of the record's blocks, counted from 0, where writing back may erase something good.
 pub data Warning { block: Size, reason: WarningReason }
@@ -100,8 +103,9 @@ pub data Opened {
 // A block that was mended, and whose seal is right for its contents and position.
 data SoundBlock { label: Label, share: List<u8>, cells: List<u8>, slips: Size }
 
-// What the readings have where one of the record's blocks should be. All but the first are lost.
-type Finding = kept(SoundBlock) | unsound | foreign | missing
+// What the readings have where one of the record's blocks should be. All but the first are lost. An
+// unsound block has the bytes that it was mended to, which are empty if it couldn't be mended.
+type Finding = kept(SoundBlock) | unsound(bytes: List<u8>) | foreign | missing
 
 // Opens the record that `readings` starts with, which is the one that its first sound block was
 // sealed for. Blocks past that record's end are ignored.
@@ -209,7 +213,7 @@ pub fn Code.open(self, readings: [u8], take drifts: Drifts = Map()) -> Opened
   contents = if is_whole { @rebuild(label, findings) } else { @salvage(readings, label, findings) }
   blocks = findings.map(finding => match finding {
     :kept(block) => BlockState.mended(block.slips)
-    :unsound | :foreign | :missing => if is_whole { :rebuilt } else { :lost }
+    :unsound(_) | :foreign | :missing => if is_whole { :rebuilt } else { :lost }
   })
 
   var counts = drifts
@@ -232,9 +236,8 @@ pub fn Code.open(self, readings: [u8], take drifts: Drifts = Map()) -> Opened
 }
 
 fn Code.warnings_for(self, readings: [u8], findings: [Finding]) -> List<Warning> {
-  proved require every block, finding in findings {
-    (finding is :missing) == @is_due(readings, block, :missing)
-  }
+  proved require findings.size <= max_blocks
+  proved require every position, finding in findings { @is_read_at(readings, position, finding) }
 
   claim never panics
   claim @are_warnings_for(readings, findings.size, result)
@@ -245,10 +248,22 @@ fn Code.warnings_for(self, readings: [u8], findings: [Finding]) -> List<Warning>
     invariant @are_warnings_for(readings, block, warnings)
     invariant if warnings.is_empty() { block <= readings.size / @design.shape.cells }
 
-    if finding is :missing { warnings.push(Warning { block, reason: :missing }) }
+    due = warning_reason(finding, u8(block))
+    prove (due == :missing) == @is_due(readings, block, :missing)
+    prove (due == :sound_earlier) == @is_due(readings, block, :sound_earlier)
+    reason = due else continue
+    warnings.push(Warning { block, reason })
   }
 
   warnings
+}
+
+fn warning_reason(finding: Finding, position: u8) -> WarningReason? {
+  match finding {
+    :missing => :missing
+    :unsound(bytes) if is_sealed_before(bytes, position) => :sound_earlier
+    :kept(_) | :unsound(_) | :foreign => none
+  }
 }
 
 // Returns the first sound block's label, and a finding for each block of its record.
@@ -264,17 +279,18 @@ fn Code.find_record(self, readings: [u8]) -> (Label, List<Finding>)? {
   var findings = List<Finding>()
   for position in 0..min(readings.size / @design.shape.cells, max_blocks) {
     invariant @first_label(readings, 0) == @first_label(readings, position)
-    invariant every at, finding in findings { finding is :unsound and @is_unsound_at(readings, at) }
-
-    first = @sound_block(readings.chunk(position, @design.shape.cells), u8(position)) else {
-      findings.push(:unsound)
-      continue
+    invariant every at, finding in findings {
+      finding is :unsound(_) and @is_read_at(readings, at, finding)
     }
 
+    findings.push(@examine(readings.chunk(position, @design.shape.cells), u8(position)))
+    prove every at, finding in findings { @is_read_at(readings, at, finding) }
+    :kept(first) = findings[position] else continue
     label = first.label
-    findings.push(:kept(first))
+    prove every at, finding in findings { @is_found_at(readings, label, at, finding) }
     for later in position + 1..label.blocks(@share_size()) {
-      invariant findings.size == later
+      invariant findings.size == later and @are_found(readings, label, findings)
+      invariant every finding in findings { @fits(label, finding) }
 
       findings.push(@find_block(readings, u8(later), label))
     }
@@ -286,15 +302,27 @@ fn Code.find_record(self, readings: [u8]) -> (Label, List<Finding>)? {
 }
 
 fn Code.find_block(self, readings: [u8], position: u8, label: Label) -> Finding {
+  proved require position < max_blocks
+  claim @is_found_at(readings, label, position, result) and @fits(label, result)
+
   if position >= readings.size / @design.shape.cells { return :missing }
-  block = @sound_block(readings.chunk(position, @design.shape.cells), position) else return :unsound
-  if block.label == label { :kept(block) } else { :foreign }
+  finding = @examine(readings.chunk(position, @design.shape.cells), position)
+  if finding is :kept(block) and block.label != label { :foreign } else { finding }
 }
 
 fn Code.sound_block(self, block: [u8], position: u8) -> SoundBlock? {
   proved require block.size == @design.shape.cells
+
+  :kept(found) = @examine(block, position) else return none
+  found
+}
+
+// Finds a block to be unsound, or else keeps it, whichever record it was sealed for.
+fn Code.examine(self, block: [u8], position: u8) -> Finding {
+  proved require block.size == @design.shape.cells
   claim never panics
-  claim if result is some(found) {
+  claim result is :kept(_) | :unsound(_)
+  claim if result is :kept(found) {
     found.share.size == @share_size()
       and found.label.has(position, found.share.size)
       and @design.allows(found.cells, block)
@@ -307,7 +335,7 @@ fn Code.sound_block(self, block: [u8], position: u8) -> SoundBlock? {
   // A sealed block that hasn't slipped is always sound.
   claim every wanted: Unsealed {
     if @bch.is_codeword(block) and @holds_sealed(block, wanted.label, position, wanted.share) {
-      result is some(found) and found.label == wanted.label and found.share == wanted.share
+      result is :kept(found) and found.label == wanted.label and found.share == wanted.share
     }
   }
 
@@ -318,7 +346,7 @@ fn Code.sound_block(self, block: [u8], position: u8) -> SoundBlock? {
     }
   }
 
-  mended = @mend(block) catch _ { return none }
+  mended = @mend(block) catch _ { return :unsound([]) }
   prove every bytes: List<u8> {
     if mended.cells == block and @holds(block, bytes, 1) and bytes.size == @capacity() {
       bytes == mended.bytes
@@ -327,8 +355,8 @@ fn Code.sound_block(self, block: [u8], position: u8) -> SoundBlock? {
     cells_fix_bytes(self, block, bytes, mended.bytes, 1)
   }
 
-  Unsealed { label, share } = try unsealed(mended.bytes, position)
-  SoundBlock { label, share, cells: mended.cells, slips: count_changed(mended.cells, block) }
+  Unsealed { label, share } = unsealed(mended.bytes, position) else return :unsound(mended.bytes)
+  :kept(SoundBlock { label, share, cells: mended.cells, slips: count_changed(mended.cells, block) })
 }
 
 fn Code.rebuild(self, label: Label, findings: [Finding]) -> Contents {
@@ -450,10 +478,10 @@ fn Code.cells_to_write_back(self, readings: [u8], label: Label, findings: [Findi
     match finding {
       :kept(block) => cells.extend(block.cells)
       :missing => cells.grow_by(size, 0)
-      :unsound if position < first_kept => {
+      :unsound(_) if position < first_kept => {
         cells.extend(@leading_cells(readings.chunk(position, size), u8(position), label))
       }
-      :unsound | :foreign => {
+      :unsound(_) | :foreign => {
         cells.extend(@within_range(readings.chunk(position, size), @top_level()))
       }
     }
@@ -503,7 +531,7 @@ fn Code.counted_levels(
   match finding {
     :kept(block) => block.cells
     :foreign | :missing => none
-    :unsound => {
+    :unsound(_) => {
       :whole(_, cells) = contents else return none
       written = cells.chunk(position, @design.shape.cells)
       if looks_overwritten(written, readings.chunk(position, written.size)) {

@@ -120,13 +120,52 @@ pub fn unsealed(take block: List<u8>, position: u8) -> Unsealed? {
   if hash(block) != check { return none }
   prove is_scrambled(old block, block)
 
-  sizes = Int(block.load_le32(8))
-  label = Label { id: block.load_le32(4), length: sizes % (1 << 24), spares: u8(sizes >> 24) }
+  label = label_in(block)
 
   // A check can be right by chance, on a label that no record has.
   if not label.has(position, block.size - seal_size) { return none }
   prove is_laid_out(block, label, position, block[seal_size..])
   Unsealed { label, share: block[seal_size..] }
+}
+
+// Whether these bytes were sealed at some position before this one. It unscrambles them only once.
+pub fn is_sealed_before(take block: List<u8>, position: u8) -> Bool {
+  claim never panics
+  claim result == any earlier in 0..position { unsealed(old block, u8(earlier)) is not none }
+
+  if block.size <= seal_size { return false }
+
+  check = block.load_le32(0)
+  scramble(edit block[check_size..], check)
+  label = label_in(block)
+  spec unscrambled = block
+  for earlier in 0..position {
+    invariant block.size == unscrambled.size and block[check_size..] == unscrambled[check_size..]
+    invariant every tried in 0..earlier { unsealed(old block, u8(tried)) is none }
+
+    block.store_le32(0, earlier)
+    prove every plain: List<u8> {
+      if is_scrambled(old block, plain) and plain.load_le32(0) == earlier { block == plain }
+    }
+
+    prove if hash(block) == check {
+      is_scrambled(old block, block) and is_laid_out(block, label, earlier, block[seal_size..])
+    }
+
+    if label.has(earlier, block.size - seal_size) and hash(block) == check {
+      spec found = Unsealed { label, share: block[seal_size..] }
+      prove is_sealed(old block, found.label, earlier, found.share)
+      prove unsealed(old block, earlier) == found
+      return true
+    }
+  }
+
+  false
+}
+
+fn label_in(plain: [u8]) -> Label {
+  sizes = Int(plain.load_le32(8))
+  Label { id: plain.load_le32(4), length: sizes % (1 << 24), spares: u8(sizes >> 24) }
 }
 
 // A CRC wouldn't do. All records of one length that end with their own CRC would get the same id.

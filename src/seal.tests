@@ -13,6 +13,7 @@ test "a block unseals at its own position, and at no other" (id: u32, seed: u32)
   for tried in 0..256 {
     expect unsealed(block, u8(tried))
       == if tried == position { Unsealed { label: longest, share } } else { none }
+    expect is_sealed_before(block, u8(tried)) == (position < tried)
   }
 }
 
@@ -41,13 +42,14 @@ test "a block with a right check is refused if no record could have it" {
   expect unsealed(sealed(Label { ..label, spares: 156 }, 0, [0; 10]), 0) is none
   expect unsealed(sealed(label, 0, []), 0) is none
   expect unsealed([], 0) is none
+  expect is_sealed_before(sealed(label, 104, [0; 10]), 254)
+  expect not is_sealed_before(sealed(label, 105, [0; 10]), 254)
 }
 
 test "zeros unscramble to a label that no record has, even with the largest blocks" {
   var block = List.filled(each(seal_size + 1, 65_535), u8(0))
   scramble(edit block[check_size..], check: 0)
-  sizes = Int(block.load_le32(8))
-  found = Label { id: 0, length: sizes % (1 << 24), spares: u8(sizes >> 24) }
+  found = label_in(block)
   expect found.length == 2_140_217 and found.spares == 226
   expect found.blocks(65_535 - seal_size) > max_blocks
 }

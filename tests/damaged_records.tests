@@ -75,7 +75,7 @@ fn expected_answer(code: Code, record: Record, other: Record, readings: [u8]) ->
     }
   }
 
-  warnings = expected_warnings(code, record, readings)
+  warnings = expected_warnings(code, record, other, readings)
   if is_whole {
     Opened { contents: :whole(record.bytes, record.cells), blocks: states, drifts, warnings }
   } else {
@@ -89,11 +89,26 @@ fn expected_answer(code: Code, record: Record, other: Record, readings: [u8]) ->
   }
 }
 
-fn expected_warnings(code: Code, record: Record, readings: [u8]) -> List<Warning> {
+fn expected_warnings(code: Code, record: Record, other: Record, readings: [u8]) -> List<Warning> {
   size = code.design.shape.cells
   var warnings = List<Warning>()
   for block in 0..record.cells.size / size {
-    if block * size >= readings.size { warnings.push(Warning { block, reason: :missing }) }
+    found = readings.slice(block * size, block * size + size) else {
+      warnings.push(Warning { block, reason: :missing })
+      continue
+    }
+
+    // The first position at which it's within the promise of either record's block.
+    sealed_at = [record, other]
+      .filter_map(
+        source => source.cells.chunks(size)
+          .list()
+          .find_where(written => is_within_promise(code, written, found))
+      )
+      .min()
+    if sealed_at is some(position) and position < block {
+      warnings.push(Warning { block, reason: :sound_earlier })
+    }
   }
 
   warnings

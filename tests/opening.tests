@@ -1,4 +1,4 @@
-import slips { BlockState, Contents, CountOverflow, Drifts, Opened, Piece, Unopenable }
+import slips { BlockState, Contents, CountOverflow, Drifts, Opened, Piece, Unopenable, Warning }
 import ./records { code_for, counting, fall, intact, log_cells, meter, missing, piece_of, steady }
 
 fn whole_log() -> Contents { :whole(counting(200), log_cells()) }
@@ -91,6 +91,7 @@ test "blocks that change places are rebuilt" {
     contents: whole_log(),
     blocks: [intact, :rebuilt, :rebuilt, intact, intact, intact],
     drifts: steady(960),
+    warnings: [Warning { block: 2, reason: :sound_earlier }],
   }
 }
 

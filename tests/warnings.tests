@@ -1,7 +1,7 @@
 // The blocks that I should look at before writing back.
 
-import slips { Code }
-import ./records { fall, log_cells, meter, missing }
+import slips { Code, Contents, Warning }
+import ./records { counting, fall, intact, log_cells, meter, missing, piece_of, steady }
 
 // Opens the first `count` cells of the memory, and writes back as README.md shows.
 fn after_writing_back(code: Code, memory: [u8], count: Size) -> List<u8> {
@@ -44,4 +44,60 @@ test "an old record that shows through doesn't cost me a healthy neighbor" {
   fall(edit memory, block: 0, count: 12)
   after = after_writing_back(meter(), memory, count: 1440)
   expect after[240..480] == meter().seal("world", spares: 0)
+}
+
+fn sound_earlier(block: Size) -> Warning { Warning { block, reason: :sound_earlier } }
+
+test "a neighbor past the record's end isn't listed" {
+  opened = meter().open(reused_log(world_spares: 0))
+  expect opened.contents is :whole(bytes, _) and bytes == "hello".bytes
+  expect opened.warnings == []
+}
+
+test "a neighbor inside a record that shows through is listed, even if it has slipped" {
+  var memory = reused_log(world_spares: 0)
+  fall(edit memory, block: 0, count: 12)
+  fall(edit memory, block: 1, count: each(0, 11))
+  opened = meter().open(memory)
+  expect opened.contents == :whole(counting(200), log_cells())
+  expect opened.blocks == [:rebuilt, :rebuilt, intact, intact, intact, intact]
+  expect opened.drifts == steady(960) and opened.warnings == [sound_earlier(1)]
+}
+
+test "a worn neighbor's spare is listed, before the blocks that are missing" {
+  var memory = reused_log(world_spares: 1)
+  fall(edit memory, block: 0, count: 12)
+  fall(edit memory, block: 1, count: 12)
+  opened = meter().open(memory)
+  expect opened.contents == :partial(200, [piece_of(counting(200), 186, 200)], memory)
+  expect opened.warnings == [sound_earlier(2)]
+  expect meter().open(memory[..960]).warnings == [sound_earlier(2)] + missing([4, 5])
+}
+
+test "an older record's blocks aren't listed if they're in their own places" {
+  bytes = concat([[0xff], counting(200)[1..]])
+  written = meter().seal(bytes, spares: 2)
+  opened = meter().open(concat([written[..960], log_cells()[960..]]))
+  expect opened.contents == :whole(bytes, written) and opened.warnings == []
+}
+
+test "of two blocks that change places, only the one that moved further on is listed" {
+  log = log_cells()
+  opened = meter().open(concat([log[..240], log[480..720], log[240..480], log[720..]]))
+  expect opened.contents == :whole(counting(200), log) and opened.warnings == [sound_earlier(2)]
+}
+
+test "a worn block, a plain block and other data aren't noticed" {
+  var worn = meter().seal("world", spares: 0)
+  fall(edit worn, block: 0, count: 12)
+  var memory = log_cells()
+  memory[240..480].copy_from(each(worn, meter().encode("world"), counting(240)))
+  expect after_writing_back(meter(), memory, count: 1440) == log_cells()
+}
+
+test "the last of 255 blocks is listed, whichever earlier position it was sealed at" {
+  var memory = meter().seal([], spares: 254)
+  moved = copy memory.chunk(each(0, 1, 253), 240)
+  memory.chunk(254, 240).copy_from(moved)
+  expect meter().open(memory).warnings == [sound_earlier(254)]
 }

@@ -41,9 +41,19 @@ spec fn Code.is_found_at(
     @kept_at(readings, label, position) == block
   } else {
     @kept_at(readings, label, position) is none
-  })
-    and (finding is :unsound) == @is_unsound_at(readings, position)
+  }) and @is_read_at(readings, position, finding)
+}
+
+// What a finding says of its block, whichever record is being opened.
+spec fn Code.is_read_at(self, readings: [u8], position: Int, finding: Finding) -> Bool {
+  (finding is :unsound(_)) == @is_unsound_at(readings, position)
     and (finding is :missing) == (position >= readings.size / @design.shape.cells)
+    and if finding is :unsound(bytes) {
+      every other: u8 {
+        (@sound_block(@block(readings, position), other) is none)
+          == (unsealed(bytes, other) is none)
+      }
+    }
 }
 
 spec fn Code.are_found(self, readings: [u8], label: Label, findings: [Finding]) -> Bool {
@@ -54,14 +64,16 @@ spec fn Code.are_found(self, readings: [u8], label: Label, findings: [Finding]) 
 spec fn Code.are_possible(self, label: Label, findings: [Finding]) -> Bool {
   @share_size() > 0
     and findings.size == label.blocks(@share_size()) <= max_blocks
-    and every finding in findings {
-      if finding is :kept(block) {
-        block.label == label
-          and block.share.size == @share_size()
-          and block.cells.size == @design.shape.cells
-          and are_below(block.cells, @design.shape.levels)
-      }
-    }
+    and every finding in findings { @fits(label, finding) }
+}
+
+spec fn Code.fits(self, label: Label, finding: Finding) -> Bool {
+  if finding is :kept(block) {
+    block.label == label
+      and block.share.size == @share_size()
+      and block.cells.size == @design.shape.cells
+      and are_below(block.cells, @design.shape.levels)
+  }
 }
 
 // How many of one block's cells are counted under this drift.
@@ -115,6 +127,11 @@ spec fn SoundBlock.is_part_of(self, position: Int, bytes: [u8], cells: [u8]) -> 
 spec fn Code.is_due(self, readings: [u8], block: Int, reason: WarningReason) -> Bool {
   match reason {
     :missing => block >= readings.size / @design.shape.cells
+    :sound_earlier => 0 <= block < 255
+      and @is_unsound_at(readings, block)
+      and any earlier in 0..block {
+        @sound_block(@block(readings, block), u8(earlier)) is not none
+      }
   }
 }
 
