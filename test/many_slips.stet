@@ -1,0 +1,58 @@
+// Opens records whose long blocks have hundreds of slips, and compares the times.
+
+import random
+import slips { BlockState, Code, Contents, Design, Promise, Shape }
+
+pub fn code_for(cells: Int, modulus: Int, most_slips: u16) -> Code {
+  promise = Promise { slips: most_slips, down: 1, up: u8(min(modulus - 2, 1)) }
+  Code.new(Design { shape: Shape { levels: 8, cells }, modulus, promise })
+}
+
+// Seals random bytes, lets `falls` cells of each block fall by one, and times opening them.
+pub fn time_to_open(code: Code, blocks: Int, falls: Int) -> Duration {
+  size = code.design.shape.cells
+  var rng = random.new(falls)
+  bytes = rng.bytes(blocks * (code.capacity() - 12))
+  written = code.seal(bytes, spares: 0)
+
+  var readings = copy written
+  for start in 0..written.size by size {
+    var left = falls
+    while left > 0 {
+      cell = start + rng.below(size)
+      if written[cell] == 0 or readings[cell] != written[cell] { continue }
+      readings[cell] -= 1
+      left -= 1
+    }
+  }
+
+  began = Clock.monotonic()
+  opened = code.open(readings)
+  taken = Clock.monotonic() - began
+  if opened.contents != Contents.whole(bytes, written)
+      or opened.blocks != List.filled(blocks, BlockState.mended(falls)) {
+    panic("blocks with {falls} slips weren't mended")
+  }
+
+  taken
+}
+
+// Whether a block with `more` slips takes over twice as long as one with `fewer`. A busy machine
+// can make it seem so, but not every time.
+fn is_much_slower(code: Code, fewer: Int, more: Int) -> Bool {
+  for _ in 0..9 {
+    if time_to_open(code, 1, more) <= time_to_open(code, 1, fewer) * 2 { return false }
+  }
+
+  Log.line("with modulus {code.design.modulus}, {more} slips take over twice as long as {fewer}")
+  true
+}
+
+fn main() -> u8 {
+  code = code_for(65_535, modulus: 4, most_slips: 385)
+  if is_much_slower(code, 64, 65) { return 1 }
+
+  // bench/main.stet shows this time, since the scripts here aren't optimized.
+  _ = time_to_open(code, blocks: 32, falls: 278)
+  0
+}
