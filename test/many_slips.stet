@@ -48,7 +48,21 @@ fn is_much_slower(code: Code, fewer: Int, more: Int) -> Bool {
   true
 }
 
+// Whether the time grows steadily up to the promise, with no jump at any number of slips.
+pub fn is_steady(code: Code) -> Bool {
+  var fewer = 2
+  while fewer < code.design.promise.slips {
+    more = min(fewer + fewer.ceil_div(8), code.design.promise.slips)
+    if is_much_slower(code, fewer, more) { return false }
+    fewer = more
+  }
+
+  true
+}
+
 fn main() -> u8 {
+  if not is_steady(code_for(65_535, modulus: 2, most_slips: 700)) { return 1 }
+
   code = code_for(65_535, modulus: 4, most_slips: 385)
   if is_much_slower(code, 64, 65) { return 1 }
 
