@@ -227,10 +227,10 @@ that a block which slipped within the promise is found sound, or that a lost blo
 
 ## What's only tested
 - **That the BCH decoder finds the true remainders.** It's tested in every field of every modulus at its
-  longest block, with up to 150 slips in some, and on every promised reading of 15 small codes.
+  longest block, with up to 530 slips in some, and on every promised reading of 15 small codes.
 - **That a block is refused if no stored bytes could have slipped into it.** The proof stops short of
   the repaired cells' checks being right. Those 15 codes refuse every such reading, though the longest
-  isn't tried above its top level. In every field, and in codes of up to 100 slips, blocks with five
+  isn't tried above its top level. In every field, and in codes of up to 530 slips, blocks with five
   kinds of damage have to be refused, or else mended to levels that `encode` writes.
 - **That the risks follow from the counts,** since they're worked out in floating point. The choice
   is compared with every design for small blocks, with every modulus and reach for some of up to 65,535
@@ -269,8 +269,20 @@ bench/main.stet measures these, in millions of cells a second on one core of a X
 | 16 | 600 | 5 | 7 | 420 | 380 | 280 | 150 |
 | 16 | 65,535 | 4 | 62 | 470 | 420 | 350 | 100 |
 
-A block with more than 64 slips takes a slower search. The worst case that was tried, 32,000 slips in
-65,535 cells, took 7 seconds to set up and a minute to mend.
+It also opens 255 blocks of 65,535 cells, under a code that promises 385 slips. On an EPYC, that takes under
+a second with 64 or 65 slips in each, and about 2 seconds with 278. A code has a table for each of its
+first 512 promised slips. With the longest blocks, those take about 130 KB each, and 70 MB at most.
+
+**Thousands of slips are still slow.** Each slip past the 512th takes several times as long to search for,
+and the other steps grow with the square of the promise. These are on the same EPYC, with 65,535 cells and
+modulus 4:
+
+| Slips promised | `Code.new` | Blocks | Slips in each | `open` |
+|-:|-:|-:|-:|-:|
+| 385 | 0.1 s | 255 | 385 | 3 s |
+| 2,789 | 1 s | 255 | 1 | 8 s |
+| 2,789 | 1 s | 255 | 2,490 | 2 min |
+| 32,000 | 4 s | 1 | 32,000 | 27 s |
 
 Rebuilding takes time in proportion to a record's bytes times its lost blocks, and sealing to its bytes
 times its spares. The worst case, 127 spares among 255 blocks of 65,535 bytes, is sealed and rebuilt in

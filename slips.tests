@@ -298,9 +298,18 @@ test "every field mends what's promised and handles what isn't, at its longest b
   }
 }
 
-test "strong codes handle damage, with the search's tables and without" {
+test "strong codes keep their promise and handle damage" {
   (modulus, cells) = each((2, 1000), (3, 700), (4, 1000), (5, 600), (251, 250))
   tried = design(256, cells, modulus, each(11, 64, 65, 100), modulus - 1, 0)
+  var rng = random.new(cells)
+  expect_promise_kept(tried, edit rng)
+  expect_damage_handled(tried, edit rng)
+}
+
+test "so do codes that promise more slips than the search has tables for" {
+  set_time_limit(120s)
+  (modulus, cells) = each((2, 4095), (7, 2400))
+  tried = design(256, cells, modulus, 530, modulus - 1, 0)
   var rng = random.new(cells)
   expect_promise_kept(tried, edit rng)
   expect_damage_handled(tried, edit rng)

@@ -1,7 +1,8 @@
-// Times encoding and mending, for a few kinds of memory.
+// Times encoding and mending, for a few kinds of memory, and opening a large record.
 
 import random
 import slips { Code, Drifts, Shape }
+import /test/many_slips { code_for, time_to_open }
 
 const total_cells = 1 << 22
 
@@ -62,4 +63,11 @@ fn main() {
   time_memory("-1..1", Shape { levels: 6, cells: 700 }, one)
   time_memory("-2..2", Shape { levels: 16, cells: 600 }, two)
   time_memory("-1..1", Shape { levels: 16, cells: 65_535 }, one)
+
+  Console.print("Seconds to open a record, with 65,535 cells and 385 promised slips a block")
+  code = code_for(65_535, modulus: 4, most_slips: 385)
+  for (blocks, falls) in [(32, 278), (255, 64), (255, 65), (255, 278)] {
+    seconds = time_to_open(code, blocks, falls).float_seconds()
+    Console.print("{blocks} blocks with {falls} slips each: {seconds.to_fixed(2)}")
+  }
 }

@@ -23,6 +23,7 @@ pub type Bch {
   claim @divider.modulus() == @field.modulus and @divider.has_room_for(@check_cells)
   claim every level in 0..256 { @remainders[level] == level % @field.modulus }
   claim @search.cells == @data_cells + @check_cells and @search.cells <= @field.order
+  claim @search.reaches(@strength)
 
 pub data Correction { cell: Size, remainder: u8 }
 

@@ -10,8 +10,9 @@
 import masks
 import ./field { Element, Field, respaced, zero }
 
-// Each degree's table is about as large as the field, so rare higher degrees go without.
-const max_tabled_degree = 64
+// Each degree's table is about as large as the field, and this many come to about 70 MB in the
+// largest. A term of a higher degree steps through the first table, which takes longer.
+const max_tabled_degree = 512
 
 const row_size = 32
 const chunk_size = 8 * row_size
@@ -34,6 +35,9 @@ type TermTable {
 data Digits { prime: u16, width: Int, lowest_bits: u16 } where 1 <= width <= 9
 
 pub type Search { pub readonly cells: Size, digits: Digits, terms: List<TermTable> }
+
+// Whether it can search for the roots of a locator of this degree.
+pub spec fn Search.reaches(self, degree: Int) -> Bool { degree == 0 or @terms.size > 0 }
 
 // Returns the root that a locator has if this cell is wrong.
 pub inline fn root_for(field: Field, cells: Size, cell: Size) -> Element {
@@ -58,6 +62,7 @@ fn TermTable.new(by_log: [u16], degree: Int) -> TermTable {
   cycle_count = degree.gcd(by_log.size)
   cycle_size = by_log.size / cycle_count
   var sketches = List<u16>(), steps_per_unit = 0
+  sketches.reserve(cycle_count * (cycle_size + chunk_size))
   for cycle in 0..cycle_count {
     for step in 0..cycle_size + chunk_size {
       log = (cycle + step * degree) % by_log.size
@@ -80,6 +85,19 @@ inline fn TermTable.chunk_from(self, value: Element) -> [u16] {
   @sketches[at..at + chunk_size]
 }
 
+// Does the same for a term of any degree, given the table for degree 1. If `chunk` were an array,
+// this scalar loop would cost `find_suspects` its version for AVX-512.
+fn TermTable.step_from(self, value: Element, degree: Size, edit chunk: [u16]) {
+  claim never panics
+
+  stride = degree % @cycle_size
+  var log = Int(value.log) % @cycle_size
+  for edit sketch in chunk {
+    sketch = @sketches[log]
+    log += if log + stride < @cycle_size { stride } else { stride - @cycle_size }
+  }
+}
+
 // Whether the cells are all before `end`, and in order with none twice.
 pub spec fn rise_to(cells: [Size], end: Int) -> Bool {
   every j in 0..cells.size {
@@ -94,7 +112,7 @@ pub fn Search.find_wrong_cells(
   locator: [Element],
   edit wrong_cells: List<Size>,
 ) {
-  proved require locator.size > 0, field.has_all(locator)
+  proved require locator.size > 0, @reaches(locator.size - 1), field.has_all(locator)
   claim never panics
   claim rise_to(wrong_cells, @cells)
 
@@ -106,16 +124,7 @@ pub fn Search.find_wrong_cells(
     return
   }
 
-  if locator.size - 1 <= @terms.size {
-    @find_suspects(field, locator, edit wrong_cells)
-  } else {
-    for cell in 0..@cells {
-      invariant rise_to(wrong_cells, cell)
-
-      wrong_cells.push(cell)
-    }
-  }
-
+  @find_suspects(field, locator, edit wrong_cells)
   @keep_roots(field, locator, edit wrong_cells)
 }
 
@@ -142,14 +151,11 @@ fn Search.keep_roots(self, field: Field, locator: [Element], edit suspects: List
 
 // Adds each cell at which the sketch of the locator's value is zero.
 simd fn Search.find_suspects(self, field: Field, locator: [Element], edit suspects: List<Size>) {
-  proved require suspects.is_empty(), 0 <= locator.size - 1 <= @terms.size, field.has_all(locator)
+  proved require suspects.is_empty()
+  proved require locator.size > 0, @reaches(locator.size - 1), field.has_all(locator)
   claim never panics
   claim rise_to(suspects, @cells)
 
-  Digits { prime, width, lowest_bits } = @digits
-
-  // Adding this sets the spare bit of each digit that has reached the prime.
-  bias = ((u16(1) << (width - 1)) -% prime) *% lowest_bits
   for first in 0..@cells by chunk_size {
     root = root_for(field, @cells, first)
     var sums = [u16(1); chunk_size], power = root
@@ -157,14 +163,12 @@ simd fn Search.find_suspects(self, field: Field, locator: [Element], edit suspec
       value = field.times(coefficient, power)
       power = field.times(power, root)
       if value == zero { continue }
-      term = @terms[i].chunk_from(value)
-      if prime == 2 {
-        for k in 0..chunk_size { sums[k] ^= term[k] }
+      if i < @terms.size {
+        @digits.add(edit sums, @terms[i].chunk_from(value))
       } else {
-        for k in 0..chunk_size {
-          sum = sums[k] +% term[k]
-          sums[k] = sum -% (((sum +% bias) >> (width - 1)) & lowest_bits) *% prime
-        }
+        var term = [u16(0); chunk_size]
+        @terms[0].step_from(value, i + 1, edit term)
+        @digits.add(edit sums, term)
       }
     }
 
@@ -172,6 +176,22 @@ simd fn Search.find_suspects(self, field: Field, locator: [Element], edit suspec
       zeros = masks.bitmask_x32(k => sums[row * row_size + k] == 0)
       @add_row(first + row * row_size, zeros, edit suspects)
     }
+  }
+}
+
+inline fn Digits.add(self, edit sums: [u16; chunk_size], term: [u16]) {
+  proved require term.size == chunk_size
+
+  if @prime == 2 {
+    for k in 0..chunk_size { sums[k] ^= term[k] }
+    return
+  }
+
+  // Adding this sets the spare bit of each digit that has reached the prime.
+  bias = ((u16(1) << (@width - 1)) -% @prime) *% @lowest_bits
+  for k in 0..chunk_size {
+    sum = sums[k] +% term[k]
+    sums[k] = sum -% (((sum +% bias) >> (@width - 1)) & @lowest_bits) *% @prime
   }
 }
 

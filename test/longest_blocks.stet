@@ -48,8 +48,8 @@ fn are_rises_restored(slip_count: u16) -> Bool {
 fn main() -> u8 {
   longest = [(2, 65_535), (3, 59_048), (4, 65_535), (5, 15_624), (7, 16_806), (8, 32_767)]
   for (modulus, cells) in longest {
-    // The search for wrong cells has tables for up to 64 slips.
-    for slip_count in [u16(64), 150] {
+    // The search for wrong cells has tables for up to 512 slips.
+    for slip_count in [u16(64), 150, 530] {
       if not is_restored(modulus, cells, slip_count) {
         Log.line("modulus {modulus} didn't mend {slip_count} slips")
         return 1
