@@ -1,10 +1,7 @@
 # Notes
 
 ## Open questions
-- **What should a lost block's cell be written back as, if it read above the top level?** The ticket for
-  partial answers' cells asks for a lost block just as it was read, but rule 2 forbids such a level, and
-  the rule wins. For now that cell gets the top level, with the exceptions under "Other rules" that rule
-  11 calls for. To study such a block exactly, keep the readings.
+None.
 
 ## Rules that must always hold
 1. A block with no more than the promised number of slips, each within the promised size and

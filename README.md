@@ -161,6 +161,9 @@ sound where it lies, as an older record's is, and as a neighbor's is by a chance
   modulus can't be seen at all, unless it passes the top level. Seal your data if you have to know.
 - **`mend` only counts the slips that it mends.** As its counts grow, other drifts look rarer than they
   are, and `choose` may drop their protection. So use a test pattern again before you choose again.
+- **One wild reading in your counts can put a target out of reach, until you drop it.** `open` counts a
+  rebuilt block's drifts however large they are. If a 6 reads 14, the first example's counts gain 1 under
+  +8, which no chosen code covers, and `choose` calls 1e-9 out of reach. `drifts.swap_remove(8)` drops it.
 - **The available codes** are shortened BCH codes, for cells of 2 to 256 levels. The modulus is a
   prime or a power of two, and at most the number of levels. A block has to be shorter than a power of
   the modulus that's at most 65,536: up to 65,535 cells for 2 and 4, 59,048 for 3, and 15,624 for 5.

@@ -183,6 +183,15 @@ test "the counts that I give grow, and let my next choice cover what was rebuilt
   expect slips.choose(meter().design.shape, after, 1e-9).design.promise.up == 2
 }
 
+test "one wild reading puts my target out of reach, until I drop it" {
+  var readings = log_cells()
+  readings[7] += 8
+  var counts = meter().open(readings, Map.of_pairs([(0, 99_575), (-1, 340), (1, 85)])).drifts
+  expect slips.choose(meter().design.shape, counts, 1e-9) fails :target_out_of_reach
+  expect counts.swap_remove(8) == 1
+  expect slips.choose(meter().design.shape, counts, 1e-9).design == meter().design
+}
+
 test "a count that would overflow is reported, but only for readings that open" {
   most = u64.max_value()
   expect meter().open(log_cells(), steady(most - 1440)).drifts == steady(most)
