@@ -1,7 +1,9 @@
 # Notes
 
 ## Open questions
-None.
+- **Should a block be listed if it's sound both where it lies, for another record, and at an earlier
+  position?** A neighbor's block is so by a chance of one in four billion. Rule 12 would have it listed,
+  but the ticket lists only blocks that are unsound where they lie, and "no others". For now it isn't.
 
 ## Rules that must always hold
 1. A block with no more than the promised number of slips, each within the promised size and
@@ -26,8 +28,7 @@ None.
 11. Writing a partial answer's cells back loses nothing: opening them gives the same record, with at
     least the bytes that I had.
 12. If an answer lists no block, writing its cells back touches only cells that I read, and erases no
-    sound block of a record that starts further on. Rule 7's exception applies, since a block isn't
-    listed if its seal happens to be right where it lies too.
+    sound block of a record that starts further on. The open question has the one exception.
 
 ## Other rules
 - Of codes that hold the same number of bytes, the one with the lowest risk is chosen.
