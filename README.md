@@ -257,7 +257,7 @@ that a block which slipped within the promise is found sound, or that a lost blo
   XXH64 behave like random ones, both as a block's check and as a record's id.
 - **That the safest of equally roomy codes is chosen.**
 - **That `choose`, `Code.new`, `count_drifts` and the rest of `encode` don't panic.** The tests build
-  every field. `stet add` reports about 110 guards, which are checked at run time. That includes the ones
+  every field. `stet add` reports about 115 guards, which are checked at run time. That includes the ones
   in `mend`, `seal` and `open`, which are proved never to fail there.
 
 ## Speed

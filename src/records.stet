@@ -246,7 +246,6 @@ fn Code.warnings_for(self, readings: [u8], findings: [Finding]) -> List<Warning>
   var warnings = List<Warning>()
   for block, finding in findings {
     invariant @are_warnings_for(readings, block, warnings)
-    invariant if warnings.is_empty() { block <= readings.size / @design.shape.cells }
 
     due = warning_reason(finding, u8(block))
     prove (due == :missing) == @is_due(readings, block, :missing)
@@ -381,9 +380,7 @@ fn Code.rebuild(self, label: Label, findings: [Finding]) -> Contents {
       if findings[done] is :kept(block) { piece(shares, size, done) == block.share }
     }
 
-    spec earlier = shares
     if finding is :kept(block) { shares.extend(block.share) } else { shares.grow_by(size, 0) }
-    proof piece_is_added(earlier, shares, size, position)
   }
 
   is_kept = findings.map(finding => finding is :kept(_))

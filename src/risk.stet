@@ -99,6 +99,8 @@ pub fn best_reach(drifts: Drifts, weights: Weights, levels: Levels, modulus: Mod
     }
 
     reach = Reach { down: u8(down), up: widest - u8(down) }
+
+    // Only the widest reaches need trying, since one that lies inside another covers no more.
     prove every other: Reach {
       if other.down <= reach.down and other.up <= reach.up {
         covered(drifts, weights, other) <= covered(drifts, weights, reach)

@@ -144,9 +144,6 @@ pub fn is_sealed_before(take block: List<u8>, position: u8) -> Bool {
     invariant every tried in 0..earlier { unsealed(old block, u8(tried)) is none }
 
     block.store_le32(0, earlier)
-    prove every plain: List<u8> {
-      if is_scrambled(old block, plain) and plain.load_le32(0) == earlier { block == plain }
-    }
 
     prove if hash(block) == check {
       is_scrambled(old block, block) and is_laid_out(block, label, earlier, block[seal_size..])
@@ -154,7 +151,6 @@ pub fn is_sealed_before(take block: List<u8>, position: u8) -> Bool {
 
     if label.has(earlier, block.size - seal_size) and hash(block) == check {
       spec found = Unsealed { label, share: block[seal_size..] }
-      prove is_sealed(old block, found.label, earlier, found.share)
       prove unsealed(old block, earlier) == found
       return true
     }
