@@ -1,4 +1,4 @@
-// Heats 20,000 sealed blocks under each of two codes. That takes over a minute unoptimized.
+// Heats 20,000 sealed blocks under each of two codes. That takes most of a minute unoptimized.
 
 import /test/heated_records { is_near_target }
 

@@ -49,7 +49,8 @@ test "a block with a right check is refused if no record could have it" {
 test "zeros unscramble to a label that no record has, even with the largest blocks" {
   var block = List.filled(each(seal_size + 1, 65_535), u8(0))
   scramble(edit block[check_size..], check: 0)
-  found = label_in(block)
+  sizes = Int(block.load_le32(8))
+  found = Label { id: 0, length: sizes % (1 << 24), spares: u8(sizes >> 24) }
   expect found.length == 2_140_217 and found.spares == 226
   expect found.blocks(65_535 - seal_size) > max_blocks
 }
