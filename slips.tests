@@ -1,14 +1,10 @@
 import random
+import ./support/codes { code_for, design_for, meter_code }
 
-fn design(levels: Int, cells: Int, modulus: Int, slips: Int, down: Int, up: Int) -> Design {
-  promise = Promise { slips: u16(slips), down: u8(down), up: u8(up) }
-  Design { shape: Shape { levels, cells }, modulus, promise }
-}
-
-fn meter_code() -> Code { Code.new(design(8, 20, 3, slips: 2, down: 1, up: 1)) }
+fn short_code() -> Code { code_for(8, 20, 3, slips: 2, down: 1, up: 1) }
 
 test "slips are mended and counted, and the last block is filled with zeros" {
-  code = meter_code()
+  code = short_code()
   written = code.encode("paid 2.50")
   expect code.capacity() == 5 and written.size == 40
 
@@ -28,12 +24,12 @@ test "a histogram counts each cell once, by its reading less its level" {
 }
 
 test "no bytes take no cells" {
-  expect meter_code().encode([]) == []
-  expect meter_code().mend([]) == Mended { bytes: [], cells: [], drifts: Map() }
+  expect short_code().encode([]) == []
+  expect short_code().mend([]) == Mended { bytes: [], cells: [], drifts: Map() }
 }
 
 test "a failure says where the problem is" {
-  code = meter_code()
+  code = short_code()
   var readings = code.encode([0; 10])
   expect code.mend(readings[..39]) fails Unreadable.partial_block
   readings[23] = 9
@@ -45,28 +41,29 @@ test "a failure says where the problem is" {
 
   // The cell's remainder should be 0, and the promise doesn't reach a level that has it.
   readings[23] = 2
-  expect Code.new(design(8, 20, 3, slips: 2, down: 0, up: 1))
-    .mend(readings) fails Unreadable.beyond_repair(1)
+  expect code_for(8, 20, 3, slips: 2, down: 0, up: 1).mend(readings) fails Unreadable.beyond_repair(
+    1
+  )
 }
 
 test "a count that would overflow is reported" {
-  code = meter_code()
+  code = short_code()
   full: Drifts = Map.of_pairs([(0, u64.max_value() - 19)])
   expect code.mend(code.encode("a"), full) fails CountOverflow { drift: 0 }
 }
 
 test "a design that can't work is refused" {
-  expect Code.new(design(8, 20, 6, 1, 1, 1)) fails :unavailable_modulus
-  expect Code.new(design(8, 20, 11, 1, 1, 1)) fails :unavailable_modulus
-  expect Code.new(design(8, 20, 2, 1, 1, 1)) fails :modulus_too_small
-  expect Code.new(design(8, 15_625, 5, 1, 1, 1)) fails :block_too_long
-  expect Code.new(design(5, 20, 3, 65_535, 1, 1)) fails :no_room
-  expect Code.new(design(8, 2, 2, 0, 0, 0)) fails :no_room
+  expect code_for(8, 20, 6, 1, 1, 1) fails :unavailable_modulus
+  expect code_for(8, 20, 11, 1, 1, 1) fails :unavailable_modulus
+  expect code_for(8, 20, 2, 1, 1, 1) fails :modulus_too_small
+  expect code_for(8, 15_625, 5, 1, 1, 1) fails :block_too_long
+  expect code_for(5, 20, 3, 65_535, 1, 1) fails :no_room
+  expect code_for(8, 2, 2, 0, 0, 0) fails :no_room
 }
 
 test "a block whose cells are all checks holds data in the rest of each cell" {
   // Two slips take eight checks, and each leaves three of its cell's four bits.
-  code = Code.new(design(16, 8, 2, slips: 2, down: 1, up: 0))
+  code = code_for(16, 8, 2, slips: 2, down: 1, up: 0)
   expect code.capacity() == 3
 
   written = code.encode([0b11_010_101, 0, 0b111_000_00])
@@ -75,16 +72,15 @@ test "a block whose cells are all checks holds data in the rest of each cell" {
   expect code.mend([9, 3, 6, 0, 0, 0, 0, 13]) fails Unreadable.beyond_repair(0)
 
   // No promise can take more checks than there are cells.
-  expect Code.new(design(8, 20, 3, 65_535, 1, 1)).capacity() == 2
+  expect code_for(8, 20, 3, 65_535, 1, 1).capacity() == 2
 }
 
-// Its blocks hold 74 bytes, and if those are all 0xff, cells 0 to 176 are at the top level.
-fn readme_code() -> Code { Code.new(design(8, 240, 4, slips: 11, down: 1, up: 1)) }
-
 test "a promised rise from the top level is mended, and uses one of the block's slips" {
-  code = readme_code()
+  code = meter_code()
   bytes = List.filled(74, u8(0xff))
   written = code.encode(bytes)
+
+  // Bytes of 0xff put every data cell at the top level.
   expect written[..177].all(level => level == 7)
 
   var readings = copy written
@@ -101,7 +97,7 @@ test "a promised rise from the top level is mended, and uses one of the block's 
 }
 
 test "a rise that leaves its cell's remainder as it was is mended, and uses a slip too" {
-  code = Code.new(design(8, 63, 8, slips: 2, down: 0, up: 8))
+  code = code_for(8, 63, 8, slips: 2, down: 0, up: 8)
   bytes = List.filled(21, u8(0))
   written = List.filled(63, u8(0))
   expect code.encode(bytes) == written
@@ -120,18 +116,18 @@ test "a rise that leaves its cell's remainder as it was is mended, and uses a sl
 }
 
 test "a reading is impossible only if it's above the top level by more than the promised rise" {
-  var readings = readme_code().encode([0xff; 148])
+  var readings = meter_code().encode([0xff; 148])
   readings[243] = 8
   readings[245] = 9
-  expect readme_code().mend(readings) fails Unreadable.impossible_level(245)
+  expect meter_code().mend(readings) fails Unreadable.impossible_level(245)
 
   // An earlier block's failure comes first.
   readings[..12].fill(8)
-  expect readme_code().mend(readings) fails Unreadable.beyond_repair(0)
+  expect meter_code().mend(readings) fails Unreadable.beyond_repair(0)
 }
 
 test "any reading above the top level is impossible if no rise was promised" {
-  code = Code.new(design(8, 240, 2, slips: 11, down: 1, up: 0))
+  code = code_for(8, 240, 2, slips: 11, down: 1, up: 0)
   var readings = code.encode([0xff; 79])
   readings[0] = 8
   expect code.mend(readings) fails Unreadable.impossible_level(0)
@@ -175,19 +171,19 @@ test "every modulus keeps its promise, in every size of cell up to 17 levels and
     if not field.is_available(modulus) { continue }
     down = rng.below(modulus)
     cells = rng.between(60, if modulus < 32 { 300 } else { max(modulus - 1, 60) })
-    expect_promise_kept(design(levels, cells, modulus, 5, down, modulus - 1 - down), edit rng)
+    expect_promise_kept(design_for(levels, cells, modulus, 5, down, modulus - 1 - down), edit rng)
   }
 }
 
 test "a modulus that's the number of levels mends slips of any size" {
   levels = each(2, 3, 4, 7, 16)
   var rng = random.new(levels)
-  expect_promise_kept(design(levels, 90, levels, 4, 255, 255), edit rng)
+  expect_promise_kept(design_for(levels, 90, levels, 4, 255, 255), edit rng)
 }
 
 test "it mends rises that go round the remainders too, among slips that the checks see" {
   levels = each(2, 3, 4, 5, 8, 16, 127, 128)
-  tried = design(levels, 120, levels, each(0, 1, 6), each(0, 1), each(levels, levels + 1, 255))
+  tried = design_for(levels, 120, levels, each(0, 1, 6), each(0, 1), each(levels, levels + 1, 255))
   var rng = random.new(levels)
   for _ in 0..5 {
     expect_promise_kept(tried, edit rng)
@@ -207,7 +203,7 @@ test "any small design is refused or keeps its promise" (
   up: Step,
   seed: u32,
 ) {
-  tried = design(levels, Int(cells) + 1, modulus, Int(slips) % 24, down, up)
+  tried = design_for(levels, Int(cells) + 1, modulus, Int(slips) % 24, down, up)
   _ = Code.new(tried) catch _ { return }
   var rng = random.new(seed)
   expect_promise_kept(tried, edit rng)
@@ -253,14 +249,14 @@ fn damaged(code: Code, damage: Damage, edit rng: random.Rng) -> List<u8> {
 test "damage beyond the promise is refused, or mended to bytes that could have slipped to it" {
   // These codes are dense enough for damage to land near other bytes.
   tried = each(
-    design(2, 31, 2, 3, 1, 1),
-    design(8, 62, 2, 3, 1, 0),
-    design(16, 63, 2, 4, 0, 1),
-    design(9, 80, 3, 3, 1, 1),
-    design(16, 255, 4, 2, 1, 2),
-    design(25, 124, 5, 2, 2, 2),
-    design(256, 255, 256, 4, 255, 255),
-    design(16, 1023, 2, 4, 1, 0),
+    design_for(2, 31, 2, 3, 1, 1),
+    design_for(8, 62, 2, 3, 1, 0),
+    design_for(16, 63, 2, 4, 0, 1),
+    design_for(9, 80, 3, 3, 1, 1),
+    design_for(16, 255, 4, 2, 1, 2),
+    design_for(25, 124, 5, 2, 2, 2),
+    design_for(256, 255, 256, 4, 255, 255),
+    design_for(16, 1023, 2, 4, 1, 0),
   )
   code = Code.new(tried)
   var rng = random.new(tried.shape.cells), mended = 0
@@ -289,8 +285,14 @@ test "every field mends what's promised and handles what isn't, at its longest b
     var size = modulus
     while size <= field.max_field_size {
       down = rng.below(modulus)
-      tried =
-        design(256, size - 1, modulus, min(size / 8, rng.between(2, 9)), down, modulus - 1 - down)
+      tried = design_for(
+        256,
+        size - 1,
+        modulus,
+        min(size / 8, rng.between(2, 9)),
+        down,
+        modulus - 1 - down,
+      )
       expect_promise_kept(tried, edit rng)
       expect_damage_handled(tried, edit rng)
       size *= modulus
@@ -300,7 +302,7 @@ test "every field mends what's promised and handles what isn't, at its longest b
 
 test "strong codes keep their promise and handle damage" {
   (modulus, cells) = each((2, 1000), (3, 700), (4, 1000), (5, 600), (251, 250))
-  tried = design(256, cells, modulus, each(11, 64, 65, 100), modulus - 1, 0)
+  tried = design_for(256, cells, modulus, each(11, 64, 65, 100), modulus - 1, 0)
   var rng = random.new(cells)
   expect_promise_kept(tried, edit rng)
   expect_damage_handled(tried, edit rng)
@@ -309,7 +311,7 @@ test "strong codes keep their promise and handle damage" {
 test "so do codes that promise more slips than the search has tables for" {
   set_time_limit(120s)
   (modulus, cells) = each((2, 4095), (7, 2400))
-  tried = design(256, cells, modulus, 530, modulus - 1, 0)
+  tried = design_for(256, cells, modulus, 530, modulus - 1, 0)
   var rng = random.new(cells)
   expect_promise_kept(tried, edit rng)
   expect_damage_handled(tried, edit rng)

@@ -2,7 +2,8 @@
 
 import random
 import slips { Code, Drifts, Shape }
-import /test/many_slips { code_for, time_to_open }
+import /support/codes { code_for }
+import /test/many_slips { time_to_open }
 
 const total_cells = 1 << 22
 
@@ -65,7 +66,7 @@ fn main() {
   time_memory("-1..1", Shape { levels: 16, cells: 65_535 }, one)
 
   Console.print("Seconds to open a record, with 65,535 cells and 385 promised slips a block")
-  code = code_for(65_535, modulus: 4, most_slips: 385)
+  code = code_for(8, 65_535, 4, slips: 385, down: 1, up: 1)
   for (blocks, falls) in [(32, 278), (255, 64), (255, 65), (255, 278)] {
     seconds = time_to_open(code, blocks, falls).float_seconds()
     Console.print("{blocks} blocks with {falls} slips each: {seconds.to_fixed(2)}")

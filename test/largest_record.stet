@@ -2,14 +2,14 @@
 // loses more than that, and writes back what's left.
 
 import random
-import slips { BlockState, Code, Contents, Design, Promise, Shape }
+import slips { BlockState, Contents }
+import /support/codes { code_for }
 
 const cells = 65_535
 
 pub fn is_rebuilt(spares: Int) -> Bool {
   // With no checks, each cell holds a whole byte.
-  promise = Promise { slips: 0, down: 0, up: 0 }
-  code = Code.new(Design { shape: Shape { levels: 256, cells }, modulus: 2, promise })
+  code = code_for(256, cells, 2, slips: 0, down: 0, up: 0)
   var rng = random.new(spares)
   bytes = rng.bytes((255 - spares) * (code.capacity() - 12))
   written = code.seal(bytes, spares)
@@ -25,8 +25,7 @@ pub fn is_rebuilt(spares: Int) -> Bool {
 
 // A third of the blocks start with a reading that's too high, and the last third are missing.
 fn is_written_back() -> Bool {
-  promise = Promise { slips: 0, down: 0, up: 0 }
-  code = Code.new(Design { shape: Shape { levels: 128, cells }, modulus: 2, promise })
+  code = code_for(128, cells, 2, slips: 0, down: 0, up: 0)
   var rng = random.new(0)
   var expected = code.seal(rng.bytes(255 * (code.capacity() - 12)), spares: 0)
   var readings = copy expected[..170 * cells]

@@ -1,11 +1,11 @@
 // Mends the longest block that each small modulus allows, with as many slips as were promised.
 
 import random
-import slips { Code, Design, Mended, Promise, Shape, Unreadable }
+import slips { Mended, Unreadable }
+import /support/codes { code_for }
 
 fn is_restored(modulus: Int, cells: Int, slip_count: u16) -> Bool {
-  promise = Promise { slips: slip_count, down: u8(modulus - 1), up: 0 }
-  code = Code.new(Design { shape: Shape { levels: 16, cells }, modulus, promise })
+  code = code_for(16, cells, modulus, slip_count, down: modulus - 1, up: 0)
   var rng = random.new(cells)
   bytes = rng.bytes(code.capacity())
   written = code.encode(bytes)
@@ -24,15 +24,13 @@ fn is_restored(modulus: Int, cells: Int, slip_count: u16) -> Bool {
 
 // Half of the rises are by 16, which the checks can't see. One more is beyond repair.
 fn are_rises_restored(slip_count: u16) -> Bool {
-  shape = Shape { levels: 16, cells: 65_535 }
-  promise = Promise { slips: slip_count, down: 0, up: 16 }
-  code = Code.new(Design { shape, modulus: 16, promise })
+  code = code_for(16, 65_535, 16, slip_count, down: 0, up: 16)
   var rng = random.new(1)
   bytes = rng.bytes(code.capacity())
   written = code.encode(bytes)
 
   var readings = copy written
-  risen = rng.sample(List.filled_by(shape.cells, cell => cell), slip_count + 1)
+  risen = rng.sample(List.filled_by(written.size, cell => cell), slip_count + 1)
   for i, cell in risen[1..] {
     readings[cell] += if i % 2 == 0 { 16 } else { 15 }
   }

@@ -1,12 +1,8 @@
 // Opens records whose long blocks have hundreds of slips, and compares the times.
 
 import random
-import slips { BlockState, Code, Contents, Design, Promise, Shape }
-
-pub fn code_for(cells: Int, modulus: Int, most_slips: u16) -> Code {
-  promise = Promise { slips: most_slips, down: 1, up: u8(min(modulus - 2, 1)) }
-  Code.new(Design { shape: Shape { levels: 8, cells }, modulus, promise })
-}
+import slips { BlockState, Code, Contents }
+import /support/codes { code_for }
 
 // Seals random bytes, lets `falls` cells of each block fall by one, and times opening them.
 pub fn time_to_open(code: Code, blocks: Int, falls: Int) -> Duration {
@@ -61,9 +57,9 @@ pub fn is_steady(code: Code) -> Bool {
 }
 
 fn main() -> u8 {
-  if not is_steady(code_for(65_535, modulus: 2, most_slips: 700)) { return 1 }
+  if not is_steady(code_for(8, 65_535, 2, slips: 700, down: 1, up: 0)) { return 1 }
 
-  code = code_for(65_535, modulus: 4, most_slips: 385)
+  code = code_for(8, 65_535, 4, slips: 385, down: 1, up: 1)
   if is_much_slower(code, 64, 65) { return 1 }
 
   // bench/main.stet shows this time, since the scripts here aren't optimized.

@@ -1,31 +1,29 @@
 import random
 import slips { Code, Design, Drifts, NoChoice, Promise, Shape, choose }
-
-fn promise(slips: u16, down: u8, up: u8) -> Promise { Promise { slips, down, up } }
+import /support/codes { code_for, design_for, meter_design, meter_drifts, steady }
 
 test "the modulus follows the drifts that really happen" {
   shape = Shape { levels: 16, cells: 250 }
   leaking = choose(shape, Map.of_pairs([(0, 9990), (-1, 10)]), 1e-6)
-  expect leaking.design == Design { shape, modulus: 2, promise: promise(5, down: 1, up: 0) }
+  expect leaking.design == design_for(16, 250, 2, slips: 5, down: 1, up: 0)
   expect leaking.capacity == 120
 
   wandering = choose(shape, Map.of_pairs([(0, 9990), (-1, 4), (1, 4), (2, 2)]), 1e-6)
-  expect wandering.design.modulus == 4 and wandering.design.promise == promise(5, down: 1, up: 2)
+  expect wandering.design == design_for(16, 250, 4, slips: 5, down: 1, up: 2)
 }
 
 test "a drift that's rarer than the target costs nothing" {
   shape = Shape { levels: 16, cells: 250 }
   drifts: Drifts = Map.of_pairs([(0, 999_000_000_000), (1, 1_000_000_000), (-6, 1)])
   expect choose(shape, drifts, 1e-6).design.modulus == 2
-  expect choose(shape, drifts, 1e-12).design
-    == Design { shape, modulus: 16, promise: promise(9, 6, 1) }
+  expect choose(shape, drifts, 1e-12).design == design_for(16, 250, 16, slips: 9, down: 6, up: 1)
 }
 
 test "strength that costs no bytes is taken" {
   // These cells hold 190 bits. No checks would meet the target, and one slip's six leave 23 bytes
   // too.
   choice = choose(Shape { levels: 32, cells: 38 }, Map.of_pairs([(0, 9999), (1, 1)]), 0.5)
-  expect choice.capacity == 23 and choice.design.promise == promise(1, down: 0, up: 1)
+  expect choice.capacity == 23 and choice.design == design_for(32, 38, 2, slips: 1, down: 0, up: 1)
 }
 
 test "memory that never slips is all data, once enough of it has been measured" {
@@ -36,24 +34,20 @@ test "memory that never slips is all data, once enough of it has been measured" 
   expect choice.capacity == 24 and choice.risk == 0.0
 }
 
-const meter = Shape { levels: 8, cells: 240 }
-
-fn steady(count: Int) -> Drifts { Map.of_pairs([(0, u64(count))]) }
-
 test "a few steady cells aren't trusted" {
-  expect choose(meter, steady(each(1, 1000)), 1e-9) fails :too_few_cells
-  expect choose(meter, Map.of_pairs([(0, 1000), (-1, 0)]), 1e-9) fails :too_few_cells
+  expect choose(meter_design.shape, steady(each(1, 1000)), 1e-9) fails :too_few_cells
+  expect choose(meter_design.shape, Map.of_pairs([(0, 1000), (-1, 0)]), 1e-9) fails :too_few_cells
   expect NoChoice.too_few_cells.text()
     == "no slips were seen, and too few cells were measured for this target"
 
-  choice = choose(meter, steady(1_000_000_000_000), 1e-9)
+  choice = choose(meter_design.shape, steady(1_000_000_000_000), 1e-9)
   expect choice.design.promise.slips == 0 and choice.capacity == 90
 }
 
 test "steady cells are enough once they number the block's cells divided by the target" {
-  choice = choose(meter, steady(960), 0.25)
+  choice = choose(meter_design.shape, steady(960), 0.25)
   expect choice.design.promise.slips == 0 and choice.capacity == 90
-  expect choose(meter, steady(959), 0.25) fails :too_few_cells
+  expect choose(meter_design.shape, steady(959), 0.25) fails :too_few_cells
 }
 
 type Thousandths = Int where 1 <= it <= 999
@@ -68,7 +62,7 @@ test "any block and target need just that many steady cells, or else one slip" (
 ) {
   shape = Shape { levels: 256, cells }
   max_risk = F64.from_decimal(digits, -3 - more_places)
-  fewest = (cells * 10.pow(3 + more_places)).ceil_div(digits)
+  fewest = u64((cells * 10.pow(3 + more_places)).ceil_div(digits))
   expect choose(shape, steady(fewest), max_risk).capacity == cells
 
   var drifts = steady(fewest - 1)
@@ -81,16 +75,15 @@ test "any block and target need just that many steady cells, or else one slip" (
 }
 
 test "one slip is enough for a histogram to be taken at its word" {
-  choice = choose(meter, Map.of_pairs([(0, 999), (-1, 1)]), 1e-9)
-  expect choice.design == Design { shape: meter, modulus: 2, promise: promise(7, down: 1, up: 0) }
+  choice = choose(meter_design.shape, Map.of_pairs([(0, 999), (-1, 1)]), 1e-9)
+  expect choice.design == design_for(8, 240, 2, slips: 7, down: 1, up: 0)
   expect choice.capacity == 83
 }
 
 test "choose promises no rise as large as the number of levels, though a design can" {
   shape = Shape { levels: 8, cells: 63 }
   expect choose(shape, Map.of_pairs([(0, 999_999), (8, 1)]), 1e-9) fails :target_out_of_reach
-  expect Code.new(Design { shape, modulus: 8, promise: promise(2, down: 0, up: 8) }).capacity()
-    == 21
+  expect code_for(8, 63, 8, slips: 2, down: 0, up: 8).capacity() == 21
 }
 
 test "a short block gets a code, even if every cell has to be a check" {
@@ -101,7 +94,7 @@ test "a short block gets a code, even if every cell has to be a check" {
 
 test "cells that always slip are mended by a promise for every cell" {
   choice = choose(Shape { levels: 8, cells: 64 }, Map.of_pairs([(1, 1)]), 0.1)
-  expect choice.design.promise == promise(64, down: 0, up: 1)
+  expect choice.design == design_for(8, 64, 2, slips: 64, down: 0, up: 1)
   expect choice.capacity == 16 and choice.risk == 0.0
 
   code = Code.new(choice.design)
@@ -174,13 +167,16 @@ fn plain_risk(design: Design, drifts: Drifts) -> F64 {
 
 // Tries every design that `Code.new` accepts, for drifts from -2 to 2.
 fn most_room(shape: Shape, drifts: Drifts, max_risk: F64) -> Int {
+  Shape { levels, cells } = shape
   var most = 0
-  for modulus in 2..=shape.levels {
-    for slips in 0..=shape.cells {
-      var design = Design { shape, modulus, promise: promise(u16(slips), down: 0, up: 0) }
-      if (Code.new(design).capacity() catch _ { 0 }) <= most { continue }
+  for modulus in 2..=levels {
+    for slips in 0..=cells {
+      if (code_for(levels, cells, modulus, slips, 0, 0).capacity() catch _ { 0 }) <= most {
+        continue
+      }
+
       for reach in 0..9 {
-        design.promise = promise(u16(slips), down: u8(reach / 3), up: u8(reach % 3))
+        design = design_for(levels, cells, modulus, slips, down: reach / 3, up: reach % 3)
         if plain_risk(design, drifts) > max_risk { continue }
         most = max(most, Code.new(design).capacity() catch _ { 0 })
       }
@@ -231,7 +227,7 @@ test "no block holds less than it would with its levels spaced apart" (
   cells: ShortBlock,
   down: Step,
   up: Step,
-  steady: u16,
+  unmoved: u16,
   strength: u16,
 ) {
   spacing = [2, 2, 3, 4, 5, 7, 7][down + up]
@@ -240,16 +236,14 @@ test "no block holds less than it would with its levels spaced apart" (
 
   shape = Shape { levels, cells }
   var drifts: Drifts = Map.of_pairs([(-down, 1), (up, 1)])
-  drifts.get_or_insert(0, 0) += u64(steady)
+  drifts.get_or_insert(0, 0) += u64(unmoved)
   if down + up == 0 {
     expect choose(shape, drifts, 1e-9) fails :too_few_cells
     drifts[0] = 1_000_000_000_000
   }
 
   expect choose(shape, drifts, 1e-9).capacity >= floor
-
-  by_hand = Design { shape, modulus: spacing, promise: promise(strength, u8(down), u8(up)) }
-  expect Code.new(by_hand).capacity() >= floor
+  expect code_for(levels, cells, spacing, strength, down, up).capacity() >= floor
 }
 
 test "the chosen code loses no more blocks than it says" {
@@ -302,18 +296,18 @@ fn most_room_at_fewest_slips(shape: Shape, drifts: Drifts, widest: Int, max_risk
   var most = 0
   for modulus in 2..=shape.levels {
     counts = as_judged(drifts, shape.levels, modulus)
-    var promises = List<Promise>()
+    var safe = List<Design>()
     for down in 0..=widest {
       for up in 0..=widest {
         by_slips = plain_risks(counts, down, up, shape.cells, 40)
         if by_slips.find_where(risk => risk <= max_risk) is some(slips) {
-          promises.push(promise(u16(slips), u8(down), u8(up)))
+          safe.push(design_for(shape.levels, shape.cells, modulus, slips, down, up))
         }
       }
     }
 
-    for tried in promises.sorted_by(safe => safe.slips) {
-      code = Code.new(Design { shape, modulus, promise: tried }) catch _ { continue }
+    for tried in safe.sorted_by(design => design.promise.slips) {
+      code = Code.new(tried) catch _ { continue }
       most = max(most, code.capacity())
       break
     }
@@ -374,27 +368,27 @@ fn rounds_to(risk: F64, three_figures: F64) -> Bool {
 
 test "cells that rise get a modulus that divides their levels, if that's the roomiest" {
   four = choice_for(4, 2000, [(1, 3250), (2, 500)])
-  expect four.design.modulus == 4 and four.design.promise == promise(103, down: 0, up: 2)
+  expect four.design == design_for(4, 2000, 4, slips: 103, down: 0, up: 2)
   expect four.capacity == 275 and rounds_to(four.risk, 7.01e-4)
 
   eight = choice_for(8, 2000, [(1, 3625), (2, 750)])
-  expect eight.design.modulus == 4 and eight.design.promise == promise(117, down: 0, up: 2)
+  expect eight.design == design_for(8, 2000, 4, slips: 117, down: 0, up: 2)
   expect eight.capacity == 494 and rounds_to(eight.risk, 8.49e-4)
 }
 
 test "a modulus that doesn't divide the levels is judged on more rises" {
   five = choice_for(5, 1000, [(1, 4000)])
-  expect five.design.modulus == 2 and five.design.promise == promise(73, down: 0, up: 1)
+  expect five.design == design_for(5, 1000, 2, slips: 73, down: 0, up: 1)
   expect five.capacity == 193 and rounds_to(five.risk, 6.48e-4)
 }
 
 test "falls are taken as they were counted, and so are rises if the modulus divides the levels" {
   falling = choice_for(8, 2000, [(-1, 3625), (-2, 750)])
-  expect falling.design.modulus == 3 and falling.design.promise == promise(117, down: 2, up: 0)
+  expect falling.design == design_for(8, 2000, 3, slips: 117, down: 2, up: 0)
   expect falling.capacity == 498 and rounds_to(falling.risk, 8.49e-4)
 
-  first = choose(meter, Map.of_pairs([(-1, 340), (0, 99_575), (1, 85)]), 1e-9)
-  expect first.design == Design { shape: meter, modulus: 4, promise: promise(11, down: 1, up: 1) }
+  first = choose(meter_design.shape, meter_drifts(), 1e-9)
+  expect first.design == meter_design
   expect first.capacity == 74 and rounds_to(first.risk, 8.19e-10)
 }
 

@@ -3,7 +3,7 @@
 
 import random
 import slips { BlockState, Code, Drifts, Opened, Piece, Shape, Unopenable, Warning }
-import ./records { code_for }
+import /support/codes { code_for, meter_code }
 
 type Fate = intact | slipped | too_many_slips | wild_cells | wiped | misplaced | foreign
 
@@ -308,10 +308,8 @@ test "a record of 255 blocks survives the loss of as many as it has spares, and 
 
 // Under these codes, plain blocks gave wrong bytes or failed the whole call.
 test "rare drifts that the promise leaves out lose no bytes, and show in the counts" {
-  (code, drift, one_in) = each(
-    (code_for(8, 240, 2, slips: 11, down: 1, up: 0), 1, 100_000),
-    (code_for(8, 240, 4, slips: 11, down: 1, up: 1), -2, 10_000),
-  )
+  (code, drift, one_in) =
+    each((code_for(8, 240, 2, slips: 11, down: 1, up: 0), 1, 100_000), (meter_code(), -2, 10_000))
   var rng = random.new(one_in), counts: Drifts = Map(), moved = u64(0)
   for _ in 0..200 {
     bytes = rng.bytes(16 * (code.capacity() - 12))

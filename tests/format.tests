@@ -3,7 +3,7 @@
 
 import codec
 import sha256
-import slips { Code, Design, Promise, Shape }
+import /support/codes { code_for }
 
 test "a design always writes the same levels" {
   (levels, modulus, slips, expected) = each(
@@ -13,8 +13,7 @@ test "a design always writes the same levels" {
     (6, 5, 1, "1223522250444250053505342533111000004430"),
     (10, 8, 2, "1418267478252465870541440000000005562621"),
   )
-  promise = Promise { slips: u16(slips), down: 0, up: 1 }
-  code = Code.new(Design { shape: Shape { levels, cells: expected.size }, modulus, promise })
+  code = code_for(levels, expected.size, modulus, slips, down: 0, up: 1)
   expect code.encode("meter 4217").map(level => level.hex(1)).join("") == expected
 }
 
@@ -30,8 +29,7 @@ test "every field, every number of levels and the README's designs write what th
   for line in pinned.utf8_lossy().lines() {
     [levels, cells, modulus, slips, ..] =
       line.words().filter_map(word => word.to_int()) else panic("a line starts with a design")
-    promise = Promise { slips: u16(slips), down: 0, up: 1 }
-    code = Code.new(Design { shape: Shape { levels, cells }, modulus, promise })
+    code = code_for(levels, cells, modulus, slips, down: 0, up: 1)
     sample = sample_bytes(code.capacity() * 3 / 2)
     digest = codec.hex(sha256.sha256(code.encode(sample))[..8])
     expect "{levels} {cells} {modulus} {slips} {code.capacity()} {digest}" == line
@@ -47,8 +45,7 @@ test "the same bytes and spares are always sealed in the same way" {
       line.words().filter_map(word => word.to_int()) else panic("a line starts with a record")
 
     // Each of this code's cells holds one byte as it is.
-    shape = Shape { levels: 256, cells: capacity }
-    code = Code.new(Design { shape, modulus: 2, promise: Promise { slips: 0, down: 0, up: 0 } })
+    code = code_for(256, capacity, 2, slips: 0, down: 0, up: 0)
     digest = codec.hex(sha256.sha256(code.seal(sample_bytes(length), spares))[..8])
     expect "{capacity} {length} {spares} {digest}" == line
   }

@@ -1,19 +1,20 @@
 import slips { Unsealable }
-import ./records { code_for, counting, meter }
+import /support/codes { code_for, meter_code }
+import ./helpers { counting }
 
 test "a record takes a block for each 62 bytes, or one if it's empty, and then its spares" {
   (length, spares, cells) =
     each((200, 2, 1440), (0, 1, 480), (0, 0, 240), (62, 0, 240), (63, 0, 480), (1, 254, 61_200))
-  expect meter().seal(counting(length), spares).size == cells
+  expect meter_code().seal(counting(length), spares).size == cells
 }
 
 test "a record's blocks are ordinary blocks of its code" {
-  written = meter().seal(counting(200), 2)
-  expect meter().encode(meter().mend(written).bytes) == written
+  written = meter_code().seal(counting(200), 2)
+  expect meter_code().encode(meter_code().mend(written).bytes) == written
 }
 
 test "bytes that are all the same use the levels evenly" {
-  written = meter().seal(List.filled(15_810, each(u8(0xff), u8(0))), 0)
+  written = meter_code().seal(List.filled(15_810, each(u8(0xff), u8(0))), 0)
   expect written.size == 61_200
   for level in 0..8 {
     expect 11 * 612 <= written.count(cell => cell == level) <= 14 * 612
@@ -21,7 +22,7 @@ test "bytes that are all the same use the levels evenly" {
 }
 
 test "so do their spares" {
-  written = meter().seal(List.filled(62, each(u8(0xff), u8(0))), 254)
+  written = meter_code().seal(List.filled(62, each(u8(0xff), u8(0))), 254)
   for level in 0..8 {
     expect 11 * 612 <= written.count(cell => cell == level) <= 14 * 612
   }
@@ -29,7 +30,7 @@ test "so do their spares" {
 
 test "a record of more than 255 blocks is refused" {
   (length, spares) = each((15_811, 0), (15_810, 1), (0, 255), (0, 256), (1, Int.max_value()))
-  expect meter().seal(List.filled(length, u8(0xff)), spares) fails Unsealable.too_many_blocks
+  expect meter_code().seal(List.filled(length, u8(0xff)), spares) fails Unsealable.too_many_blocks
 }
 
 test "a block has to hold more than a seal, and that's checked first" {

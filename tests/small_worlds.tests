@@ -1,6 +1,7 @@
 // Tries every reading that a small block could give, against the promise as SPEC.md words it.
 
-import slips { Code, Design, Promise, Shape, Unreadable }
+import slips { Code, Design, Unreadable }
+import /support/codes { design_for }
 
 // Returns each reading that has up to `slips_left` promised slips, in the cells from `from` on.
 fn readings_within(design: Design, written: [u8], from: Int, slips_left: Int) -> List<List<u8>> {
@@ -40,8 +41,7 @@ test "a reading is mended exactly when it's within the promise of some byte's le
     // In this, a rise can leave its cell's remainder as it was.
     (16, 4, 16, 1, 1, 16),
   )
-  promise = Promise { slips: u16(slips), down: u8(down), up: u8(up) }
-  design = Design { shape: Shape { levels, cells }, modulus, promise }
+  design = design_for(levels, cells, modulus, slips, down, up)
   code = Code.new(design)
   expect code.capacity() == 1
 

@@ -1,7 +1,8 @@
 // The blocks that I should look at before writing back.
 
 import slips { Code, Contents, Warning }
-import ./records { counting, fall, intact, log_cells, meter, missing, piece_of, steady }
+import /support/codes { meter_code, steady }
+import ./helpers { counting, fall, intact, log_cells, missing, newer_log, piece_of }
 
 // Opens the first `count` cells of the memory, and writes back as README.md shows.
 fn after_writing_back(code: Code, memory: [u8], count: Size) -> List<u8> {
@@ -15,41 +16,41 @@ fn after_writing_back(code: Code, memory: [u8], count: Size) -> List<u8> {
 }
 
 test "a short read doesn't cost me the rest of a healthy record" {
-  expect after_writing_back(meter(), log_cells(), count: 720) == log_cells()
+  expect after_writing_back(meter_code(), log_cells(), count: 720) == log_cells()
 }
 
 test "either answer lists the blocks that are missing from the readings" {
-  partial = meter().open(log_cells()[..720])
+  partial = meter_code().open(log_cells()[..720])
   expect partial.contents is :partial(_, _, _) and partial.warnings == missing([3, 4, 5])
 
-  whole = meter().open(log_cells()[..960])
+  whole = meter_code().open(log_cells()[..960])
   expect whole.contents is :whole(_, _) and whole.warnings == missing([4, 5])
 }
 
 test "blocks that were read aren't listed, even if they're wiped" {
-  expect meter().open(log_cells()).warnings == []
+  expect meter_code().open(log_cells()).warnings == []
 
-  wiped = meter().open(concat([log_cells()[..720], [0; 720]]))
+  wiped = meter_code().open(concat([log_cells()[..720], [0; 720]]))
   expect wiped.contents is :partial(_, _, _) and wiped.warnings == []
 }
 
 // Two small records side by side, over the start of the log.
 fn reused_log(world_spares: Int) -> List<u8> {
-  small = concat([meter().seal("hello", spares: 0), meter().seal("world", world_spares)])
+  small = concat([meter_code().seal("hello", spares: 0), meter_code().seal("world", world_spares)])
   concat([small, log_cells()[small.size..]])
 }
 
 test "an old record that shows through doesn't cost me a healthy neighbor" {
   var memory = reused_log(world_spares: 0)
   fall(edit memory, block: 0, count: 12)
-  after = after_writing_back(meter(), memory, count: 1440)
-  expect after[240..480] == meter().seal("world", spares: 0)
+  after = after_writing_back(meter_code(), memory, count: 1440)
+  expect after[240..480] == meter_code().seal("world", spares: 0)
 }
 
 fn sound_earlier(block: Size) -> Warning { Warning { block, reason: :sound_earlier } }
 
 test "a neighbor past the record's end isn't listed" {
-  opened = meter().open(reused_log(world_spares: 0))
+  opened = meter_code().open(reused_log(world_spares: 0))
   expect opened.contents is :whole(bytes, _) and bytes == "hello".bytes
   expect opened.warnings == []
 }
@@ -58,7 +59,7 @@ test "a neighbor inside a record that shows through is listed, even if it has sl
   var memory = reused_log(world_spares: 0)
   fall(edit memory, block: 0, count: 12)
   fall(edit memory, block: 1, count: each(0, 11))
-  opened = meter().open(memory)
+  opened = meter_code().open(memory)
   expect opened.contents == :whole(counting(200), log_cells())
   expect opened.blocks == [:rebuilt, :rebuilt, intact, intact, intact, intact]
   expect opened.drifts == steady(960) and opened.warnings == [sound_earlier(1)]
@@ -68,36 +69,36 @@ test "a worn neighbor's spare is listed, before the blocks that are missing" {
   var memory = reused_log(world_spares: 1)
   fall(edit memory, block: 0, count: 12)
   fall(edit memory, block: 1, count: 12)
-  opened = meter().open(memory)
+  opened = meter_code().open(memory)
   expect opened.contents == :partial(200, [piece_of(counting(200), 186, 200)], memory)
   expect opened.warnings == [sound_earlier(2)]
-  expect meter().open(memory[..960]).warnings == [sound_earlier(2)] + missing([4, 5])
+  expect meter_code().open(memory[..960]).warnings == [sound_earlier(2)] + missing([4, 5])
 }
 
 test "an older record's blocks aren't listed if they're in their own places" {
-  bytes = concat([[0xff], counting(200)[1..]])
-  written = meter().seal(bytes, spares: 2)
-  opened = meter().open(concat([written[..960], log_cells()[960..]]))
+  bytes = newer_log()
+  written = meter_code().seal(bytes, spares: 2)
+  opened = meter_code().open(concat([written[..960], log_cells()[960..]]))
   expect opened.contents == :whole(bytes, written) and opened.warnings == []
 }
 
 test "of two blocks that change places, only the one that moved further on is listed" {
   log = log_cells()
-  opened = meter().open(concat([log[..240], log[480..720], log[240..480], log[720..]]))
+  opened = meter_code().open(concat([log[..240], log[480..720], log[240..480], log[720..]]))
   expect opened.contents == :whole(counting(200), log) and opened.warnings == [sound_earlier(2)]
 }
 
 test "a worn block, a plain block and other data aren't noticed" {
-  var worn = meter().seal("world", spares: 0)
+  var worn = meter_code().seal("world", spares: 0)
   fall(edit worn, block: 0, count: 12)
   var memory = log_cells()
-  memory[240..480].copy_from(each(worn, meter().encode("world"), counting(240)))
-  expect after_writing_back(meter(), memory, count: 1440) == log_cells()
+  memory[240..480].copy_from(each(worn, meter_code().encode("world"), counting(240)))
+  expect after_writing_back(meter_code(), memory, count: 1440) == log_cells()
 }
 
 test "the last of 255 blocks is listed, whichever earlier position it was sealed at" {
-  var memory = meter().seal([], spares: 254)
+  var memory = meter_code().seal([], spares: 254)
   moved = copy memory.chunk(each(0, 1, 253), 240)
   memory.chunk(254, 240).copy_from(moved)
-  expect meter().open(memory).warnings == [sound_earlier(254)]
+  expect meter_code().open(memory).warnings == [sound_earlier(254)]
 }

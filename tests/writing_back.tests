@@ -2,9 +2,10 @@
 
 import random
 import slips { Drifts, Opened, Piece, Unopenable }
-import ./records { code_for, counting, fall, intact, log_cells, meter, missing, piece_of, steady }
+import /support/codes { code_for, meter_code, steady }
+import ./helpers { counting, fall, intact, log_cells, missing, newer_log, piece_of }
 
-fn with_falls(steady: u64, falls: u64) -> Drifts { Map.of_pairs([(0, steady), (-1, falls)]) }
+fn with_falls(unmoved: u64, falls: u64) -> Drifts { Map.of_pairs([(0, unmoved), (-1, falls)]) }
 
 // The pieces in these of the meter's blocks.
 fn pieces_of(bytes: [u8], blocks: [Size]) -> List<Piece> {
@@ -22,7 +23,7 @@ fn log_with_three_lost() -> List<u8> {
 test "mended blocks are as they were written, and lost ones as they were read" {
   var readings = log_with_three_lost()
   fall(edit readings, block: 2, count: 11)
-  expect meter().open(readings) == Opened {
+  expect meter_code().open(readings) == Opened {
     contents: :partial(200, pieces_of(counting(200), [1, 2]), log_with_three_lost()),
     blocks: [:lost, intact, :mended(11), :lost, intact, :lost],
     drifts: with_falls(709, 11),
@@ -32,9 +33,9 @@ test "mended blocks are as they were written, and lost ones as they were read" {
 test "cells that were written back open the same, with all of their promise to spend again" {
   var readings = log_with_three_lost()
   fall(edit readings, block: 2, count: 11)
-  contents = meter().open(readings).contents
+  contents = meter_code().open(readings).contents
   :partial(_, _, cells) = contents else panic("three blocks are lost")
-  expect meter().open(cells) == Opened {
+  expect meter_code().open(cells) == Opened {
     contents,
     blocks: [:lost, intact, intact, :lost, intact, :lost],
     drifts: steady(720),
@@ -44,7 +45,7 @@ test "cells that were written back open the same, with all of their promise to s
   expect readings[600..720] == cells[600..720]
   readings = copy cells
   fall(edit readings[120..], block: 2, count: 11)
-  expect meter().open(readings) == Opened {
+  expect meter_code().open(readings) == Opened {
     contents,
     blocks: [:lost, intact, :mended(11), :lost, intact, :lost],
     drifts: with_falls(709, 11),
@@ -55,7 +56,7 @@ test "missing blocks are at level 0" {
   var readings = copy log_cells()[..720]
   fall(edit readings, block: 1, count: 3)
   cells = concat([log_cells()[..720], [0; 720]])
-  expect meter().open(readings) == Opened {
+  expect meter_code().open(readings) == Opened {
     contents: :partial(200, pieces_of(counting(200), [0, 1, 2]), cells),
     blocks: [intact, :mended(3), intact, :lost, :lost, :lost],
     drifts: with_falls(717, 3),
@@ -63,13 +64,10 @@ test "missing blocks are at level 0" {
   }
 }
 
-// The log, with 0xff for its first byte.
-fn newer_log() -> List<u8> { concat([[0xff], counting(200)[1..]]) }
-
 test "another record's blocks keep their slips" {
-  var readings = concat([meter().seal(newer_log(), spares: 2)[..720], log_cells()[720..]])
+  var readings = concat([meter_code().seal(newer_log(), spares: 2)[..720], log_cells()[720..]])
   fall(edit readings, block: 4, count: 2)
-  expect meter().open(readings) == Opened {
+  expect meter_code().open(readings) == Opened {
     contents: :partial(200, pieces_of(newer_log(), [0, 1, 2]), readings),
     blocks: [intact, intact, intact, :lost, :lost, :lost],
     drifts: steady(720),
@@ -77,11 +75,11 @@ test "another record's blocks keep their slips" {
 }
 
 test "blocks past the record's end aren't included" {
-  var cells = meter().seal(counting(100), spares: 0)
+  var cells = meter_code().seal(counting(100), spares: 0)
   fall(edit cells, block: 1, count: 12)
   var readings = concat([cells, log_cells()[480..]])
   fall(edit readings, block: 0, count: 1)
-  expect meter().open(readings) == Opened {
+  expect meter_code().open(readings) == Opened {
     contents: :partial(100, pieces_of(counting(100), [0]), cells),
     blocks: [:mended(1), :lost],
     drifts: with_falls(239, 1),
@@ -92,7 +90,7 @@ test "an answer with no pieces still has cells, and its spare is mended" {
   cells = concat([[3; 1200], log_cells()[1200..]])
   var readings = copy cells
   fall(edit readings, block: 5, count: 5)
-  expect meter().open(readings) == Opened {
+  expect meter_code().open(readings) == Opened {
     contents: :partial(200, [], cells),
     blocks: [:lost, :lost, :lost, :lost, :lost, :mended(5)],
     drifts: with_falls(235, 5),
@@ -102,7 +100,7 @@ test "an answer with no pieces still has cells, and its spare is mended" {
 test "a whole answer's lost block is rebuilt, and not left as it was read" {
   var readings = log_cells()
   fall(edit readings, block: 0, count: 12)
-  expect meter().open(readings) == Opened {
+  expect meter_code().open(readings) == Opened {
     contents: :whole(counting(200), log_cells()),
     blocks: [:rebuilt, intact, intact, intact, intact, intact],
     drifts: with_falls(1428, 12),
@@ -116,11 +114,12 @@ fn top_cell(cells: [u8], block: Size) -> Size {
 
 test "a lost block's reading above the top level is written back as the top level" {
   // Block 0 is beyond the promise, and block 3 is the log's.
-  var cells = concat([meter().seal(newer_log(), spares: 2)[..720], log_cells()[720..]])
+  var cells = concat([meter_code().seal(newer_log(), spares: 2)[..720], log_cells()[720..]])
   fall(edit cells, block: 0, count: 12)
   var readings = copy cells
   readings[top_cell(cells, block: each(0, 3))] = each(8, 9, 255)
-  expect meter().open(readings).contents == :partial(200, pieces_of(newer_log(), [1, 2]), cells)
+  expect meter_code().open(readings).contents
+    == :partial(200, pieces_of(newer_log(), [1, 2]), cells)
 }
 
 // One of this block's 12 slips is a rise past the top level, so lowering that cell leaves 11.
@@ -133,31 +132,31 @@ test "a lost block that's brought into range may be mended the next time" {
   block = each(0, 2)
   var readings = copy log_cells()[..960]
   wear_out(edit readings, block)
-  :partial(_, _, cells) = meter().open(readings).contents else panic("three blocks are lost")
-  expect meter().open(cells).contents == :whole(counting(200), log_cells())
+  :partial(_, _, cells) = meter_code().open(readings).contents else panic("three blocks are lost")
+  expect meter_code().open(cells).contents == :whole(counting(200), log_cells())
 }
 
 test "an older record's block doesn't take over when it's brought into range" {
-  older = each(log_cells(), meter().seal("hello", spares: 0))
-  var readings = meter().seal(newer_log(), spares: 0)
+  older = each(log_cells(), meter_code().seal("hello", spares: 0))
+  var readings = meter_code().seal(newer_log(), spares: 0)
   readings[..240].copy_from(older[..240])
   wear_out(edit readings, block: 0)
 
   cells = readings.map(level => if level == 8 { 0 } else { level })
-  contents = meter().open(readings).contents
+  contents = meter_code().open(readings).contents
   expect contents == :partial(200, pieces_of(newer_log(), [1, 2, 3]), cells)
-  expect meter().open(cells).contents == contents
+  expect meter_code().open(cells).contents == contents
 }
 
 test "behind a mended block it can't take over, so it gets the top level" {
-  var readings = meter().seal(newer_log(), spares: 0)
+  var readings = meter_code().seal(newer_log(), spares: 0)
   readings[240..480].copy_from(log_cells()[240..480])
   wear_out(edit readings, block: 1)
 
   cells = readings.map(level => min(level, 7))
-  contents = meter().open(readings).contents
+  contents = meter_code().open(readings).contents
   expect contents == :partial(200, pieces_of(newer_log(), [0, 2, 3]), cells)
-  expect meter().open(cells).contents == contents
+  expect meter_code().open(cells).contents == contents
 }
 
 test "it's wiped if it would take over with either level in that cell" {
@@ -176,7 +175,7 @@ test "it's wiped if it would take over with either level in that cell" {
 
 // src/seal.tests shows why no zeros pass for a seal, at any size of block.
 test "a wiped block holds only zeros, and isn't sound" {
-  code = each(meter(), code_for(2, 150, 2, 2, 1, 1), code_for(6, 101, 3, 3, 1, 1))
+  code = each(meter_code(), code_for(2, 150, 2, 2, 1, 1), code_for(6, 101, 3, 3, 1, 1))
   wiped = List.filled(255 * code.design.shape.cells, u8(0))
   expect code.mend(wiped).bytes.all(byte => byte == 0)
   expect code.open(wiped) fails Unopenable.no_sound_block
@@ -192,14 +191,14 @@ fn after_summer(cells: [u8], edit rng: random.Rng) -> List<u8> {
 }
 
 fn pieces_left(readings: [u8]) -> Size {
-  :partial(_, pieces, _) = meter().open(readings).contents else panic("over 4 blocks are lost")
+  :partial(_, pieces, _) = meter_code().open(readings).contents else panic("over 4 blocks are lost")
   pieces.size
 }
 
 test "most of a log survives a second summer, but only if it's written back after the first" {
   var rng = random.new(2027)
-  worn = after_summer(meter().seal(counting(6200), spares: 4), edit rng)
-  :partial(_, _, cells) = meter().open(worn).contents else panic("over 4 blocks are lost")
+  worn = after_summer(meter_code().seal(counting(6200), spares: 4), edit rng)
+  :partial(_, _, cells) = meter_code().open(worn).contents else panic("over 4 blocks are lost")
   expect pieces_left(after_summer(cells, edit rng)) >= 70
   expect pieces_left(after_summer(worn, edit rng)) <= 25
 }

@@ -1,23 +1,18 @@
 // What the tests of sealed records share.
 
-import slips { BlockState, Code, Design, Drifts, Piece, Promise, Shape, Warning }
-
-pub fn code_for(levels: Int, cells: Int, modulus: Int, slips: Int, down: Int, up: Int) -> Code {
-  promise = Promise { slips: u16(slips), down: u8(down), up: u8(up) }
-  Code.new(Design { shape: Shape { levels, cells }, modulus, promise })
-}
-
-// Its blocks hold 74 bytes, or 62 beside a seal.
-pub fn meter() -> Code { code_for(8, 240, 4, slips: 11, down: 1, up: 1) }
+import slips { BlockState, Piece, Warning }
+import /support/codes { meter_code }
 
 // The bytes 0, 1, 2 and so on.
 pub fn counting(size: Size) -> List<u8> { List.filled_by(size, at => u8.wrap(at)) }
 
 pub const intact = BlockState.mended(0)
 
-pub fn log_cells() -> List<u8> { meter().seal(counting(200), spares: 2) }
+// "The log" is 200 bytes, which take four of the meter's blocks and have two spares.
+pub fn log_cells() -> List<u8> { meter_code().seal(counting(200), spares: 2) }
 
-pub fn steady(count: u64) -> Drifts { Map.of_pairs([(0, count)]) }
+// A record to write over the log, which differs from it only in its first byte.
+pub fn newer_log() -> List<u8> { concat([[0xff], counting(200)[1..]]) }
 
 pub fn piece_of(bytes: [u8], from: Size, to: Size) -> Piece {
   Piece { offset: from, bytes: bytes[from..to] }
