@@ -3,7 +3,8 @@
 import random
 import slips { Code, Drifts, Shape }
 import /support/codes { code_for }
-import /test/many_slips { time_to_open }
+import /support/damage { fall_at_random }
+import /support/timing { time_to_open }
 
 const total_cells = 1 << 22
 
@@ -19,19 +20,6 @@ fn speed<E>(run: fn() -> Int fails E) -> Text {
   (F64(total_cells) / best.float_seconds() / 1e6).to_fixed(0).pad_start(8)
 }
 
-fn with_slips(code: Code, written: [u8], per_block: Int, edit rng: random.Rng) -> List<u8> {
-  var readings = copy written
-  size = code.design.shape.cells
-  for start in 0..readings.size by size {
-    for _ in 0..per_block {
-      cell = start + rng.below(size)
-      if written[cell] > 0 { readings[cell] = written[cell] - 1 }
-    }
-  }
-
-  readings
-}
-
 fn time_memory(name: Str, shape: Shape, drifts: Drifts) {
   code = Code.new(slips.choose(shape, drifts, 1e-9).design)
   most = Int(code.design.promise.slips)
@@ -43,7 +31,11 @@ fn time_memory(name: Str, shape: Shape, drifts: Drifts) {
   line.add("{code.design.modulus.text().pad_start(8)}{most.text().pad_start(6)}")
   line.add(speed(() => code.encode(bytes).size))
   for per_block in [0, 1, most] {
-    readings = with_slips(code, written, per_block, edit rng)
+    var readings = copy written
+    for block in 0..written.size / shape.cells {
+      fall_at_random(edit readings.chunk(block, shape.cells), per_block, edit rng)
+    }
+
     if code.mend(readings).bytes != bytes { panic("a block wasn't restored") }
     line.add(speed(() => code.mend(readings).bytes.size))
   }

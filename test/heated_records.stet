@@ -1,16 +1,11 @@
 // Chooses a code for cells that only rise, and counts the sealed blocks that it loses in that heat.
 
 import random
-import slips { Code, Drifts, Shape }
+import slips { Code, Drift, Drifts, Shape }
+import /support/damage { after_heat }
 
 // Heat raises 4% of cells by one and 1% by two, but never past the top level.
-fn after_heat(cells: [u8], top: u8, edit rng: random.Rng) -> List<u8> {
-  cells.map(level => match rng.below(100) {
-    0..=3 => min(level + 1, top)
-    4 => min(level + 2, top)
-    else => level
-  })
-}
+const heat: List<(Drift, Size)> = [(1, 40), (2, 10)]
 
 // The target is one block in 1,000, and this allows for twice that.
 pub fn is_near_target(hundreds_of_blocks: Int) -> Bool {
@@ -22,7 +17,7 @@ pub fn is_near_target(hundreds_of_blocks: Int) -> Bool {
 
     var rng = random.new(levels), lost = 0
     for _ in 0..hundreds_of_blocks {
-      opened = code.open(after_heat(written, u8(levels - 1), edit rng))
+      opened = code.open(after_heat(written, levels, heat, edit rng))
       lost += opened.blocks.count(state => state is :lost)
     }
 

@@ -3,6 +3,7 @@
 import random
 import slips { Mended, Unreadable }
 import /support/codes { code_for }
+import /support/damage { fall_at_random }
 
 fn is_restored(modulus: Int, cells: Int, slip_count: u16) -> Bool {
   code = code_for(16, cells, modulus, slip_count, down: modulus - 1, up: 0)
@@ -11,11 +12,7 @@ fn is_restored(modulus: Int, cells: Int, slip_count: u16) -> Bool {
   written = code.encode(bytes)
 
   var readings = copy written
-  raised = List.filled_by(cells, cell => cell).filter(cell => written[cell] > 0)
-  for cell in rng.sample(raised, slip_count) {
-    readings[cell] -= min(u8(rng.between(1, modulus - 1)), written[cell])
-  }
-
+  fall_at_random(edit readings, slip_count, edit rng, most_steps: modulus - 1)
   mended = code.mend(readings)
   mended.bytes == bytes
     and mended.cells == written

@@ -1,37 +1,8 @@
 // Opens records whose long blocks have hundreds of slips, and compares the times.
 
-import random
-import slips { BlockState, Code, Contents }
+import slips { Code }
 import /support/codes { code_for }
-
-// Seals random bytes, lets `falls` cells of each block fall by one, and times opening them.
-pub fn time_to_open(code: Code, blocks: Int, falls: Int) -> Duration {
-  size = code.design.shape.cells
-  var rng = random.new(falls)
-  bytes = rng.bytes(blocks * (code.capacity() - 12))
-  written = code.seal(bytes, spares: 0)
-
-  var readings = copy written
-  for start in 0..written.size by size {
-    var left = falls
-    while left > 0 {
-      cell = start + rng.below(size)
-      if written[cell] == 0 or readings[cell] != written[cell] { continue }
-      readings[cell] -= 1
-      left -= 1
-    }
-  }
-
-  began = Clock.monotonic()
-  opened = code.open(readings)
-  taken = Clock.monotonic() - began
-  if opened.contents != Contents.whole(bytes, written)
-      or opened.blocks != List.filled(blocks, BlockState.mended(falls)) {
-    panic("blocks with {falls} slips weren't mended")
-  }
-
-  taken
-}
+import /support/timing { time_to_open }
 
 // Whether a block with `more` slips takes over twice as long as one with `fewer`. A busy machine
 // can make it seem so, but not every time.

@@ -1,6 +1,7 @@
 import random
 import slips { Code, Design, Drifts, NoChoice, Promise, Shape, choose }
 import /support/codes { code_for, design_for, meter_design, meter_drifts, steady }
+import /support/damage { after_heat }
 
 test "the modulus follows the drifts that really happen" {
   shape = Shape { levels: 16, cells: 250 }
@@ -253,12 +254,7 @@ test "the chosen code loses no more blocks than it says" {
   var rng = random.new(7), lost = 0
   for _ in 0..2000 {
     bytes = rng.bytes(code.capacity())
-    readings = code.encode(bytes).map(level => {
-      roll = rng.below(1000)
-      drift = if roll < 12 { -1 } else { Int(roll < 20) }
-      u8((Int(level) + drift).clamp(0, 15))  // A cell can't drift past either end.
-    })
-
+    readings = after_heat(code.encode(bytes), 16, [(-1, 12), (1, 8)], edit rng)
     if (code.mend(readings).bytes catch _ { [] }) != bytes { lost += 1 }
   }
 

@@ -21,16 +21,3 @@ pub fn piece_of(bytes: [u8], from: Size, to: Size) -> Piece {
 pub fn missing(blocks: [Size]) -> List<Warning> {
   blocks.map(block => Warning { block, reason: :missing })
 }
-
-// Lowers the first `count` cells of a block that can fall that far.
-pub fn fall(edit readings: [u8], block: Size, count: Size, steps: u8 = 1) {
-  var left = count
-  for edit level in readings.chunk(block, 240) {
-    if left > 0 and level >= steps {
-      level -= steps
-      left -= 1
-    }
-  }
-
-  expect left == 0
-}

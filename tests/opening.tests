@@ -1,6 +1,7 @@
 import slips { BlockState, Contents, CountOverflow, Opened, Piece, Unopenable, Warning }
 import /support/codes { code_for, meter_code, meter_design, meter_drifts, steady }
-import ./helpers { counting, fall, intact, log_cells, missing, newer_log, piece_of }
+import /support/damage { fall }
+import ./helpers { counting, intact, log_cells, missing, newer_log, piece_of }
 
 fn whole_log() -> Contents { :whole(counting(200), log_cells()) }
 
@@ -27,8 +28,8 @@ test "an empty record opens whole, with no bytes" {
 // Blocks 0 and 5 are beyond the promise, and block 2 is just within it.
 fn worn_log() -> List<u8> {
   var readings = log_cells()
-  fall(edit readings, block: 0, count: 12)
-  fall(edit readings, block: 2, count: 11)
+  fall(edit readings.chunk(0, 240), count: 12)
+  fall(edit readings.chunk(2, 240), count: 11)
   readings[1200 + (readings[1200..].find(7) else panic("some cell is at the top level"))] = 9
   readings
 }
@@ -69,7 +70,7 @@ test "a slip that the block's checks can't see breaks its seal" {
   bytes = counting(134)
   written = code.seal(bytes, spares: 1)
   var readings = copy written
-  fall(edit readings, block: 1, count: 1, steps: 2)
+  fall(edit readings.chunk(1, 240), count: 1, steps: 2)
   expect code.open(readings) == Opened {
     contents: :whole(bytes, written),
     blocks: [intact, :rebuilt, intact],
@@ -77,7 +78,7 @@ test "a slip that the block's checks can't see breaks its seal" {
   }
 
   readings = code.seal(bytes, spares: 0)
-  fall(edit readings, block: 1, count: 1, steps: 2)
+  fall(edit readings.chunk(1, 240), count: 1, steps: 2)
   expect code.open(readings) == Opened {
     contents: :partial(134, [piece_of(bytes, 0, 67)], readings),
     blocks: [intact, :lost],
@@ -130,7 +131,7 @@ test "blocks past a record's end are ignored" {
 
 test "an older record shows through a newer one that has no sound block" {
   var readings = concat([meter_code().seal("hello", spares: 0), log_cells()[240..]])
-  fall(edit readings, block: 0, count: 12)
+  fall(edit readings.chunk(0, 240), count: 12)
   expect meter_code().open(readings).contents == whole_log()
 }
 
@@ -157,8 +158,8 @@ test "readings that aren't whole blocks are refused first, even past the record'
 
 test "a rebuilt block is counted unless more than a quarter of its cells have changed" {
   var readings = log_cells()
-  fall(edit readings, block: 1, count: 60)
-  fall(edit readings, block: 2, count: 61)
+  fall(edit readings.chunk(1, 240), count: 60)
+  fall(edit readings.chunk(2, 240), count: 61)
   expect meter_code().open(readings) == Opened {
     contents: whole_log(),
     blocks: [intact, :rebuilt, :rebuilt, intact, intact, intact],
@@ -169,7 +170,7 @@ test "a rebuilt block is counted unless more than a quarter of its cells have ch
 test "an old record's block isn't counted when it's too worn to be told by its seal" {
   var readings = meter_code().seal(newer_log(), spares: 2)
   readings.chunk(1, 240).copy_from(log_cells().chunk(1, 240))
-  fall(edit readings, block: 1, count: 12)
+  fall(edit readings.chunk(1, 240), count: 12)
   expect meter_code().open(readings).drifts == steady(1200)
 }
 

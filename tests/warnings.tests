@@ -2,7 +2,8 @@
 
 import slips { Code, Contents, Warning }
 import /support/codes { meter_code, steady }
-import ./helpers { counting, fall, intact, log_cells, missing, newer_log, piece_of }
+import /support/damage { fall }
+import ./helpers { counting, intact, log_cells, missing, newer_log, piece_of }
 
 // Opens the first `count` cells of the memory, and writes back as README.md shows.
 fn after_writing_back(code: Code, memory: [u8], count: Size) -> List<u8> {
@@ -42,7 +43,7 @@ fn reused_log(world_spares: Int) -> List<u8> {
 
 test "an old record that shows through doesn't cost me a healthy neighbor" {
   var memory = reused_log(world_spares: 0)
-  fall(edit memory, block: 0, count: 12)
+  fall(edit memory.chunk(0, 240), count: 12)
   after = after_writing_back(meter_code(), memory, count: 1440)
   expect after[240..480] == meter_code().seal("world", spares: 0)
 }
@@ -57,8 +58,8 @@ test "a neighbor past the record's end isn't listed" {
 
 test "a neighbor inside a record that shows through is listed, even if it has slipped" {
   var memory = reused_log(world_spares: 0)
-  fall(edit memory, block: 0, count: 12)
-  fall(edit memory, block: 1, count: each(0, 11))
+  fall(edit memory.chunk(0, 240), count: 12)
+  fall(edit memory.chunk(1, 240), count: each(0, 11))
   opened = meter_code().open(memory)
   expect opened.contents == :whole(counting(200), log_cells())
   expect opened.blocks == [:rebuilt, :rebuilt, intact, intact, intact, intact]
@@ -67,8 +68,8 @@ test "a neighbor inside a record that shows through is listed, even if it has sl
 
 test "a worn neighbor's spare is listed, before the blocks that are missing" {
   var memory = reused_log(world_spares: 1)
-  fall(edit memory, block: 0, count: 12)
-  fall(edit memory, block: 1, count: 12)
+  fall(edit memory.chunk(0, 240), count: 12)
+  fall(edit memory.chunk(1, 240), count: 12)
   opened = meter_code().open(memory)
   expect opened.contents == :partial(200, [piece_of(counting(200), 186, 200)], memory)
   expect opened.warnings == [sound_earlier(2)]
@@ -90,7 +91,7 @@ test "of two blocks that change places, only the one that moved further on is li
 
 test "a worn block, a plain block and other data aren't noticed" {
   var worn = meter_code().seal("world", spares: 0)
-  fall(edit worn, block: 0, count: 12)
+  fall(edit worn, count: 12)
   var memory = log_cells()
   memory[240..480].copy_from(each(worn, meter_code().encode("world"), counting(240)))
   expect after_writing_back(meter_code(), memory, count: 1440) == log_cells()

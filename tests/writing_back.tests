@@ -3,7 +3,8 @@
 import random
 import slips { Drifts, Opened, Piece, Unopenable }
 import /support/codes { code_for, meter_code, steady }
-import ./helpers { counting, fall, intact, log_cells, missing, newer_log, piece_of }
+import /support/damage { after_heat, fall }
+import ./helpers { counting, intact, log_cells, missing, newer_log, piece_of }
 
 fn with_falls(unmoved: u64, falls: u64) -> Drifts { Map.of_pairs([(0, unmoved), (-1, falls)]) }
 
@@ -14,7 +15,7 @@ fn pieces_of(bytes: [u8], blocks: [Size]) -> List<Piece> {
 
 fn log_with_three_lost() -> List<u8> {
   var cells = log_cells()
-  fall(edit cells, block: 0, count: 12)
+  fall(edit cells.chunk(0, 240), count: 12)
   cells.chunk(3, 240).fill(0)
   cells.chunk(5, 240).fill(0)
   cells
@@ -22,7 +23,7 @@ fn log_with_three_lost() -> List<u8> {
 
 test "mended blocks are as they were written, and lost ones as they were read" {
   var readings = log_with_three_lost()
-  fall(edit readings, block: 2, count: 11)
+  fall(edit readings.chunk(2, 240), count: 11)
   expect meter_code().open(readings) == Opened {
     contents: :partial(200, pieces_of(counting(200), [1, 2]), log_with_three_lost()),
     blocks: [:lost, intact, :mended(11), :lost, intact, :lost],
@@ -32,7 +33,7 @@ test "mended blocks are as they were written, and lost ones as they were read" {
 
 test "cells that were written back open the same, with all of their promise to spend again" {
   var readings = log_with_three_lost()
-  fall(edit readings, block: 2, count: 11)
+  fall(edit readings.chunk(2, 240), count: 11)
   contents = meter_code().open(readings).contents
   :partial(_, _, cells) = contents else panic("three blocks are lost")
   expect meter_code().open(cells) == Opened {
@@ -44,7 +45,7 @@ test "cells that were written back open the same, with all of their promise to s
   // These falls are in the second half of block 2, and the earlier ones in the first.
   expect readings[600..720] == cells[600..720]
   readings = copy cells
-  fall(edit readings[120..], block: 2, count: 11)
+  fall(edit readings[600..720], count: 11)
   expect meter_code().open(readings) == Opened {
     contents,
     blocks: [:lost, intact, :mended(11), :lost, intact, :lost],
@@ -54,7 +55,7 @@ test "cells that were written back open the same, with all of their promise to s
 
 test "missing blocks are at level 0" {
   var readings = copy log_cells()[..720]
-  fall(edit readings, block: 1, count: 3)
+  fall(edit readings.chunk(1, 240), count: 3)
   cells = concat([log_cells()[..720], [0; 720]])
   expect meter_code().open(readings) == Opened {
     contents: :partial(200, pieces_of(counting(200), [0, 1, 2]), cells),
@@ -66,7 +67,7 @@ test "missing blocks are at level 0" {
 
 test "another record's blocks keep their slips" {
   var readings = concat([meter_code().seal(newer_log(), spares: 2)[..720], log_cells()[720..]])
-  fall(edit readings, block: 4, count: 2)
+  fall(edit readings.chunk(4, 240), count: 2)
   expect meter_code().open(readings) == Opened {
     contents: :partial(200, pieces_of(newer_log(), [0, 1, 2]), readings),
     blocks: [intact, intact, intact, :lost, :lost, :lost],
@@ -76,9 +77,9 @@ test "another record's blocks keep their slips" {
 
 test "blocks past the record's end aren't included" {
   var cells = meter_code().seal(counting(100), spares: 0)
-  fall(edit cells, block: 1, count: 12)
+  fall(edit cells.chunk(1, 240), count: 12)
   var readings = concat([cells, log_cells()[480..]])
-  fall(edit readings, block: 0, count: 1)
+  fall(edit readings.chunk(0, 240), count: 1)
   expect meter_code().open(readings) == Opened {
     contents: :partial(100, pieces_of(counting(100), [0]), cells),
     blocks: [:mended(1), :lost],
@@ -89,7 +90,7 @@ test "blocks past the record's end aren't included" {
 test "an answer with no pieces still has cells, and its spare is mended" {
   cells = concat([[3; 1200], log_cells()[1200..]])
   var readings = copy cells
-  fall(edit readings, block: 5, count: 5)
+  fall(edit readings.chunk(5, 240), count: 5)
   expect meter_code().open(readings) == Opened {
     contents: :partial(200, [], cells),
     blocks: [:lost, :lost, :lost, :lost, :lost, :mended(5)],
@@ -99,7 +100,7 @@ test "an answer with no pieces still has cells, and its spare is mended" {
 
 test "a whole answer's lost block is rebuilt, and not left as it was read" {
   var readings = log_cells()
-  fall(edit readings, block: 0, count: 12)
+  fall(edit readings.chunk(0, 240), count: 12)
   expect meter_code().open(readings) == Opened {
     contents: :whole(counting(200), log_cells()),
     blocks: [:rebuilt, intact, intact, intact, intact, intact],
@@ -115,7 +116,7 @@ fn top_cell(cells: [u8], block: Size) -> Size {
 test "a lost block's reading above the top level is written back as the top level" {
   // Block 0 is beyond the promise, and block 3 is the log's.
   var cells = concat([meter_code().seal(newer_log(), spares: 2)[..720], log_cells()[720..]])
-  fall(edit cells, block: 0, count: 12)
+  fall(edit cells.chunk(0, 240), count: 12)
   var readings = copy cells
   readings[top_cell(cells, block: each(0, 3))] = each(8, 9, 255)
   expect meter_code().open(readings).contents
@@ -124,7 +125,7 @@ test "a lost block's reading above the top level is written back as the top leve
 
 // One of this block's 12 slips is a rise past the top level, so lowering that cell leaves 11.
 fn wear_out(edit readings: [u8], block: Size) {
-  fall(edit readings, block, count: 11)
+  fall(edit readings.chunk(block, 240), count: 11)
   readings[top_cell(readings, block)] = 8
 }
 
@@ -183,11 +184,7 @@ test "a wiped block holds only zeros, and isn't sound" {
 
 // In a summer, 3% of cells fall and 0.8% rise.
 fn after_summer(cells: [u8], edit rng: random.Rng) -> List<u8> {
-  cells.map(level => match rng.below(1000) {
-    0..=29 if level > 0 => level - 1
-    30..=37 if level < 7 => level + 1
-    else => level
-  })
+  after_heat(cells, 8, [(-1, 30), (1, 8)], edit rng)
 }
 
 fn pieces_left(readings: [u8]) -> Size {
