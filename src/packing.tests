@@ -23,7 +23,7 @@ fn plain_pack(packing: Packing, bytes: [u8], first_bit: Int, count: Int) -> List
   digits
 }
 
-test "the format, worked by hand" {
+test "bytes are packed into the digits that were worked out by hand" {
   var digits = [u8(0); 3]
   Packing.new(8).pack([0b11_010_001, 1], 0, edit digits)
   expect digits == [1, 2, 7]

@@ -12,7 +12,7 @@ test "the reach covers the commonest slips, and no more than were seen" {
   expect best_reach(drifts, even, 3, 3) == Reach { down: 2, up: 1 }
 }
 
-test "risks, worked by hand" {
+test "a block of two cells has the risks that were worked out by hand" {
   // Both cells stay put in 25 of 100 blocks, one rises in 40 more, and both do in 16.
   drifts: Drifts = Map.of_pairs([(0, 5), (1, 4), (-1, 1)])
   for slips, risk in risks(drifts, even, Reach { down: 0, up: 1 }, 2) {

@@ -46,7 +46,7 @@ fn Record.new(code: Code, bytes: [u8], spares: Int) -> Record {
   Record { bytes, spares, cells: code.seal(bytes, spares) }
 }
 
-// What the ticket asks for, once `record` is known to be the one that's opened.
+// What `open` has to answer, once `record` is known to be the one that's opened.
 fn expected_answer(code: Code, record: Record, other: Record, readings: [u8]) -> Opened {
   size = code.design.shape.cells
   share = code.capacity() - 12

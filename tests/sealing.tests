@@ -1,3 +1,5 @@
+// Worked cases of `seal`.
+
 import slips { Unsealable }
 import /support/codes { code_for, meter_code }
 import ./helpers { counting }
@@ -13,7 +15,7 @@ test "a record's blocks are ordinary blocks of its code" {
   expect meter_code().encode(meter_code().mend(written).bytes) == written
 }
 
-test "bytes that are all the same use the levels evenly" {
+test "sealed bytes that are all the same use the levels evenly" {
   written = meter_code().seal(List.filled(15_810, each(u8(0xff), u8(0))), 0)
   expect written.size == 61_200
   for level in 0..8 {
@@ -21,7 +23,7 @@ test "bytes that are all the same use the levels evenly" {
   }
 }
 
-test "so do their spares" {
+test "the spares of bytes that are all the same use the levels evenly" {
   written = meter_code().seal(List.filled(62, each(u8(0xff), u8(0))), 254)
   for level in 0..8 {
     expect 11 * 612 <= written.count(cell => cell == level) <= 14 * 612

@@ -4,7 +4,7 @@ import random
 import slips { Drifts, Opened, Piece, Unopenable }
 import /support/codes { code_for, meter_code, steady }
 import /support/damage { after_heat, fall }
-import ./helpers { counting, intact, log_cells, missing, newer_log, piece_of }
+import ./helpers { counting, intact, log_cells, missing, newer_log, piece_of, whole_log }
 
 fn with_falls(unmoved: u64, falls: u64) -> Drifts { Map.of_pairs([(0, unmoved), (-1, falls)]) }
 
@@ -102,7 +102,7 @@ test "a whole answer's lost block is rebuilt, and not left as it was read" {
   var readings = log_cells()
   fall(edit readings.chunk(0, 240), count: 12)
   expect meter_code().open(readings) == Opened {
-    contents: :whole(counting(200), log_cells()),
+    contents: whole_log(),
     blocks: [:rebuilt, intact, intact, intact, intact, intact],
     drifts: with_falls(1428, 12),
   }
@@ -134,7 +134,7 @@ test "a lost block that's brought into range may be mended the next time" {
   var readings = copy log_cells()[..960]
   wear_out(edit readings, block)
   :partial(_, _, cells) = meter_code().open(readings).contents else panic("three blocks are lost")
-  expect meter_code().open(cells).contents == :whole(counting(200), log_cells())
+  expect meter_code().open(cells).contents == whole_log()
 }
 
 test "an older record's block doesn't take over when it's brought into range" {
@@ -149,7 +149,7 @@ test "an older record's block doesn't take over when it's brought into range" {
   expect meter_code().open(cells).contents == contents
 }
 
-test "behind a mended block it can't take over, so it gets the top level" {
+test "an older record's block can't take over from behind a mended one, so it gets the top level" {
   var readings = meter_code().seal(newer_log(), spares: 0)
   readings[240..480].copy_from(log_cells()[240..480])
   wear_out(edit readings, block: 1)
@@ -160,7 +160,7 @@ test "behind a mended block it can't take over, so it gets the top level" {
   expect meter_code().open(cells).contents == contents
 }
 
-test "it's wiped if it would take over with either level in that cell" {
+test "an older record's block is wiped if it would take over with either stand-in" {
   code = code_for(2, 150, 2, slips: 2, down: 1, up: 1)
   share = code.capacity() - 12
   bytes = counting(2 * share)
