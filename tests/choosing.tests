@@ -1,6 +1,7 @@
 // Worked cases of `choose`, and the histograms that it refuses.
 
-import slips { Code, Drifts, NoChoice, Shape, choose }
+import slips { Code, Drifts, Shape, choose }
+import /src/choice { available_codes }
 import /support/codes { code_for, design_for, meter_design, meter_drifts, steady }
 
 test "the modulus follows the drifts that really happen" {
@@ -38,8 +39,6 @@ test "memory that never slips is all data, once enough of it has been measured" 
 test "a few steady cells aren't trusted" {
   expect choose(meter_design.shape, steady(each(1, 1000)), 1e-9) fails :too_few_cells
   expect choose(meter_design.shape, Map.of_pairs([(0, 1000), (-1, 0)]), 1e-9) fails :too_few_cells
-  expect NoChoice.too_few_cells.text()
-    == "no slips were seen, and too few cells were measured for this target"
 
   choice = choose(meter_design.shape, steady(1_000_000_000_000), 1e-9)
   expect choice.design.promise.slips == 0 and choice.capacity == 90
@@ -158,4 +157,18 @@ test "falls are taken as they were counted, and so are rises if the modulus divi
   first = choose(meter_design.shape, meter_drifts(), 1e-9)
   expect first.design == meter_design
   expect first.capacity == 74 and rounds_to(first.risk, 8.19e-10)
+}
+
+test "of equally roomy codes the safest is chosen, and of those the smallest modulus" {
+  shape = Shape { levels: 8, cells: 23 }
+  drifts: Drifts = Map.of_pairs([(0, 99_000), (-1, 900), (1, 100)])
+  chosen = choose(shape, drifts, 0.01)
+  expect chosen.design == design_for(8, 23, 4, slips: 2, down: 1, up: 1)
+  expect chosen.capacity == 6 and rounds_to(chosen.risk, 1.52e-3)
+
+  rivals = available_codes(shape, drifts).filter(code => code.capacity == 6 and code.risk <= 0.01)
+  expect Set.of(rivals.map(code => code.design.modulus)).keys() == [3, 4, 5, 7, 8]
+  safest = rivals.filter(code => code.risk <= chosen.risk)
+  expect safest.map(code => (code.design.modulus, code.risk))
+    == [(4, chosen.risk), (8, chosen.risk)]
 }

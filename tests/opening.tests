@@ -100,6 +100,17 @@ test "an old record's blocks are lost to a new one, even those that hold the sam
   }
 }
 
+test "the same bytes with other spares are another record" {
+  log = counting(200)
+  readings = concat([log_cells()[..480], meter_code().seal(log, spares: 3)[480..]])
+  expect meter_code().open(readings) == Opened {
+    contents: :partial(200, [piece_of(log, 0, 62), piece_of(log, 62, 124)], readings[..1440]),
+    blocks: [intact, intact, :lost, :lost, :lost, :lost],
+    drifts: steady(480),
+    warnings: [],
+  }
+}
+
 test "blocks past a record's end are ignored" {
   written = meter_code().seal("hello", spares: 0)
   expect meter_code().open(concat([written, log_cells()[240..]])) == Opened {

@@ -137,6 +137,22 @@ test "a lost block that's brought into range may be mended the next time" {
   expect meter_code().open(cells).contents == whole_log()
 }
 
+test "a top level that stood in for a wild reading is counted as drift the next time" {
+  var readings = copy log_cells()[..960]
+  expect readings[7] == 6
+  readings[7] = 200
+  first = meter_code().open(readings)
+  :partial(_, _, cells) = first.contents else panic("three blocks are lost")
+  expect first.blocks[0] == :lost and cells[7] == 7
+
+  expect meter_code().open(cells[..960]) == Opened {
+    contents: whole_log(),
+    blocks: [:mended(1), intact, intact, intact, :rebuilt, :rebuilt],
+    drifts: Map.of_pairs([(0, 959), (1, 1)]),
+    warnings: missing([4, 5]),
+  }
+}
+
 test "an older record's block doesn't take over when it's brought into range" {
   older = each(log_cells(), meter_code().seal("hello", spares: 0))
   var readings = meter_code().seal(newer_log(), spares: 0)
