@@ -153,6 +153,9 @@ fn BinaryDivider.write_checks(self, levels: [u8], edit words: List<u64>, edit ch
 
   for check in 0..checks.size {
     bit = check * @width
+
+    // The next word has to move by 64 if the check starts a word. No one shift can go that far, so
+    // it takes two.
     pair = (words[bit / 64] >> (bit % 64)) | (words[bit / 64 + 1] <<% 1 <<% (63 - bit % 64))
     checks[check] = u8(pair & low_bits(@width))
   }
@@ -192,6 +195,8 @@ inline fn divide_bits(tables: [PairTable], width: Width, levels: [u8], edit word
 
         for half in 0..2 {
           at = 2 * i + half
+
+          // A step may take all 64 bits, which no one shift can, so this one is made in two.
           words[at] =
             sum[half] ^ ((words[at] >> 1 >> (step_bits - 1)) | (words[at + 1] <<% (64 - step_bits)))
         }

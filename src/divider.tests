@@ -8,7 +8,7 @@ fn plain_checks(field: Field, generator: [Element], levels: [u8]) -> List<u8> {
   for at in 0..levels.size {
     factor = rest[at]
     for i, coefficient in generator {
-      rest[at + i] = field.minus(rest[at + i], field.times(factor, coefficient))
+      rest[at + i] = field.plus(rest[at + i], field.negated(field.times(factor, coefficient)))
     }
   }
 

@@ -227,8 +227,6 @@ pub inline fn Field.plus(self, a: Element, b: Element) -> Element {
 
 pub inline fn Field.negated(self, a: Element) -> Element { @times(a, @minus_one) }
 
-pub inline fn Field.minus(self, a: Element, b: Element) -> Element { @plus(a, @negated(b)) }
-
 // Raises an element to the power of the modulus.
 pub inline fn Field.conjugate(self, a: Element) -> Element {
   if a == zero { zero } else { @power(Int(a.log) * @modulus) }

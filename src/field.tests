@@ -23,7 +23,7 @@ test "small fields obey the laws of arithmetic" {
   field = field_for(modulus, cells)
   all = List.filled_by(field.order, log => field.power(log)) + [zero]
   for a in all {
-    expect field.minus(a, a) == zero
+    expect field.plus(a, field.negated(a)) == zero
     for b in all {
       expect field.plus(a, b) == field.plus(b, a)
       if b != zero { expect field.over(field.times(a, b), b) == a }

@@ -80,8 +80,7 @@ pub fn Layout.pack(self, bytes: [u8], edit block: [u8]) {
 pub fn Layout.add_checks(self, checks: [u8], edit block: [u8]) {
   require block.size == @shape.cells, checks.size == @shape.cells - @data_cells
   require every check in checks { check < @modulus }
-  proved require are_below(checks, @modulus),
-    are_below(block[@data_cells..], @shape.levels / @modulus)
+  proved require are_below(block[@data_cells..], @shape.levels / @modulus)
   claim never panics
   claim block[..@data_cells] == (old block)[..@data_cells]
   claim @quotients_of(block[@data_cells..]) == (old block)[@data_cells..]

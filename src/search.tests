@@ -17,7 +17,7 @@ fn random_locator(field: Field, degree: Int, edit rng: random.Rng) -> List<Eleme
     factor = field.power(rng.below(field.order))
     locator.push(zero)
     for i in reverse 1..locator.size {
-      locator[i] = field.minus(locator[i], field.times(factor, locator[i - 1]))
+      locator[i] = field.plus(locator[i], field.negated(field.times(factor, locator[i - 1])))
     }
   }
 
