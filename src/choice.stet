@@ -5,7 +5,7 @@ import ./drifts { Drifts }
 import ./field { Modulus }
 import ./generator { check_count, check_counts }
 import ./layout { Layout }
-import ./risk { Reach, Weights, best_reach, covered, is_possible, risks }
+import ./risk { Reach, best_reach, covered, is_possible, risks }
 
 pub data Choice {
   design: Design,
@@ -50,28 +50,25 @@ pub spec fn Choice.is_true(self, shape: Shape, drifts: Drifts) -> Bool {
     and @capacity == room_for(shape, @design.modulus, @design.promise.slips)
     and identical(risk_for(shape, drifts, @design.modulus, @design.promise.slips), some(@risk))
     and reach_for(shape, drifts, @design.modulus) == reach
-    and weights_for(shape, @design.modulus) is some(weights)
     and every other: Reach {
       if is_possible(other, shape.levels, @design.modulus) {
-        covered(drifts, weights, other) <= covered(drifts, weights, reach)
+        covered(drifts, shape.levels, @design.modulus, other)
+          <= covered(drifts, shape.levels, @design.modulus, reach)
       }
     }
 }
 
-// Claims call code through these four. To a claim, a call that panics gives none.
+// Claims call code through these three. To a claim, a call that panics gives none.
 fn capacity_with(shape: Shape, modulus: Modulus, check_cells: Size) -> Size? {
   Layout.new(shape, modulus, check_cells).capacity
 }
 
-fn weights_for(shape: Shape, modulus: Modulus) -> Weights? { Weights.new(shape.levels, modulus) }
-
 fn reach_for(shape: Shape, drifts: Drifts, modulus: Modulus) -> Reach? {
-  best_reach(drifts, Weights.new(shape.levels, modulus), shape.levels, modulus)
+  best_reach(drifts, shape.levels, modulus)
 }
 
 fn risks_at_best_reach(shape: Shape, drifts: Drifts, modulus: Modulus) -> List<F64>? {
-  weights = Weights.new(shape.levels, modulus)
-  risks(drifts, weights, best_reach(drifts, weights, shape.levels, modulus), shape.cells)
+  risks(drifts, shape, modulus, best_reach(drifts, shape.levels, modulus))
 }
 
 spec fn lists(choices: [Choice], modulus: Modulus, slips: u16) -> Bool {
@@ -109,9 +106,8 @@ fn codes_with(shape: Shape, drifts: Drifts, modulus: Modulus) -> List<Choice> {
 
   if not field.is_available(modulus) { return [] }
   order = field.order_for(modulus, shape.cells) else return []
-  weights = Weights.new(shape.levels, modulus)
-  reach = best_reach(drifts, weights, shape.levels, modulus)
-  by_slips = risks(drifts, weights, reach, shape.cells)
+  reach = best_reach(drifts, shape.levels, modulus)
+  by_slips = risks(drifts, shape, modulus, reach)
   var choices = List<Choice>()
   for slips, checks in check_counts(modulus, order, u16(shape.cells)) {
     invariant every fewer: u16 {
