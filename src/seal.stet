@@ -51,7 +51,7 @@ pub fn Label.has(self, position: u8, share_size: Size) -> Bool {
 pub data Unsealed { label: Label, share: List<u8> }
 
 // Whether `plain` is the block for these, before it has its check.
-spec fn is_laid_out(plain: [u8], label: Label, position: u8, share: [u8]) -> Bool {
+spec fn is_laid_out(plain: [u8], label: Label, position: Int, share: [u8]) -> Bool {
   plain.size >= seal_size
     and plain.load_le32(0) == position
     and plain.load_le32(4) == label.id
@@ -108,24 +108,14 @@ pub fn unsealed(take block: List<u8>, position: u8) -> Unsealed? {
     }
   }
 
-  if block.size <= seal_size { return none }
-
-  check = block.load_le32(0)
-  scramble(edit block[check_size..], check)
-  block.store_le32(0, position)
+  var found = try Unscrambled.of(block)
+  is_right = found.is_sealed_at(position)
   prove every plain: List<u8> {
-    if is_scrambled(old block, plain) and plain.load_le32(0) == position { block == plain }
+    if is_scrambled(old block, plain) and plain.load_le32(0) == position { found.plain == plain }
   }
 
-  if hash(block) != check { return none }
-  prove is_scrambled(old block, block)
-
-  label = label_in(block)
-
-  // A check can be right by chance, on a label that no record has.
-  if not label.has(position, block.size - seal_size) { return none }
-  prove is_laid_out(block, label, position, block[seal_size..])
-  Unsealed { label, share: block[seal_size..] }
+  if not is_right { return none }
+  Unsealed { label: found.label, share: found.plain[seal_size..] }
 }
 
 // Whether these bytes were sealed at some position before this one. It unscrambles them only once.
@@ -133,25 +123,14 @@ pub fn is_sealed_before(take block: List<u8>, position: u8) -> Bool {
   claim never panics
   claim result == any earlier in 0..position { unsealed(old block, u8(earlier)) is not none }
 
-  if block.size <= seal_size { return false }
-
-  check = block.load_le32(0)
-  scramble(edit block[check_size..], check)
-  label = label_in(block)
-  spec unscrambled = block
+  var found = Unscrambled.of(block) else return false
   for earlier in 0..position {
-    invariant block.size == unscrambled.size and block[check_size..] == unscrambled[check_size..]
+    invariant found.is_of(old block)
     invariant every tried in 0..earlier { unsealed(old block, u8(tried)) is none }
 
-    block.store_le32(0, earlier)
-
-    prove if hash(block) == check {
-      is_scrambled(old block, block) and is_laid_out(block, label, earlier, block[seal_size..])
-    }
-
-    if label.has(earlier, block.size - seal_size) and hash(block) == check {
-      spec found = Unsealed { label, share: block[seal_size..] }
-      prove unsealed(old block, earlier) == found
+    if found.is_sealed_at(earlier) {
+      spec wanted = Unsealed { label: found.label, share: found.plain[seal_size..] }
+      prove unsealed(old block, earlier) == wanted
       return true
     }
   }
@@ -159,9 +138,39 @@ pub fn is_sealed_before(take block: List<u8>, position: u8) -> Bool {
   false
 }
 
-fn label_in(plain: [u8]) -> Label {
-  sizes = Int(plain.load_le32(8))
-  Label { id: plain.load_le32(4), length: sizes % (1 << 24), spares: u8(sizes >> 24) }
+// A block whose scrambling has been undone, so that it can be tried at any position. The label
+// means nothing until one of them is right.
+data Unscrambled { check: u32, label: Label, plain: List<u8> }
+
+spec fn Unscrambled.is_of(self, block: List<u8>) -> Bool {
+  @plain.size == block.size > seal_size
+    and @check == block.load_le32(0)
+    and is_laid_out(@plain, @label, @plain.load_le32(0), @plain[seal_size..])
+    and every i in 0..block.size - check_size {
+      @plain[check_size + i] == block[check_size + i] ^ noise(@check, block.size - check_size)[i]
+    }
+}
+
+// Returns none if the block has no room for a share.
+inline fn Unscrambled.of(take block: List<u8>) -> Unscrambled? {
+  claim (result is none) == ((old block).size <= seal_size)
+  claim if result is some(found) { found.is_of(old block) }
+
+  if block.size <= seal_size { return none }
+
+  check = block.load_le32(0)
+  scramble(edit block[check_size..], check)
+  sizes = Int(block.load_le32(8))
+  label = Label { id: block.load_le32(4), length: sizes % (1 << 24), spares: u8(sizes >> 24) }
+  Unscrambled { check, label, plain: block }
+}
+
+// It edits the block only to put the position in the check's place, as it was when it was hashed.
+inline fn Unscrambled.is_sealed_at(edit self, position: u8) -> Bool {
+  @plain.store_le32(0, position)
+
+  // A check can be right by chance, on a label that no record has.
+  @label.has(position, @plain.size - seal_size) and hash(@plain) == @check
 }
 
 // A CRC wouldn't do. All records of one length that end with their own CRC would get the same id.
