@@ -5,7 +5,7 @@
 
 pub module
 
-part src/records, proofs/slips, src/proofs/records, src/proofs/writing_back
+part src/blocks, src/records, proofs/slips, src/proofs/records, src/proofs/writing_back
 
 import ./src/bch { Bch, Correction, Workspace, are_the_only_changes }
 import ./src/choice { available_codes, is_safe_enough, room_for, roomiest }
@@ -171,34 +171,6 @@ pub fn Code.new(design: Design) -> Code fails BadDesign {
 // Returns how many bytes a block holds.
 pub fn Code.capacity(self) -> Size { @layout.capacity }
 
-// One block's cells, which are empty if there's no such block.
-pub spec fn Code.block(self, cells: [u8], number: Int) -> [u8] {
-  piece(cells, @design.shape.cells, number)
-}
-
-// Whether each of the first `count` blocks has its share of the bytes packed around its checks.
-pub spec fn Code.holds(self, cells: [u8], bytes: [u8], count: Int) -> Bool {
-  every number in 0..count {
-    @layout.holds(@block(cells, number), piece(bytes, @capacity(), number))
-  }
-}
-
-// Whether each of the first `count` blocks slipped within the promise, and the BCH decoder finds
-// its true remainders.
-pub spec fn Code.finds_slips(self, written: [u8], readings: [u8], count: Int) -> Bool {
-  written.size == count * @design.shape.cells
-    and readings.size == written.size
-    and every number in 0..count {
-      @design.allows(@block(written, number), @block(readings, number))
-        and @bch.decodes(@block(written, number), @block(readings, number))
-    }
-}
-
-// Whether each of the first `count` blocks has the checks for its data.
-pub spec fn Code.is_checked(self, cells: [u8], count: Int) -> Bool {
-  every number in 0..count { @bch.is_codeword(@block(cells, number)) }
-}
-
 // Returns the levels to write, for as many blocks as the bytes need. Zeros fill up the last one.
 pub fn Code.encode(self, bytes: [u8]) -> List<u8> {
   claim every level in result { level < @design.shape.levels }
@@ -224,23 +196,6 @@ pub fn Code.encode(self, bytes: [u8]) -> List<u8> {
   }
 
   cells
-}
-
-inline fn Code.encode_block(self, bytes: [u8], edit work: Workspace, edit block: [u8]) {
-  proved require bytes.size <= @capacity(), block.size == @design.shape.cells
-  claim are_below(block, @design.shape.levels) and @layout.holds(block, bytes)
-  claim @bch.is_codeword(block)
-  claim never panics
-
-  @layout.pack(bytes, edit block)
-  @bch.find_checks(block, edit work)
-  @layout.add_checks(work.checks, edit block)
-}
-
-// Whether `written` holds some bytes, and its slips are within the promise and found.
-pub spec fn Code.can_restore(self, written: [u8], readings: [u8]) -> Bool {
-  count = readings.size / @design.shape.cells
-  @finds_slips(written, readings, count) and any stored: List<u8> { @holds(written, stored, count) }
 }
 
 // Repairs the readings of any number of whole blocks, and adds each cell's drift to `drifts`.
@@ -303,214 +258,26 @@ pub fn Code.mend(self, readings: [u8], take drifts: Drifts = Map()) -> Mended
   size = @design.shape.cells
   if readings.size % size != 0 { fail Unreadable.partial_block }
 
-  var cells = List<u8>(), bytes = List<u8>(), counts = drifts, steady: Size = 0
-  var work = Workspace.new(), quotients = List<u8>()
-  cells.reserve(readings.size)
-  proof mul_monotonic(@capacity(), size, blocks)
-  bytes.reserve(readings.size / size * @capacity() + packing.spare_bytes)
+  var mending = @start_mending(readings), counts = drifts, steady: Size = 0
   for number in 0..readings.size / size {
-    invariant cells.size == number * size and @design.explains(cells, readings[..cells.size])
-    invariant steady <= cells.size
-    invariant bytes.size == number * @capacity() and @holds(cells, bytes, number)
-    invariant every written: List<u8> {
-      if @can_restore(written, readings) { cells == written[..cells.size] }
-    }
-
-    invariant every done in 0..number {
-      slip_count(@block(cells, done), @block(readings, done)) <= @design.promise.slips
-    }
-
+    invariant @has_mended(readings, number, mending.cells, mending.bytes)
+    invariant steady <= mending.cells.size
     invariant every drift: Drift {
       count_for(counts, drift) + (if drift == 0 { steady } else { 0 })
-        == count_for(old drifts, drift) + cells_drifting(cells, readings[..cells.size], drift)
+        == count_for(old drifts, drift)
+          + cells_drifting(mending.cells, readings[..mending.cells.size], drift)
     }
 
-    spec earlier_cells = cells
-    spec earlier_bytes = bytes
-    start = number * size
-    block = readings[start..start + size]
-    prove every written: List<u8> {
-      if @can_restore(written, readings) {
-        written.size == readings.size
-          and @design.allows(written[start..start + size], block)
-          and @bch.decodes(written[start..start + size], block)
-          and @layout.is_packed(written[start..start + size])
-      }
-    } by {
-      block_can_be_restored(self, written, readings, number)
-    }
-
-    is_past_top = first_too_high(block, @design.shape.levels) is not none
-    if is_past_top
-        and first_too_high(block, @design.shape.levels + @design.promise.up) is some(cell) {
-      fail Unreadable.impossible_level(start + cell)
-    }
-
-    cells.extend(block)
-    if not @repair(block, is_past_top, edit work, edit cells[start..]) {
-      fail Unreadable.beyond_repair(number)
-    }
-
-    prove every written: List<u8> {
-      if @can_restore(written, readings) { cells[start..] == written[start..start + size] }
-    }
-
-    proof mul_monotonic(@capacity(), size, number)
-    filled = bytes.size
-    bytes.grow_by(@capacity() + packing.spare_bytes, 0)
-    if not @layout.unpack(cells[start..], edit quotients, edit bytes[filled..]) {
-      fail Unreadable.beyond_repair(number)
-    }
-
-    bytes.truncate(filled + @capacity())
-    count_corrected(work.corrections, cells[start..], block, edit counts)
-    steady += size - work.corrections.size
-
-    prove every drift: Drift {
-      cells_drifting(cells, readings[..cells.size], drift)
-        == cells_drifting(earlier_cells, readings[..start], drift)
-          + cells_drifting(cells[start..], block, drift)
-    } by {
-      drifting_adds_up(cells, readings[..cells.size], start, drift)
-    }
-
-    proof piece_is_added(earlier_cells, cells, size, number)
-    proof piece_is_added(earlier_bytes, bytes, @capacity(), number)
-    prove @layout.holds(cells[start..], bytes[filled..])
-    prove @block(readings, number) == block
+    @mend_block(readings, number, edit mending)
+    count_corrected(
+      mending.work.corrections,
+      mending.cells[number * size..],
+      readings.chunk(number, size),
+      edit counts,
+    )
+    steady += size - mending.work.corrections.size
   }
 
   add_count(edit counts, 0, steady)
-  Mended { bytes, cells, drifts: counts }
-}
-
-// Undoes the slips in `cells`, which starts as a copy of one block's readings, and lists them in
-// `work.corrections`. Returns false if it can't. `is_past_top` says that some reading is above the
-// top level.
-fn Code.repair(
-  self,
-  readings: [u8],
-  is_past_top: Bool,
-  edit work: Workspace,
-  edit cells: [u8],
-) -> Bool {
-  proved require readings.size == @design.shape.cells
-  proved require cells == readings, is_past_top or are_below(readings, @design.shape.levels)
-  claim never panics
-  claim if result { @design.allows(cells, readings) }
-  claim every written: List<u8> {
-    if @design.allows(written, readings) and @bch.decodes(written, readings) {
-      result and cells == written
-    }
-  }
-
-  claim if result { are_the_only_changes(work.corrections, cells, readings) }
-
-  if not @bch.find_corrections(readings, edit work) { return false }
-  for done, correction in work.corrections {
-    invariant @design.is_partly_restored(cells, readings) and slip_count(cells, readings) <= done
-    invariant are_the_only_changes(work.corrections, cells, readings)
-    invariant every written: List<u8> {
-      if @design.explains(written, readings)
-          and @bch.are_true(work.corrections, written, readings) {
-        every i in 0..done {
-          cells[work.corrections[i].cell] == written[work.corrections[i].cell]
-        }
-      }
-    }
-
-    prove every written: List<u8> {
-      if @design.explains(written, readings)
-          and @bch.are_true(work.corrections, written, readings) {
-        @design.restore(readings[correction.cell], correction.remainder) == written[correction.cell]
-      }
-    } by {
-      designs.slip_is_undone(@design, written[correction.cell], readings[correction.cell])
-    }
-
-    level = @design.restore(readings[correction.cell], correction.remainder) else return false
-    cells[correction.cell] = level
-  }
-
-  if not is_past_top or first_too_high(cells, @design.shape.levels) is none { return true }
-  @undo_unseen_rises(readings, edit cells, edit work.corrections)
-}
-
-// A rise by a multiple of the modulus keeps its cell's remainder, so the decoder leaves that cell
-// above the top level. This brings such cells down, and lists every cell that has now been moved.
-// Returns false if that breaks the promise.
-fn Code.undo_unseen_rises(
-  self,
-  readings: [u8],
-  edit cells: [u8],
-  edit corrections: List<Correction>,
-) -> Bool {
-  proved require @design.is_partly_restored(cells, readings)
-  claim never panics
-  claim if result { @design.allows(cells, readings) }
-  claim if result { are_the_only_changes(corrections, cells, readings) }
-  claim every written: List<u8> {
-    if @design.allows(written, readings) and @design.lacks_only_unseen_rises(old cells, written) {
-      result and cells == written
-    }
-  }
-
-  corrections.clear()
-  for cell, reading in readings {
-    remainder = u8(Int(cells[cell]) % @design.modulus)
-    if cells[cell] >= @design.shape.levels {
-      cells[cell] = @design.restore(reading, remainder) else return false
-    }
-
-    if cells[cell] != reading { corrections.push(Correction { cell, remainder }) }
-  }
-
-  corrections.size <= @design.promise.slips
-}
-
-// Counts the drifts of one block's corrected cells. The others are left for the caller to count
-// under 0.
-fn count_corrected(corrections: [Correction], levels: [u8], readings: [u8], edit counts: Drifts)
-    fails CountOverflow {
-  proved require are_the_only_changes(corrections, levels, readings)
-  claim if has_headroom(old counts, levels.size) { succeeds }
-  claim if succeeds { corrections.size <= levels.size }
-  claim if succeeds {
-    every drift: Drift {
-      count_for(counts, drift) + (if drift == 0 { levels.size - corrections.size } else { 0 })
-        == count_for(old counts, drift) + cells_drifting(levels, readings, drift)
-    }
-  }
-
-  spec var passed = 0
-  for done, correction in corrections {
-    // The cells up to the last correction have been accounted for.
-    invariant passed == if done == 0 { 0 } else { corrections[done - 1].cell + 1 }
-    invariant every drift: Drift {
-      count_for(counts, drift) + (if drift == 0 { passed - done } else { 0 })
-        == count_for(old counts, drift)
-          + cells_drifting(levels[..passed], readings[..passed], drift)
-    }
-
-    cell = correction.cell
-    proof steady_cells_are_passed(levels, readings, passed, cell)
-    proof one_cell_is_passed(levels, readings, cell)
-    add_count(edit counts, Int(readings[cell]) - Int(levels[cell]), 1)
-    spec passed = cell + 1
-  }
-
-  proof steady_cells_are_passed(levels, readings, passed, levels.size)
-}
-
-// Taking the maximum first lets the usual case run as vector code.
-simd fn first_too_high(readings: [u8], levels: Int) -> Size? {
-  claim if result is some(cell) {
-    cell < readings.size and readings[cell] >= levels and are_below(readings[..cell], levels)
-  }
-
-  claim (result is none) == every reading in readings { reading < levels }
-
-  var highest = u8(0)
-  for reading in readings { highest = max(highest, reading) }
-  if highest < levels { none } else { readings.find_where(reading => reading >= levels) }
+  Mended { bytes: mending.bytes, cells: mending.cells, drifts: counts }
 }
