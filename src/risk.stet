@@ -44,9 +44,8 @@ fn tally(drifts: Drifts, levels: Levels, modulus: Modulus, reach: Reach) -> Tall
   claim result.within == covered(drifts, levels, modulus, reach)
 
   usable = usable_levels(levels, modulus)
-  var counts = Tally {}, rises = i128(0)
+  var counts = Tally {}
   for drift, count in drifts {
-    if drift > 0 { rises += count }
     weight = i128(count) * if drift > 0 { levels } else { usable }
     if drift == 0 {
       counts.steady += weight
@@ -57,8 +56,6 @@ fn tally(drifts: Drifts, levels: Levels, modulus: Modulus, reach: Reach) -> Tall
     }
   }
 
-  // The extra rises come from the steady cells, while any are left.
-  counts.steady -= min(rises * (levels - usable), counts.steady)
   counts
 }
 
@@ -145,7 +142,12 @@ pub fn risks(drifts: Drifts, shape: Shape, modulus: Modulus, reach: Reach) -> Li
 
   Shape { levels, cells } = shape
   usable = usable_levels(levels, modulus)
-  counts = tally(drifts, levels, modulus, reach)
+  var counts = tally(drifts, levels, modulus, reach)
+
+  // The extra rises come from the steady cells, while any are left.
+  rises = drifts.filter_map((drift, count) => if drift > 0 { i128(count) } else { none }).sum()
+  counts.steady -= min(rises * (levels - usable), counts.steady)
+
   total = in_cells(counts.steady + counts.within + counts.beyond, usable)
   log_steady = (in_cells(counts.steady, usable) / total).ln()
   log_within = (in_cells(counts.within, usable) / total).ln()
