@@ -11,8 +11,8 @@ import ./src/bch { Bch, Correction, Workspace, are_the_only_changes }
 import ./src/choice { available_codes, is_safe_enough, room_for, roomiest }
 import ./src/design as designs { slip_count }
 import ./src/drifts as histograms {
-  add_count, add_drifts, cells_drifting, count_changed, count_for, drifting_adds_up, has_headroom,
-  one_cell_is_passed, steady_cells_are_passed,
+  add_corrected, add_count, add_drifts, cells_drifting, count_for, drifting_adds_up, has_headroom,
+  histogram_of,
 }
 import ./src/field { Field }
 import ./src/generator { Roots }
@@ -59,12 +59,7 @@ pub fn count_drifts(written: [u8], readings: [u8]) -> Drifts {
 
   claim result.values().sum() == written.size
 
-  var drifts: Drifts = Map()
-  for cell, level in written {
-    drifts.get_or_insert(Int(readings[cell]) - Int(level), 0) += 1
-  }
-
-  drifts
+  histogram_of(written, readings)
 }
 
 // Returns the code that holds the most bytes, of those whose promise a block would break with a
@@ -269,13 +264,10 @@ pub fn Code.mend(self, readings: [u8], take drifts: Drifts = Map()) -> Mended
     }
 
     @mend_block(readings, number, edit mending)
-    count_corrected(
-      mending.work.corrections,
-      mending.cells[number * size..],
-      readings.chunk(number, size),
-      edit counts,
-    )
-    steady += size - mending.work.corrections.size
+    start = number * size
+    corrections = mending.work.corrections
+    add_corrected(edit counts, corrections, mending.cells[start..], readings[start..start + size])
+    steady += size - corrections.size
   }
 
   add_count(edit counts, 0, steady)

@@ -158,7 +158,7 @@ pub fn Bch.find_checks(self, block: [u8], edit work: Workspace) {
 
 // Sets `work.corrections`, in order of their cells. Returns false if no codeword is within the
 // code's strength of the block.
-pub fn Bch.find_corrections(self, block: [u8], edit work: Workspace) -> Bool {
+pub inline fn Bch.find_corrections(self, block: [u8], edit work: Workspace) -> Bool {
   require block.size == @data_cells + @check_cells
   claim if result {
     work.corrections.size <= @strength and are_in_order(work.corrections, block.size)
@@ -172,7 +172,7 @@ pub fn Bch.find_corrections(self, block: [u8], edit work: Workspace) -> Bool {
   @decode(block, edit work)
 }
 
-fn Bch.decode(self, block: [u8], edit work: Workspace) -> Bool {
+inline fn Bch.decode(self, block: [u8], edit work: Workspace) -> Bool {
   require block.size == @data_cells + @check_cells
   proved require work.corrections.is_empty()
   claim never panics

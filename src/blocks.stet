@@ -16,8 +16,9 @@ inline fn Code.encode_block(self, bytes: [u8], edit work: Workspace, edit block:
 
 // The blocks that have been mended so far, and scratch space for the next.
 type Mending {
-  cells: List<u8> = [],
-  bytes: List<u8> = [],
+  cells: List<u8>,
+  bytes: List<u8>,
+  // Its corrections are those of the last block.
   work: Workspace = Workspace.new(),
   quotients: List<u8> = [],
 }
@@ -28,17 +29,21 @@ inline fn Code.start_mending(self, readings: [u8]) -> Mending {
   claim result.cells.is_empty() and result.bytes.is_empty()
 
   blocks = readings.size / @design.shape.cells
-  var mending = Mending {}
-  mending.cells.reserve(readings.size)
+  var cells = List<u8>(), bytes = List<u8>()
+  cells.reserve(readings.size)
   proof mul_monotonic(@capacity(), @design.shape.cells, blocks)
-  mending.bytes.reserve(blocks * @capacity() + packing.spare_bytes)
-  mending
+  bytes.reserve(blocks * @capacity() + packing.spare_bytes)
+  Mending { cells, bytes }
 }
 
 // Mends the block with this number, and adds its levels and bytes to those of the ones before it.
+//
+// This and its steps are `inline`, down to `Bch.decode` and `Packing.unpack`. They have two
+// callers, so the compiler would otherwise make calls, which slow short blocks by a few percent.
 inline fn Code.mend_block(self, readings: [u8], number: Size, edit mending: Mending)
     fails Unreadable {
-  spec end = (number + 1) * @design.shape.cells
+  spec from = number * @design.shape.cells
+  spec to = from + @design.shape.cells
   spec highest = @design.shape.levels - 1 + @design.promise.up
 
   proved require number < readings.size / @design.shape.cells
@@ -49,12 +54,15 @@ inline fn Code.mend_block(self, readings: [u8], number: Size, edit mending: Mend
   }
 
   claim if succeeds {
-    mending.cells[..old mending.cells.size] == old mending.cells
-      and are_the_only_changes(
-        mending.work.corrections,
-        @block(mending.cells, number),
-        @block(readings, number),
-      )
+    are_the_only_changes(mending.work.corrections, mending.cells[from..], readings[from..to])
+  }
+
+  claim if succeeds {
+    every drift: Drift {
+      cells_drifting(mending.cells, readings[..to], drift)
+        == cells_drifting(old mending.cells, readings[..from], drift)
+          + cells_drifting(mending.cells[from..], readings[from..to], drift)
+    }
   }
 
   claim every written: List<u8> {
@@ -66,7 +74,7 @@ inline fn Code.mend_block(self, readings: [u8], number: Size, edit mending: Mend
   }
 
   claim if fails Unreadable.beyond_repair(failed) {
-    failed == number and are_below(readings[..end], highest + 1)
+    failed == number and are_below(readings[..to], highest + 1)
   }
 
   spec earlier_cells = mending.cells
@@ -113,6 +121,14 @@ inline fn Code.mend_block(self, readings: [u8], number: Size, edit mending: Mend
 
   mending.bytes.truncate(filled + @capacity())
 
+  prove every drift: Drift {
+    cells_drifting(mending.cells, readings[..to], drift)
+      == cells_drifting(earlier_cells, readings[..start], drift)
+        + cells_drifting(mending.cells[start..], block, drift)
+  } by {
+    drifting_adds_up(mending.cells, readings[..to], start, drift)
+  }
+
   proof piece_is_added(earlier_cells, mending.cells, size, number)
   proof piece_is_added(earlier_bytes, mending.bytes, @capacity(), number)
   prove @layout.holds(mending.cells[start..], mending.bytes[filled..])
@@ -122,7 +138,7 @@ inline fn Code.mend_block(self, readings: [u8], number: Size, edit mending: Mend
 // Undoes the slips in `cells`, which starts as a copy of one block's readings, and lists them in
 // `work.corrections`. Returns false if it can't. `is_past_top` says that some reading is above the
 // top level.
-fn Code.repair(
+inline fn Code.repair(
   self,
   readings: [u8],
   is_past_top: Bool,
@@ -201,40 +217,6 @@ fn Code.undo_unseen_rises(
   }
 
   corrections.size <= @design.promise.slips
-}
-
-// Counts the drifts of one block's corrected cells. The others are left for the caller to count
-// under 0.
-fn count_corrected(corrections: [Correction], levels: [u8], readings: [u8], edit counts: Drifts)
-    fails CountOverflow {
-  proved require are_the_only_changes(corrections, levels, readings)
-  claim if has_headroom(old counts, levels.size) { succeeds }
-  claim if succeeds { corrections.size <= levels.size }
-  claim if succeeds {
-    every drift: Drift {
-      count_for(counts, drift) + (if drift == 0 { levels.size - corrections.size } else { 0 })
-        == count_for(old counts, drift) + cells_drifting(levels, readings, drift)
-    }
-  }
-
-  spec var passed = 0
-  for done, correction in corrections {
-    // The cells up to the last correction have been accounted for.
-    invariant passed == if done == 0 { 0 } else { corrections[done - 1].cell + 1 }
-    invariant every drift: Drift {
-      count_for(counts, drift) + (if drift == 0 { passed - done } else { 0 })
-        == count_for(old counts, drift)
-          + cells_drifting(levels[..passed], readings[..passed], drift)
-    }
-
-    cell = correction.cell
-    proof steady_cells_are_passed(levels, readings, passed, cell)
-    proof one_cell_is_passed(levels, readings, cell)
-    add_count(edit counts, Int(readings[cell]) - Int(levels[cell]), 1)
-    spec passed = cell + 1
-  }
-
-  proof steady_cells_are_passed(levels, readings, passed, levels.size)
 }
 
 // Taking the maximum first lets the usual case run as vector code.

@@ -103,7 +103,7 @@ inline fn Layout.level_for(self, quotient: u8, check: u8) -> u8 {
 
 // Writes the block's bytes, and then up to `spare_bytes` zeros. Returns false if no bytes
 // are packed as these levels. `quotients` is scratch space.
-pub fn Layout.unpack(self, block: [u8], edit quotients: List<u8>, edit bytes: [u8]) -> Bool {
+pub inline fn Layout.unpack(self, block: [u8], edit quotients: List<u8>, edit bytes: [u8]) -> Bool {
   require block.size == @shape.cells, bytes.size >= @capacity + spare_bytes
   proved require are_below(block, @shape.levels)
   claim never panics

@@ -73,7 +73,7 @@ pub fn Packing.pack(self, bytes: [u8], first_bit: BitOffset, edit digits: [u8]) 
 
 // Writes the digits' bits from `first_bit` on, and leaves the bits before it alone. Returns false
 // if a group has a number that `pack` never writes.
-pub fn Packing.unpack(self, digits: [u8], first_bit: BitOffset, edit bytes: [u8]) -> Bool {
+pub inline fn Packing.unpack(self, digits: [u8], first_bit: BitOffset, edit bytes: [u8]) -> Bool {
   require digits.size <= u16.max_value()
   require bytes.size >= (first_bit + @bits_in(u16(digits.size))) / 8 + spare_bytes
 

@@ -101,7 +101,7 @@ pub data Opened {
 }
 
 // A block that was mended, and whose seal is right for its contents and position.
-data SoundBlock { label: Label, share: List<u8>, cells: List<u8>, slips: Size }
+data SoundBlock { label: Label, share: List<u8>, cells: List<u8> }
 
 // What the readings have where one of the record's blocks should be. All but the first are lost. An
 // unsound block has the bytes that it was mended to, which are empty if it couldn't be mended.
@@ -211,12 +211,8 @@ pub fn Code.open(self, readings: [u8], take drifts: Drifts = Map()) -> Opened
 
   is_whole = findings.count(finding => finding is not :kept(_)) <= label.spares
   contents = if is_whole { @rebuild(label, findings) } else { @salvage(readings, label, findings) }
-  blocks = findings.map(finding => match finding {
-    :kept(block) => BlockState.mended(block.slips)
-    :unsound(_) | :foreign | :missing => if is_whole { :rebuilt } else { :lost }
-  })
 
-  var counts = drifts
+  var counts = drifts, blocks = List<BlockState>()
   for position, finding in findings {
     invariant every drift: Drift {
       count_for(counts, drift)
@@ -228,8 +224,7 @@ pub fn Code.open(self, readings: [u8], take drifts: Drifts = Map()) -> Opened
       count_for(counts, drift) <= count_for(old drifts, drift) + min(position * size, readings.size)
     }
 
-    written = @counted_levels(readings, contents, finding, position) else continue
-    add_drifts(edit counts, written, readings.chunk(position, @design.shape.cells))
+    blocks.push(@count_block(readings, contents, finding, position, edit counts))
   }
 
   Opened { contents, blocks, drifts: counts, warnings: @warnings_for(readings, findings) }
@@ -325,7 +320,6 @@ fn Code.examine(self, block: [u8], position: u8) -> Finding {
     found.share.size == @share_size()
       and found.label.has(position, found.share.size)
       and @design.allows(found.cells, block)
-      and found.slips == slip_count(found.cells, block)
       and any bytes: List<u8> {
         @holds(found.cells, bytes, 1) and is_sealed(bytes, found.label, position, found.share)
       }
@@ -345,7 +339,8 @@ fn Code.examine(self, block: [u8], position: u8) -> Finding {
     }
   }
 
-  mended = @mend(block) catch _ { return :unsound([]) }
+  var mended = @start_mending(block)
+  @mend_block(block, 0, edit mended) catch _ { return :unsound([]) }
   prove every bytes: List<u8> {
     if mended.cells == block and @holds(block, bytes, 1) and bytes.size == @capacity() {
       bytes == mended.bytes
@@ -355,7 +350,7 @@ fn Code.examine(self, block: [u8], position: u8) -> Finding {
   }
 
   Unsealed { label, share } = unsealed(mended.bytes, position) else return :unsound(mended.bytes)
-  :kept(SoundBlock { label, share, cells: mended.cells, slips: count_changed(mended.cells, block) })
+  :kept(SoundBlock { label, share, cells: mended.cells })
 }
 
 fn Code.rebuild(self, label: Label, findings: [Finding]) -> Contents {
@@ -517,30 +512,37 @@ fn Code.within_range(self, readings: [u8], stand_in: u8) -> List<u8> {
   readings.map(reading => if reading < @design.shape.levels { reading } else { stand_in })
 }
 
-// Returns the levels that a block was written with, unless its readings say nothing about drift.
-fn Code.counted_levels(
+// Counts one block's cells, unless its readings say nothing about drift, and returns its state.
+fn Code.count_block(
   self,
   readings: [u8],
   contents: Contents,
   finding: Finding,
   position: Size,
-) -> [u8]? {
-  match finding {
-    :kept(block) => block.cells
-    :foreign | :missing => none
-    :unsound(_) => {
-      :whole(_, cells) = contents else return none
-      written = cells.chunk(position, @design.shape.cells)
-      if looks_overwritten(written, readings.chunk(position, written.size)) {
-        none
-      } else {
-        written
-      }
-    }
+  edit counts: Drifts,
+) -> BlockState fails CountOverflow {
+  size = @design.shape.cells
+  if finding is :kept(block) {
+    return :mended(add_drifts(edit counts, block.cells, readings.chunk(position, size)))
   }
+
+  :whole(_, cells) = contents else return :lost
+  if finding is :unsound(_) {
+    written = cells.chunk(position, size)
+    found = readings.chunk(position, size)
+    if not looks_overwritten(written, found) { _ = add_drifts(edit counts, written, found) }
+  }
+
+  :rebuilt
 }
 
 // The quarter is a guess. Other data differs in half of its cells or more, and drift in far fewer.
 fn looks_overwritten(written: [u8], readings: [u8]) -> Bool {
-  4 * count_changed(written, readings) > written.size
+  require written.size == readings.size
+  claim result == (4 * slip_count(written, readings) > written.size)
+
+  var changed = 0
+  for cell, level in written { changed += Int(readings[cell] != level) }
+
+  4 * changed > written.size
 }

@@ -145,8 +145,11 @@ pub fn risks(drifts: Drifts, shape: Shape, modulus: Modulus, reach: Reach) -> Li
   var counts = tally(drifts, levels, modulus, reach)
 
   // The extra rises come from the steady cells, while any are left.
-  rises = drifts.filter_map((drift, count) => if drift > 0 { i128(count) } else { none }).sum()
-  counts.steady -= min(rises * (levels - usable), counts.steady)
+  for drift, count in drifts {
+    if drift > 0 {
+      counts.steady -= min(i128(count) * (levels - usable), counts.steady)
+    }
+  }
 
   total = in_cells(counts.steady + counts.within + counts.beyond, usable)
   log_steady = (in_cells(counts.steady, usable) / total).ln()

@@ -8,7 +8,7 @@ pub proof fn drifting_adds_up(levels: [u8], readings: [u8], at: Int, drift: Int)
       + cells_drifting(levels[at..], readings[at..], drift)
 }
 
-pub proof fn one_cell_is_passed(levels: [u8], readings: [u8], cell: Int) {
+proof fn one_cell_is_passed(levels: [u8], readings: [u8], cell: Int) {
   require levels.size == readings.size, 0 <= cell < levels.size
 
   claim every drift: Drift {
@@ -18,7 +18,7 @@ pub proof fn one_cell_is_passed(levels: [u8], readings: [u8], cell: Int) {
   }
 }
 
-pub proof fn steady_cells_are_passed(levels: [u8], readings: [u8], from: Int, to: Int) {
+proof fn steady_cells_are_passed(levels: [u8], readings: [u8], from: Int, to: Int) {
   require levels.size == readings.size, 0 <= from <= to <= levels.size
   require every cell in from..to { levels[cell] == readings[cell] }
   decreases to
