@@ -2,10 +2,16 @@
 //
 // It protects just the remainder of each level under a small modulus, and works out a slip from the
 // corrected remainder. A cell is a byte here, which holds its level.
+//
+// This file has the interface for choosing a code and for plain blocks, and records.stet has the
+// one for sealed records.
 
 pub module
 
-part src/blocks, src/records, proofs/slips, src/proofs/records, src/proofs/writing_back
+part records, src/blocks
+part src/records/finding, src/records/rebuilding, src/records/salvaging
+part src/records/writing_back, src/records/warnings, src/records/counting
+part proofs/slips, src/proofs/writing_back
 
 import ./src/bch { Bch, Correction, Workspace, are_the_only_changes }
 import ./src/choice { available_codes, is_safe_enough, room_for, roomiest }

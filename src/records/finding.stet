@@ -1,0 +1,187 @@
+// Finds which record the readings start with, and what lies where each of its blocks should be.
+
+part of slips
+
+// A block that was mended, and whose seal is right for its contents and position.
+data SoundBlock { label: Label, share: List<u8>, cells: List<u8> }
+
+// What the readings have where one of the record's blocks should be. All but the first are lost. An
+// unsound block has the bytes that it was mended to, which are empty if it couldn't be mended.
+type Finding = kept(SoundBlock) | unsound(bytes: List<u8>) | foreign | missing
+
+// Returns the first sound block's label, and a finding for each block of its record.
+fn Code.find_record(self, readings: [u8]) -> (Label, List<Finding>)? {
+  claim never panics
+  claim (result is none) == (@first_label(readings, 0) is none)
+  claim if result is some((label, findings)) {
+    @first_label(readings, 0) == label
+      and @are_possible(label, findings)
+      and @are_found(readings, label, findings)
+  }
+
+  var findings = List<Finding>()
+  for position in 0..min(readings.size / @design.shape.cells, max_blocks) {
+    invariant @first_label(readings, 0) == @first_label(readings, position)
+    invariant every at, finding in findings {
+      finding is :unsound(_) and @is_read_at(readings, at, finding)
+    }
+
+    findings.push(@examine(readings.chunk(position, @design.shape.cells), u8(position)))
+    prove every at, finding in findings { @is_read_at(readings, at, finding) }
+    :kept(first) = findings[position] else continue
+    label = first.label
+    prove every at, finding in findings { @is_found_at(readings, label, at, finding) }
+    for later in position + 1..label.blocks(@share_size()) {
+      invariant findings.size == later and @are_found(readings, label, findings)
+      invariant every finding in findings { @fits(label, finding) }
+
+      findings.push(@find_block(readings, u8(later), label))
+    }
+
+    return (label, findings)
+  }
+
+  none
+}
+
+fn Code.find_block(self, readings: [u8], position: u8, label: Label) -> Finding {
+  proved require position < max_blocks
+  claim @is_found_at(readings, label, position, result) and @fits(label, result)
+
+  if position >= readings.size / @design.shape.cells { return :missing }
+  finding = @examine(readings.chunk(position, @design.shape.cells), position)
+  if finding is :kept(block) and block.label != label { :foreign } else { finding }
+}
+
+fn Code.sound_block(self, block: [u8], position: u8) -> SoundBlock? {
+  proved require block.size == @design.shape.cells
+
+  :kept(found) = @examine(block, position) else return none
+  found
+}
+
+// Finds a block to be unsound, or else keeps it, whichever record it was sealed for.
+fn Code.examine(self, block: [u8], position: u8) -> Finding {
+  proved require block.size == @design.shape.cells
+  claim never panics
+  claim result is :kept(_) | :unsound(_)
+  claim if result is :kept(found) {
+    found.share.size == @share_size()
+      and found.label.has(position, found.share.size)
+      and @design.allows(found.cells, block)
+      and any bytes: List<u8> {
+        @holds(found.cells, bytes, 1) and is_sealed(bytes, found.label, position, found.share)
+      }
+  }
+
+  // A sealed block that hasn't slipped is always sound.
+  claim every wanted: Unsealed {
+    if @bch.is_codeword(block) and @holds_sealed(block, wanted.label, position, wanted.share) {
+      result is :kept(found) and found.label == wanted.label and found.share == wanted.share
+    }
+  }
+
+  prove @block(block, 0) == block
+  prove every wanted: Unsealed {
+    if @bch.is_codeword(block) and @holds_sealed(block, wanted.label, position, wanted.share) {
+      @can_restore(block, block)
+    }
+  }
+
+  var mended = @start_mending(block)
+  @mend_block(block, 0, edit mended) catch _ { return :unsound([]) }
+  prove every bytes: List<u8> {
+    if mended.cells == block and @holds(block, bytes, 1) and bytes.size == @capacity() {
+      bytes == mended.bytes
+    }
+  } by {
+    cells_fix_bytes(self, block, bytes, mended.bytes, 1)
+  }
+
+  Unsealed { label, share } = unsealed(mended.bytes, position) else return :unsound(mended.bytes)
+  :kept(SoundBlock { label, share, cells: mended.cells })
+}
+
+// The block at this position, if the readings have one and it's sound.
+spec fn Code.sound_at(self, readings: [u8], position: Int) -> SoundBlock? {
+  if not (0 <= position < min(readings.size / @design.shape.cells, 255)) { return none }
+  @sound_block(@block(readings, position), u8(position))
+}
+
+// The label of the first sound block, from this position on.
+spec fn Code.first_label(self, readings: [u8], from: Int) -> Label? {
+  decreases 255 - from
+
+  if from >= 255 { return none }
+  if @sound_at(readings, from) is some(block) {
+    block.label
+  } else {
+    @first_label(readings, from + 1)
+  }
+}
+
+// The block at this position, unless it's lost to the record with this label.
+spec fn Code.kept_at(self, readings: [u8], label: Label, position: Int) -> SoundBlock? {
+  if @sound_at(readings, position) is some(block) and block.label == label { block } else { none }
+}
+
+// Whether a block of the record is in the readings, but isn't sound for any record.
+spec fn Code.is_unsound_at(self, readings: [u8], position: Int) -> Bool {
+  position < readings.size / @design.shape.cells and @sound_at(readings, position) is none
+}
+
+spec fn Code.is_found_at(
+  self,
+  readings: [u8],
+  label: Label,
+  position: Int,
+  finding: Finding,
+) -> Bool {
+  (if finding is :kept(block) {
+    @kept_at(readings, label, position) == block
+  } else {
+    @kept_at(readings, label, position) is none
+  }) and @is_read_at(readings, position, finding)
+}
+
+// What a finding says of its block, whichever record is being opened.
+spec fn Code.is_read_at(self, readings: [u8], position: Int, finding: Finding) -> Bool {
+  (finding is :unsound(_)) == @is_unsound_at(readings, position)
+    and (finding is :missing) == (position >= readings.size / @design.shape.cells)
+    and if finding is :unsound(bytes) {
+      every other: u8 {
+        (@sound_block(@block(readings, position), other) is none)
+          == (unsealed(bytes, other) is none)
+      }
+    }
+}
+
+spec fn Code.are_found(self, readings: [u8], label: Label, findings: [Finding]) -> Bool {
+  every position, finding in findings { @is_found_at(readings, label, position, finding) }
+}
+
+// Whether there's a finding for each block of a possible record, and the kept blocks fit the code.
+spec fn Code.are_possible(self, label: Label, findings: [Finding]) -> Bool {
+  @share_size() > 0
+    and findings.size == label.blocks(@share_size()) <= max_blocks
+    and every finding in findings { @fits(label, finding) }
+}
+
+spec fn Code.fits(self, label: Label, finding: Finding) -> Bool {
+  if finding is :kept(block) {
+    block.label == label
+      and block.share.size == @share_size()
+      and block.cells.size == @design.shape.cells
+      and are_below(block.cells, @design.shape.levels)
+  }
+}
+
+// Whether a block's cells hold just what sealing this share at this position gives.
+spec fn Code.holds_sealed(self, cells: [u8], label: Label, position: u8, share: [u8]) -> Bool {
+  are_below(cells, @design.shape.levels)
+    and share.size == @share_size()
+    and label.has(position, @share_size())
+    and any bytes: List<u8> {
+      @holds(cells, bytes, 1) and is_sealed(bytes, label, position, share)
+    }
+}
