@@ -223,5 +223,14 @@ pub fn Code.open(self, readings: [u8], take drifts: Drifts = Map()) -> Opened
     blocks.push(@count_block(readings, contents, finding, position, edit counts))
   }
 
-  Opened { contents, blocks, drifts: counts, warnings: @warnings_for(readings, findings) }
+  warnings = @warnings_for(readings, findings)
+
+  // Without this step, the last claim is only proved by a long search.
+  prove every position in 0..findings.size {
+    if warnings.is_empty() {
+      position < readings.size / size and not @is_due(readings, position, :sound_earlier)
+    }
+  }
+
+  Opened { contents, blocks, drifts: counts, warnings }
 }

@@ -19,7 +19,7 @@ pub proof fn writing_back_loses_nothing(
   require before.blocks.size <= 255
     and cells.size == before.blocks.size * code.design.shape.cells
     and every position in 0..before.blocks.size {
-      code.sound_block(code.block(cells, position), u8(position)) returns _
+      code.mended_block(code.block(cells, position)) returns _
     }
 
   claim if reopen(code, cells) returns found { found is some(after) and has_all_of(after, before) }
@@ -68,7 +68,7 @@ proof fn same_record_is_found(code: Code, readings: [u8], before: Opened, cells:
   require before.blocks.size <= 255
     and cells.size == before.blocks.size * code.design.shape.cells
     and every position in 0..before.blocks.size {
-      code.sound_block(code.block(cells, position), u8(position)) returns _
+      code.mended_block(code.block(cells, position)) returns _
     }
 
   claim code.first_label(readings, 0) is some(label)
@@ -144,10 +144,26 @@ proof fn first_is_inside(code: Code, readings: [u8], label: Label, from: Int) {
 proof fn mended_block_is_sound_again(code: Code, readings: [u8], cells: [u8], position: u8) {
   require readings.size == code.design.shape.cells, cells.size == readings.size
   require code.sound_block(readings, position) is some(block) and block.cells == cells
-  require code.bch.is_codeword(cells), code.sound_block(cells, position) returns _
+  require code.bch.is_codeword(cells), code.mended_block(cells) returns _
 
   claim code.sound_block(readings, position) is some(block)
     and code.sound_block(cells, position) is some(again)
     and again.label == block.label
     and again.share == block.share
+
+  sealed_block_is_sound(code, cells, position)
+}
+
+// A sealed block that hasn't slipped is always sound.
+proof fn sealed_block_is_sound(code: Code, cells: [u8], position: u8) {
+  require cells.size == code.design.shape.cells, code.bch.is_codeword(cells)
+  require code.mended_block(cells) returns _
+
+  claim every wanted: Unsealed {
+    if code.holds_sealed(cells, wanted.label, position, wanted.share) {
+      code.sound_block(cells, position) is some(found)
+        and found.label == wanted.label
+        and found.share == wanted.share
+    }
+  }
 }

@@ -2,12 +2,24 @@
 
 part of slips
 
+data MendedBlock { bytes: List<u8>, cells: List<u8> }
+
 // A block that was mended, and whose seal is right for its contents and position.
 data SoundBlock { label: Label, share: List<u8>, cells: List<u8> }
 
-// What the readings have where one of the record's blocks should be. All but the first are lost. An
-// unsound block has the bytes that it was mended to, which are empty if it couldn't be mended.
-type Finding = kept(SoundBlock) | unsound(bytes: List<u8>) | foreign | missing
+// What the readings have where one of the record's blocks should be. All but the first are lost.
+type Finding =
+  // It's sound, and this record's own.
+  | kept(SoundBlock)
+  // It's sound, but for another record.
+  | foreign
+  | unsound(Flaw)
+  | missing
+
+type Flaw =
+  | unmendable
+  // It was mended to these bytes, but they weren't sealed at this position.
+  | wrong_seal(bytes: List<u8>)
 
 // Returns the first sound block's label, and a finding for each block of its record.
 fn Code.find_record(self, readings: [u8]) -> (Label, List<Finding>)? {
@@ -26,7 +38,7 @@ fn Code.find_record(self, readings: [u8]) -> (Label, List<Finding>)? {
       finding is :unsound(_) and @is_read_at(readings, at, finding)
     }
 
-    findings.push(@examine(readings.chunk(position, @design.shape.cells), u8(position)))
+    findings.push(@find_block(readings, u8(position), record: none))
     prove every at, finding in findings { @is_read_at(readings, at, finding) }
     :kept(first) = findings[position] else continue
     label = first.label
@@ -44,28 +56,74 @@ fn Code.find_record(self, readings: [u8]) -> (Label, List<Finding>)? {
   none
 }
 
-fn Code.find_block(self, readings: [u8], position: u8, label: Label) -> Finding {
+// `record` is none until a sound block has been found, and the first is kept because it decides.
+fn Code.find_block(self, readings: [u8], position: u8, record: Label?) -> Finding {
   proved require position < max_blocks
-  claim @is_found_at(readings, label, position, result) and @fits(label, result)
+  claim never panics
+  claim if record is some(label) {
+    @is_found_at(readings, label, position, result) and @fits(label, result)
+  }
+
+  claim if record is none {
+    @is_read_at(readings, position, result)
+      and result is not :foreign
+      and if result is :kept(block) {
+        @sound_at(readings, position) == block and @fits(block.label, result)
+      }
+  }
 
   if position >= readings.size / @design.shape.cells { return :missing }
-  finding = @examine(readings.chunk(position, @design.shape.cells), position)
-  if finding is :kept(block) and block.label != label { :foreign } else { finding }
+  block = readings.chunk(position, @design.shape.cells)
+  MendedBlock { bytes, cells } = @mended_block(block) else return :unsound(:unmendable)
+  Unsealed { label, share } = unsealed(bytes, position) else return :unsound(:wrong_seal(bytes))
+  if record is some(wanted) and label != wanted { return :foreign }
+  :kept(SoundBlock { label, share, cells })
 }
 
-fn Code.sound_block(self, block: [u8], position: u8) -> SoundBlock? {
-  proved require block.size == @design.shape.cells
-
-  :kept(found) = @examine(block, position) else return none
-  found
-}
-
-// Finds a block to be unsound, or else keeps it, whichever record it was sealed for.
-fn Code.examine(self, block: [u8], position: u8) -> Finding {
+// Mends one block as `mend` would, but counts nothing. Returns none if it can't.
+fn Code.mended_block(self, block: [u8]) -> MendedBlock? {
   proved require block.size == @design.shape.cells
   claim never panics
-  claim result is :kept(_) | :unsound(_)
-  claim if result is :kept(found) {
+  claim if result is some(mended) {
+    @design.allows(mended.cells, block)
+      and mended.bytes.size == @capacity()
+      and @holds(mended.cells, mended.bytes, 1)
+  }
+
+  // A block that hasn't slipped always gives its bytes.
+  claim every bytes: List<u8> {
+    if @is_encoding_of(block, bytes) { result is some(mended) and mended.bytes == bytes }
+  }
+
+  prove @block(block, 0) == block
+  prove every bytes: List<u8> {
+    if @is_encoding_of(block, bytes) { @can_restore(block, block) }
+  }
+
+  var mending = @start_mending(block)
+  @mend_block(block, 0, edit mending) catch _ { return none }
+  prove every bytes: List<u8> {
+    if mending.cells == block and @holds(block, bytes, 1) and bytes.size == @capacity() {
+      bytes == mending.bytes
+    }
+  } by {
+    cells_fix_bytes(self, block, bytes, mending.bytes, 1)
+  }
+
+  MendedBlock { bytes: mending.bytes, cells: mending.cells }
+}
+
+// Whether these are the levels of one block that holds just these bytes, with the right checks.
+spec fn Code.is_encoding_of(self, cells: [u8], bytes: List<u8>) -> Bool {
+  @bch.is_codeword(cells)
+    and are_below(cells, @design.shape.levels)
+    and bytes.size == @capacity()
+    and @holds(cells, bytes, 1)
+}
+
+// What it means for one block's readings to be sound at a position.
+spec fn Code.sound_block(self, block: [u8], position: u8) -> SoundBlock? {
+  claim if result is some(found) {
     found.share.size == @share_size()
       and found.label.has(position, found.share.size)
       and @design.allows(found.cells, block)
@@ -74,32 +132,10 @@ fn Code.examine(self, block: [u8], position: u8) -> Finding {
       }
   }
 
-  // A sealed block that hasn't slipped is always sound.
-  claim every wanted: Unsealed {
-    if @bch.is_codeword(block) and @holds_sealed(block, wanted.label, position, wanted.share) {
-      result is :kept(found) and found.label == wanted.label and found.share == wanted.share
-    }
-  }
-
-  prove @block(block, 0) == block
-  prove every wanted: Unsealed {
-    if @bch.is_codeword(block) and @holds_sealed(block, wanted.label, position, wanted.share) {
-      @can_restore(block, block)
-    }
-  }
-
-  var mended = @start_mending(block)
-  @mend_block(block, 0, edit mended) catch _ { return :unsound([]) }
-  prove every bytes: List<u8> {
-    if mended.cells == block and @holds(block, bytes, 1) and bytes.size == @capacity() {
-      bytes == mended.bytes
-    }
-  } by {
-    cells_fix_bytes(self, block, bytes, mended.bytes, 1)
-  }
-
-  Unsealed { label, share } = unsealed(mended.bytes, position) else return :unsound(mended.bytes)
-  :kept(SoundBlock { label, share, cells: mended.cells })
+  if block.size != @design.shape.cells { return none }
+  mended = try @mended_block(block)
+  opened = try unsealed(mended.bytes, position)
+  SoundBlock { label: opened.label, share: opened.share, cells: mended.cells }
 }
 
 // The block at this position, if the readings have one and it's sound.
@@ -148,10 +184,10 @@ spec fn Code.is_found_at(
 spec fn Code.is_read_at(self, readings: [u8], position: Int, finding: Finding) -> Bool {
   (finding is :unsound(_)) == @is_unsound_at(readings, position)
     and (finding is :missing) == (position >= readings.size / @design.shape.cells)
-    and if finding is :unsound(bytes) {
+    and if finding is :unsound(flaw) {
       every other: u8 {
-        (@sound_block(@block(readings, position), other) is none)
-          == (unsealed(bytes, other) is none)
+        (@sound_block(@block(readings, position), other) is not none)
+          == (flaw is :wrong_seal(bytes) and unsealed(bytes, other) is not none)
       }
     }
 }

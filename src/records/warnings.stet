@@ -27,7 +27,7 @@ fn Code.warnings_for(self, readings: [u8], findings: [Finding]) -> List<Warning>
 fn warning_reason(finding: Finding, position: u8) -> WarningReason? {
   match finding {
     :missing => :missing
-    :unsound(bytes) if is_sealed_before(bytes, position) => :sound_earlier
+    :unsound(:wrong_seal(bytes)) if is_sealed_before(bytes, position) => :sound_earlier
     :kept(_) | :unsound(_) | :foreign => none
   }
 }

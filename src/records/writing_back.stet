@@ -48,14 +48,23 @@ fn Code.leading_cells(self, block: [u8], position: u8, label: Label) -> List<u8>
   claim result.size == block.size and are_below(result, @design.shape.levels)
   claim result == @leading_levels(block, position, label)
 
+  // A block that's already in range is written as it was read, so it stays unsound.
+  if first_too_high(block, @design.shape.levels) is none { return block }
+
   for stand_in in [@top_level(), 0] {
     cells = @within_range(block, stand_in)
-    if cells == block { return cells }
-    revived = @sound_block(cells, position) else return cells
-    if revived.label == label { return cells }
+    if not @would_take_over(cells, position, label) { return cells }
   }
 
   List.filled(block.size, 0)  // This is never sound.
+}
+
+// Whether a leading block with these levels would have another record opened next time.
+fn Code.would_take_over(self, cells: [u8], position: u8, label: Label) -> Bool {
+  proved require cells.size == @design.shape.cells
+
+  mended = @mended_block(cells) else return false
+  unsealed(mended.bytes, position) is some(found) and found.label != label
 }
 
 fn Code.top_level(self) -> u8 { u8(@design.shape.levels - 1) }
