@@ -11,7 +11,7 @@ pub module
 part records, src/blocks
 part src/records/finding, src/records/rebuilding, src/records/salvaging
 part src/records/writing_back, src/records/warnings, src/records/counting
-part proofs/slips, src/proofs/writing_back
+part src/proofs/blocks, src/proofs/reading_back, src/proofs/writing_back
 
 import ./src/bch { Bch, Correction, Workspace, are_the_only_changes }
 import ./src/choice { available_codes, is_safe_enough, room_for, roomiest }

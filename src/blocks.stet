@@ -111,11 +111,8 @@ inline fn Code.mend_block(self, readings: [u8], number: Size, edit mending: Mend
   proof mul_monotonic(@capacity(), size, number)
   filled = mending.bytes.size
   mending.bytes.grow_by(@capacity() + packing.spare_bytes, 0)
-  if not @layout.unpack(
-    mending.cells[start..],
-    edit mending.quotients,
-    edit mending.bytes[filled..],
-  ) {
+  repaired = mending.cells[start..]
+  if not @layout.unpack(repaired, edit mending.quotients, edit mending.bytes[filled..]) {
     fail :beyond_repair(number)
   }
 

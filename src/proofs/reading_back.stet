@@ -1,7 +1,6 @@
-// The rules that are about `encode` and `mend` together.
+// Why mending plain blocks gives back the bytes that were encoded.
 
-import ./slips { Code, Drifts }
-import ./src/drifts { has_headroom }
+part of slips
 
 // Blocks that slipped within the promise give back their bytes, if the BCH decoder finds their true
 // remainders.
@@ -56,17 +55,17 @@ pub proof fn right_levels_give_right_bytes(
   if code.mend(readings, drifts) returns mended
       and code.holds(mended.cells, mended.bytes, count)
       and code.holds(mended.cells, bytes, count) {
-    slips.cells_fix_bytes(code, mended.cells, mended.bytes, bytes, count)
+    cells_fix_bytes(code, mended.cells, mended.bytes, bytes, count)
   }
 }
 
 // Returns none if `mend` fails.
-pub fn read_back(code: Code, readings: [u8], drifts: Drifts) -> List<u8>? {
+fn read_back(code: Code, readings: [u8], drifts: Drifts) -> List<u8>? {
   mended = code.mend(readings, drifts) catch _ { return none }
   mended.bytes
 }
 
 // Whether `padded` is `bytes` and then any number of zeros.
-pub spec fn is_padded(padded: [u8], bytes: [u8]) -> Bool {
+spec fn is_padded(padded: [u8], bytes: [u8]) -> Bool {
   bytes.size <= padded.size and every at, byte in padded { byte == byte_or_zero(bytes, at) }
 }

@@ -1,6 +1,6 @@
 part of slips
 
-internal proof fn cells_fix_bytes(code: Code, cells: [u8], a: [u8], b: [u8], count: Int) {
+proof fn cells_fix_bytes(code: Code, cells: [u8], a: [u8], b: [u8], count: Int) {
   require count >= 0, code.holds(cells, a, count), code.holds(cells, b, count)
 
   claim every at in 0..count * code.capacity() { byte_or_zero(a, at) == byte_or_zero(b, at) }
