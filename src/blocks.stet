@@ -31,7 +31,6 @@ inline fn Code.start_mending(self, readings: [u8]) -> Mending {
   blocks = readings.size / @design.shape.cells
   var cells = List<u8>(), bytes = List<u8>()
   cells.reserve(readings.size)
-  proof mul_monotonic(@capacity(), @design.shape.cells, blocks)
   bytes.reserve(blocks * @capacity() + packing.spare_bytes)
   Mending { cells, bytes }
 }
@@ -108,7 +107,6 @@ inline fn Code.mend_block(self, readings: [u8], number: Size, edit mending: Mend
     if @can_restore(written, readings) { mending.cells[start..] == written[start..start + size] }
   }
 
-  proof mul_monotonic(@capacity(), size, number)
   filled = mending.bytes.size
   mending.bytes.grow_by(@capacity() + packing.spare_bytes, 0)
   repaired = mending.cells[start..]

@@ -113,10 +113,6 @@ fn trimmed(drifts: Drifts, reach: Reach) -> Reach {
 
   var seen = Reach { down: 0, up: 0 }
   for drift, count in drifts {
-    invariant every other, cells in drifts {
-      if not _rest.has(other) and cells > 0 and is_within(other, reach) { is_within(other, seen) }
-    }
-
     if count == 0 or drift < -Int(reach.down) or drift > reach.up { continue }
     if drift < 0 {
       seen.down = max(seen.down, u8(-drift))

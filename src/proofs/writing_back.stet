@@ -80,6 +80,7 @@ proof fn same_record_is_found(code: Code, readings: [u8], before: Opened, cells:
     }
 
   if code.first_label(readings, 0) is some(label) {
+    // A kept block is written back with no slips, so it's sound again.
     prove every position in 0..before.blocks.size {
       if code.kept_at(readings, label, position) is some(block) {
         code.kept_at(cells, label, position) is some(again) and again.share == block.share

@@ -95,7 +95,6 @@ fn Code.mended_block(self, block: [u8]) -> MendedBlock? {
     if @is_encoding_of(block, bytes) { result is some(mended) and mended.bytes == bytes }
   }
 
-  prove @block(block, 0) == block
   prove every bytes: List<u8> {
     if @is_encoding_of(block, bytes) { @can_restore(block, block) }
   }

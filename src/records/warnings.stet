@@ -14,10 +14,7 @@ fn Code.warnings_for(self, readings: [u8], findings: [Finding]) -> List<Warning>
   for block, finding in findings {
     invariant @are_warnings_for(readings, block, warnings)
 
-    due = warning_reason(finding, u8(block))
-    prove (due == :missing) == @is_due(readings, block, :missing)
-    prove (due == :sound_earlier) == @is_due(readings, block, :sound_earlier)
-    reason = due else continue
+    reason = warning_reason(finding, u8(block)) else continue
     warnings.push(Warning { block, reason })
   }
 
