@@ -259,23 +259,24 @@ pub fn Code.mend(self, readings: [u8], take drifts: Drifts = Map()) -> Mended
   size = @design.shape.cells
   if readings.size % size != 0 { fail Unreadable.partial_block }
 
-  var mending = @start_mending(readings), counts = drifts, steady: Size = 0
+  var cells = List<u8>(), bytes = List<u8>(), counts = drifts, steady: Size = 0
+  var work = Workspace.new(), quotients = List<u8>()
+  cells.reserve(readings.size)
+  bytes.reserve(readings.size / size * @capacity() + packing.spare_bytes)
   for number in 0..readings.size / size {
-    invariant @has_mended(readings, number, mending.cells, mending.bytes)
-    invariant steady <= mending.cells.size
+    invariant @has_mended(readings, number, cells, bytes)
+    invariant steady <= cells.size
     invariant every drift: Drift {
       count_for(counts, drift) + (if drift == 0 { steady } else { 0 })
-        == count_for(old drifts, drift)
-          + cells_drifting(mending.cells, readings[..mending.cells.size], drift)
+        == count_for(old drifts, drift) + cells_drifting(cells, readings[..cells.size], drift)
     }
 
-    @mend_block(readings, number, edit mending)
+    @mend_block(readings, number, edit work, edit quotients, edit cells, edit bytes)
     start = number * size
-    corrections = mending.work.corrections
-    add_corrected(edit counts, corrections, mending.cells[start..], readings[start..start + size])
-    steady += size - corrections.size
+    add_corrected(edit counts, work.corrections, cells[start..], readings[start..start + size])
+    steady += size - work.corrections.size
   }
 
   add_count(edit counts, 0, steady)
-  Mended { bytes: mending.bytes, cells: mending.cells, drifts: counts }
+  Mended { bytes, cells, drifts: counts }
 }

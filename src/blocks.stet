@@ -14,53 +14,38 @@ inline fn Code.encode_block(self, bytes: [u8], edit work: Workspace, edit block:
   @layout.add_checks(work.checks, edit block)
 }
 
-// The blocks that have been mended so far, and scratch space for the next.
-type Mending {
-  cells: List<u8>,
-  bytes: List<u8>,
-  // Its corrections are those of the last block.
-  work: Workspace = Workspace.new(),
-  quotients: List<u8> = [],
-}
-
-// Makes room for all the blocks in these readings.
-inline fn Code.start_mending(self, readings: [u8]) -> Mending {
-  claim never panics
-  claim result.cells.is_empty() and result.bytes.is_empty()
-
-  blocks = readings.size / @design.shape.cells
-  var cells = List<u8>(), bytes = List<u8>()
-  cells.reserve(readings.size)
-  bytes.reserve(blocks * @capacity() + packing.spare_bytes)
-  Mending { cells, bytes }
-}
-
 // Mends the block with this number, and adds its levels and bytes to those of the ones before it.
+// Its slips are left in `work.corrections`, and `quotients` is scratch space.
 //
 // This and its steps are `inline`, down to `Bch.decode` and `Packing.unpack`. They have two
 // callers, so the compiler would otherwise make calls, which slow short blocks by a few percent.
-inline fn Code.mend_block(self, readings: [u8], number: Size, edit mending: Mending)
-    fails Unreadable {
+inline fn Code.mend_block(
+  self,
+  readings: [u8],
+  number: Size,
+  edit work: Workspace,
+  edit quotients: List<u8>,
+  edit cells: List<u8>,
+  edit bytes: List<u8>,
+) fails Unreadable {
   spec from = number * @design.shape.cells
   spec to = from + @design.shape.cells
   spec highest = @design.shape.levels - 1 + @design.promise.up
 
   proved require number < readings.size / @design.shape.cells
-  proved require @has_mended(readings, number, mending.cells, mending.bytes)
+  proved require @has_mended(readings, number, cells, bytes)
   claim never panics
-  claim if succeeds {
-    @has_mended(readings, number + 1, mending.cells, mending.bytes)
-  }
+  claim if succeeds { @has_mended(readings, number + 1, cells, bytes) }
 
   claim if succeeds {
-    are_the_only_changes(mending.work.corrections, mending.cells[from..], readings[from..to])
+    are_the_only_changes(work.corrections, cells[from..], readings[from..to])
   }
 
   claim if succeeds {
     every drift: Drift {
-      cells_drifting(mending.cells, readings[..to], drift)
-        == cells_drifting(old mending.cells, readings[..from], drift)
-          + cells_drifting(mending.cells[from..], readings[from..to], drift)
+      cells_drifting(cells, readings[..to], drift)
+        == cells_drifting(old cells, readings[..from], drift)
+          + cells_drifting(cells[from..], readings[from..to], drift)
     }
   }
 
@@ -76,8 +61,8 @@ inline fn Code.mend_block(self, readings: [u8], number: Size, edit mending: Mend
     failed == number and are_below(readings[..to], highest + 1)
   }
 
-  spec earlier_cells = mending.cells
-  spec earlier_bytes = mending.bytes
+  spec earlier_cells = cells
+  spec earlier_bytes = bytes
   size = @design.shape.cells
   start = number * size
   block = readings[start..start + size]
@@ -98,35 +83,32 @@ inline fn Code.mend_block(self, readings: [u8], number: Size, edit mending: Mend
     fail :impossible_level(start + cell)
   }
 
-  mending.cells.extend(block)
-  if not @repair(block, is_past_top, edit mending.work, edit mending.cells[start..]) {
-    fail :beyond_repair(number)
-  }
+  cells.extend(block)
+  if not @repair(block, is_past_top, edit work, edit cells[start..]) { fail :beyond_repair(number) }
 
   prove every written: List<u8> {
-    if @can_restore(written, readings) { mending.cells[start..] == written[start..start + size] }
+    if @can_restore(written, readings) { cells[start..] == written[start..start + size] }
   }
 
-  filled = mending.bytes.size
-  mending.bytes.grow_by(@capacity() + packing.spare_bytes, 0)
-  repaired = mending.cells[start..]
-  if not @layout.unpack(repaired, edit mending.quotients, edit mending.bytes[filled..]) {
+  filled = bytes.size
+  bytes.grow_by(@capacity() + packing.spare_bytes, 0)
+  if not @layout.unpack(cells[start..], edit quotients, edit bytes[filled..]) {
     fail :beyond_repair(number)
   }
 
-  mending.bytes.truncate(filled + @capacity())
+  bytes.truncate(filled + @capacity())
 
   prove every drift: Drift {
-    cells_drifting(mending.cells, readings[..to], drift)
+    cells_drifting(cells, readings[..to], drift)
       == cells_drifting(earlier_cells, readings[..start], drift)
-        + cells_drifting(mending.cells[start..], block, drift)
+        + cells_drifting(cells[start..], block, drift)
   } by {
-    drifting_adds_up(mending.cells, readings[..to], start, drift)
+    drifting_adds_up(cells, readings[..to], start, drift)
   }
 
-  proof piece_is_added(earlier_cells, mending.cells, size, number)
-  proof piece_is_added(earlier_bytes, mending.bytes, @capacity(), number)
-  prove @layout.holds(mending.cells[start..], mending.bytes[filled..])
+  proof piece_is_added(earlier_cells, cells, size, number)
+  proof piece_is_added(earlier_bytes, bytes, @capacity(), number)
+  prove @layout.holds(cells[start..], bytes[filled..])
   prove @block(readings, number) == block
 }
 

@@ -91,25 +91,25 @@ fn Code.mended_block(self, block: [u8]) -> MendedBlock? {
   }
 
   // A block that hasn't slipped always gives its bytes.
-  claim every bytes: List<u8> {
-    if @is_encoding_of(block, bytes) { result is some(mended) and mended.bytes == bytes }
+  claim every stored: List<u8> {
+    if @is_encoding_of(block, stored) { result is some(mended) and mended.bytes == stored }
   }
 
-  prove every bytes: List<u8> {
-    if @is_encoding_of(block, bytes) { @can_restore(block, block) }
+  prove every stored: List<u8> {
+    if @is_encoding_of(block, stored) { @can_restore(block, block) }
   }
 
-  var mending = @start_mending(block)
-  @mend_block(block, 0, edit mending) catch _ { return none }
-  prove every bytes: List<u8> {
-    if mending.cells == block and @holds(block, bytes, 1) and bytes.size == @capacity() {
-      bytes == mending.bytes
+  var work = Workspace.new(), quotients = List<u8>(), cells = List<u8>(), bytes = List<u8>()
+  @mend_block(block, 0, edit work, edit quotients, edit cells, edit bytes) catch _ { return none }
+  prove every stored: List<u8> {
+    if cells == block and @holds(block, stored, 1) and stored.size == @capacity() {
+      stored == bytes
     }
   } by {
-    cells_fix_bytes(self, block, bytes, mending.bytes, 1)
+    cells_fix_bytes(self, block, stored, bytes, 1)
   }
 
-  MendedBlock { bytes: mending.bytes, cells: mending.cells }
+  MendedBlock { bytes, cells }
 }
 
 // Whether these are the levels of one block that holds just these bytes, with the right checks.
