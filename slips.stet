@@ -264,6 +264,7 @@ pub fn Code.mend(self, readings: [u8], take drifts: Drifts = Map()) -> Mended
   cells.reserve(readings.size)
   bytes.reserve(readings.size / size * @capacity() + packing.spare_bytes)
   for number in 0..readings.size / size {
+    // The blocks so far meet the claims on cells and bytes.
     invariant @has_mended(readings, number, cells, bytes)
     invariant steady <= cells.size
     invariant every drift: Drift {

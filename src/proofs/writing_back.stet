@@ -152,6 +152,7 @@ proof fn mended_block_is_sound_again(code: Code, readings: [u8], cells: [u8], po
     and again.label == block.label
     and again.share == block.share
 
+  // Its repaired cells still hold the seal, and have no slips left.
   sealed_block_is_sound(code, cells, position)
 }
 

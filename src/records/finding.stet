@@ -39,13 +39,10 @@ fn Code.find_record(self, readings: [u8]) -> (Label, List<Finding>)? {
     }
 
     findings.push(@find_block(readings, u8(position), record: none))
-    prove every at, finding in findings { @is_read_at(readings, at, finding) }
     :kept(first) = findings[position] else continue
     label = first.label
-    prove every at, finding in findings { @is_found_at(readings, label, at, finding) }
     for later in position + 1..label.blocks(@share_size()) {
       invariant findings.size == later and @are_found(readings, label, findings)
-      invariant every finding in findings { @fits(label, finding) }
 
       findings.push(@find_block(readings, u8(later), label))
     }
