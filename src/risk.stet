@@ -17,7 +17,7 @@ pub data Reach { down: u8, up: u8 }
 
 // How many levels a check cell can take, which is the largest multiple of the modulus that fits.
 fn usable_levels(levels: Levels, modulus: Modulus) -> Levels {
-  require modulus <= levels
+  proved require modulus <= levels
   claim result % modulus == 0 and result <= levels < result + modulus
 
   levels / modulus * modulus
