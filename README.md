@@ -230,7 +230,7 @@ rule them out.
   steps, their chance has to be within twice a target of 1e-3. They use 8 levels evenly under modulus 4.
 - **The format is stable.** Separate programs in tests/format/ worked out the levels for 444 designs, which
   cover every field and number of levels, and the blocks of ten sealed records.
-- **`choose`, `Code.new`, `count_drifts` and the rest of `encode` don't panic.** `stet add` reports about 110
+- **`choose`, `Code.new`, `count_drifts` and the rest of `encode` don't panic.** `stet add` reports about 115
   guards that are checked at run time, including those in `mend`, `seal` and `open`, which are proved to hold.
 
 ## Speed
